@@ -1,0 +1,19 @@
+// Why a call was refused. A call that's refused changes nothing.
+pub type Refusal =
+  | name_taken(Text)
+  | no_such_consumer(Text)
+  | negative_pages(Int)
+  | below_minimum
+  | too_few_unassigned
+
+pub Refusal is Shown {
+  fn text(self) -> Text {
+    match self {
+      :name_taken(name) => "there's already a consumer named {name}"
+      :no_such_consumer(name) => "there's no consumer named {name}"
+      :negative_pages(pages) => "a number of pages can't be negative, but was {pages}"
+      :below_minimum => "a consumer can't start with less than its minimum"
+      :too_few_unassigned => "there aren't that many unassigned pages to spare"
+    }
+  }
+}

@@ -1,0 +1,21 @@
+test "a consumer's pages come from the unassigned ones, and go back when it's removed" {
+  var tuner = Tuner.new(100)
+  tuner.add("cache", 60, minimum: 10)
+  tuner.add("sort", 40)
+  expect tuner.names() == ["cache", "sort"] and tuner.unassigned() == 0
+  expect tuner.pages("cache") == 60 and tuner.minimum("cache") == 10
+
+  tuner.remove("cache")
+  expect tuner.pages("cache") is none and tuner.unassigned() == 60 and tuner.total() == 100
+  expect tuner.remove("cache") fails :no_such_consumer("cache")
+}
+
+test "a consumer that doesn't fit is refused" {
+  var tuner = Tuner.new(100)
+  tuner.add("cache", 60)
+  expect tuner.add("cache", 1) fails :name_taken("cache")
+  expect tuner.add("sort", 41) fails :too_few_unassigned
+  expect tuner.add("sort", 9, minimum: 10) fails :below_minimum
+  expect tuner.add("sort", -1, minimum: -1) fails :negative_pages(-1)
+  expect tuner.names() == ["cache"] and tuner.unassigned() == 40
+}
