@@ -9,6 +9,8 @@ import ./src/ledger { Ledger }
 import ./src/refusal
 
 pub type Refusal = refusal.Refusal
+pub type Transfer = ledger.Transfer
+pub type TransferId = ledger.TransferId
 
 pub type Tuner { ledger: Ledger }
 
@@ -22,7 +24,7 @@ pub fn Tuner.new(total: Size) -> Tuner {
 // Adds a consumer, and gives it `pages` of the unassigned pages.
 pub fn Tuner.add(edit self, name: Str, pages: Int, minimum: Int = 0) fails Refusal {
   claim succeeds
-    == ((old self).pages(name) is none and 0 <= minimum <= pages <= (old self).unassigned())
+    == ((old self).pages(name) is none and 0 <= minimum <= pages <= (old self).available())
   claim if succeeds { @pages(name) == pages and @minimum(name) == minimum }
   claim if fails { identical(self, old self) }
   claim every other: Text { other == name or @pages(other) == (old self).pages(other) }
@@ -30,18 +32,79 @@ pub fn Tuner.add(edit self, name: Str, pages: Int, minimum: Int = 0) fails Refus
   @ledger.add(name, pages, minimum)
 }
 
-// Removes a consumer that has freed all of its memory. Its pages become unassigned.
+// Removes a consumer that has freed all of its memory. Its pages become unassigned. Close its open
+// transfers first.
 pub fn Tuner.remove(edit self, name: Str) fails Refusal {
-  claim succeeds == ((old self).pages(name) is not none)
+  claim succeeds == ((old self).pages(name) is not none and not (old self).is_in_transfer(name))
   claim if succeeds { @pages(name) is none } else { identical(self, old self) }
   claim every other: Text { other == name or @pages(other) == (old self).pages(other) }
 
   @ledger.remove(name)
 }
 
+// Records that the donor has released `released` of a transfer's pages, and hands them to the
+// receiver. That's a running total, so a confirmation that's repeated or overtaken moves nothing.
+// Returns how many pages this call moved. The transfer ends once all of its pages are confirmed.
+pub fn Tuner.confirm(edit self, id: TransferId, released: Int) -> Size fails Refusal {
+  claim succeeds == ((old self).transfer(id) is some(asked) and 0 <= released <= asked.pages)
+  claim if fails { identical(self, old self) }
+
+  // Just the newly released pages move, from the donor to the receiver.
+  claim if succeeds and (old self).transfer(id) is some(asked) {
+    result == max(released - asked.released, 0)
+      and @unassigned() == (old self).unassigned() - (if asked.donor is none { result } else { 0 })
+      and every name: Text {
+        change = if asked.receiver == name {
+          result
+        } else if asked.donor == name {
+          -result
+        } else {
+          0
+        }
+
+        if (old self).pages(name) is some(before) {
+          @pages(name) is some(after) and after == before + change
+        } else {
+          @pages(name) is none
+        }
+      }
+  }
+
+  // They're remembered, so that they can't move again.
+  claim if succeeds and (old self).transfer(id) is some(asked) {
+    if released == asked.pages {
+      @transfer(id) is none
+    } else {
+      @transfer(id) == Transfer { ..asked, released: max(released, asked.released) }
+    }
+  }
+
+  claim every other: TransferId {
+    other == id or @transfer(other) == (old self).transfer(other)
+  }
+
+  @ledger.confirm(id, released)
+}
+
+// Ends a transfer whose donor won't release any more. The donor keeps the rest.
+pub fn Tuner.close(edit self, id: TransferId) fails Refusal {
+  claim succeeds == ((old self).transfer(id) is not none)
+  claim if succeeds { @transfer(id) is none } else { identical(self, old self) }
+  claim every other: TransferId {
+    other == id or @transfer(other) == (old self).transfer(other)
+  }
+
+  claim @has_allocations_of(old self)
+
+  _ = @ledger.close(id)
+}
+
 pub fn Tuner.total(self) -> Size { @ledger.total }
 
-pub fn Tuner.unassigned(self) -> Size { @ledger.unassigned }
+pub fn Tuner.unassigned(self) -> Size { @ledger.unassigned.pages }
+
+// Returns how many of the unassigned pages aren't on offer in an open transfer.
+pub fn Tuner.available(self) -> Size { @ledger.unassigned.spare() }
 
 // Returns the consumers' names, in no particular order.
 pub fn Tuner.names(self) -> List<Text> { @ledger.accounts.keys() }
@@ -50,3 +113,21 @@ pub fn Tuner.names(self) -> List<Text> { @ledger.accounts.keys() }
 pub fn Tuner.pages(self, name: Str) -> Size? { @ledger.accounts.get(name)?.pages }
 
 pub fn Tuner.minimum(self, name: Str) -> Size? { @ledger.accounts.get(name)?.minimum }
+
+// Returns a transfer, or none if it isn't open.
+pub fn Tuner.transfer(self, id: TransferId) -> Transfer? { @ledger.transfers.get(id) }
+
+// Returns the open transfers, oldest first.
+pub fn Tuner.open_transfers(self) -> List<Transfer> {
+  @ledger.transfers.values().sorted_by(transfer => Int(transfer.id))
+}
+
+// The claims above are written in terms of these definitions.
+
+pub spec fn Tuner.has_allocations_of(self, other: Tuner) -> Bool {
+  @unassigned() == other.unassigned() and every name: Text { @pages(name) == other.pages(name) }
+}
+
+pub spec fn Tuner.is_in_transfer(self, name: Str) -> Bool {
+  any _, transfer in @ledger.transfers { transfer.donor == name or transfer.receiver == name }
+}

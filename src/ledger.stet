@@ -1,32 +1,138 @@
-// Records who holds each page. Only this module can change an allocation, so its claims hold
-// whatever the rest of the package decides.
+// Records who holds each page, and which pages have been asked for. Only this module can change an
+// allocation, so its claims hold whatever the rest of the package decides.
 import ./refusal { Refusal }
 
-pub data Account { pages: Size, minimum: Size }
+pub type TransferId = distinct Int
+
+// A request that a donor release some pages, for a receiver to have.
+pub data Transfer {
+  id: TransferId,
+  donor: Text?,  // This is none if the pages are unassigned ones.
+  receiver: Text,
+  pages: Size,
+  released: Size = 0,  // How many of the pages have been confirmed so far.
+} where released < pages
+
+pub fn Transfer.outstanding(self) -> Size { @pages - @released }
+
+// `outgoing` and `incoming` count the pages of open transfers that haven't been released yet. Those
+// still belong to the donor.
+pub data Account { pages: Size, minimum: Size, outgoing: Size = 0, incoming: Size = 0 }
+
+// Returns how many more pages this account can be asked for.
+pub fn Account.spare(self) -> Int { @pages - @outgoing - @minimum }
 
 pub type Ledger {
   pub readonly total: Size,
-  pub readonly unassigned: Size,
+  pub readonly unassigned: Account,
   pub readonly accounts: Map<Text, Account> = Map(),
+  pub readonly transfers: Map<TransferId, Transfer> = Map(),
+  next_id: Int = 1,
 }
   // No page is lost or made up.
-  claim @accounts.values().sum(account => account.pages) + @unassigned == @total
-  // Nobody is below their minimum.
-  claim every _, account in @accounts { account.pages >= account.minimum }
+  claim @accounts.values().sum(account => account.pages) + @unassigned.pages == @total
+  // Nobody is below their minimum, or will be once they've released all that they were asked for.
+  claim every name, account in @accounts {
+    account.pages - account.outgoing >= account.minimum
+      and account.outgoing == owed_by(@transfers, name)
+      and account.incoming == owed_to(@transfers, name)
+  }
+  claim @unassigned.pages >= @unassigned.outgoing and @unassigned.minimum == 0
+  claim @unassigned.outgoing == owed_by(@transfers, none)
+  // A transfer is between two different parties that exist, and its id is never used again.
+  claim every id, transfer in @transfers {
+    transfer.id == id
+      and Int(id) < @next_id
+      and transfer.donor != transfer.receiver
+      and @accounts.has(transfer.receiver)
+      and if transfer.donor is some(donor) { @accounts.has(donor) }
+  }
 
-pub fn Ledger.new(total: Size) -> Ledger { Ledger { total, unassigned: total } }
+spec fn owed_by(transfers: Map<TransferId, Transfer>, donor: Text?) -> Int {
+  transfers.values()
+    .sum(transfer => if transfer.donor == donor { transfer.outstanding() } else { 0 })
+}
+
+spec fn owed_to(transfers: Map<TransferId, Transfer>, receiver: Text) -> Int {
+  transfers.values()
+    .sum(transfer => if transfer.receiver == receiver { transfer.outstanding() } else { 0 })
+}
+
+pub fn Ledger.new(total: Size) -> Ledger {
+  Ledger { total, unassigned: Account { pages: total, minimum: 0 } }
+}
 
 pub fn Ledger.add(edit self, name: Str, pages: Int, minimum: Int) fails Refusal {
   if @accounts.has(name) { fail :name_taken(name) }
   if minimum < 0 { fail :negative_pages(minimum) }
   if pages < minimum { fail :below_minimum }
-  if pages > @unassigned { fail :too_few_unassigned }
+  if pages > @unassigned.spare() { fail :too_few_unassigned }
 
-  @unassigned -= pages
+  @unassigned.pages -= pages
   @accounts[name] = Account { pages, minimum }
 }
 
 pub fn Ledger.remove(edit self, name: Str) fails Refusal {
-  account = @accounts.swap_remove(name) else fail :no_such_consumer(name)
-  @unassigned += account.pages
+  account = @accounts.get(name) else fail :no_such_consumer(name)
+  if account.outgoing > 0 or account.incoming > 0 { fail :has_open_transfer(name) }
+
+  @unassigned.pages += account.pages
+  @accounts.swap_remove(name)
+}
+
+// Returns how many more pages a donor can be asked for.
+pub fn Ledger.spare(self, donor: Text?) -> Int {
+  proved require if donor is some(name) { @accounts.has(name) }
+
+  if donor is some(name) { @accounts[name].spare() } else { @unassigned.spare() }
+}
+
+// Asks a donor for pages. None of them move until they're confirmed.
+pub fn Ledger.open(edit self, donor: Text?, receiver: Text, pages: Size) -> Transfer {
+  proved require @accounts.has(receiver) and donor != receiver
+  proved require if donor is some(name) { @accounts.has(name) }
+  proved require 0 < pages <= @spare(donor)
+
+  transfer = Transfer { id: TransferId(@next_id), donor, receiver, pages }
+  @next_id += 1
+  @transfers[transfer.id] = transfer
+  edit source = if donor is some(name) { @accounts[name] } else { @unassigned }
+  source.outgoing += pages
+  edit target = @accounts[receiver]
+  target.incoming = Size.of(target.incoming + pages) else panic("no page is on offer twice")
+  transfer
+}
+
+// Records that `released` of a transfer's pages have been released in all, and moves those that
+// hadn't been confirmed before. Returns how many it moved.
+pub fn Ledger.confirm(edit self, id: TransferId, released: Int) -> Size fails Refusal {
+  transfer = @transfers.get(id) else fail :not_open
+  if released < 0 { fail :negative_pages(released) }
+  if released > transfer.pages { fail :more_than_asked }
+  if released <= transfer.released { return 0 }  // This one was repeated or overtaken.
+
+  moved = released - transfer.released
+  edit source = if transfer.donor is some(name) { @accounts[name] } else { @unassigned }
+  source.pages -= moved
+  source.outgoing -= moved
+  edit target = @accounts[transfer.receiver]
+  target.pages += moved
+  target.incoming -= moved
+
+  if released == transfer.pages {
+    @transfers.swap_remove(id)
+  } else {
+    @transfers[id].released = released
+  }
+
+  moved
+}
+
+// Ends a transfer early, and returns it. The donor keeps what it hasn't released.
+pub fn Ledger.close(edit self, id: TransferId) -> Transfer fails Refusal {
+  transfer = @transfers.swap_remove(id) else fail :not_open
+  edit source = if transfer.donor is some(name) { @accounts[name] } else { @unassigned }
+  source.outgoing -= transfer.outstanding()
+  @accounts[transfer.receiver].incoming -= transfer.outstanding()
+  transfer
 }

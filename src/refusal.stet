@@ -5,6 +5,9 @@ pub type Refusal =
   | negative_pages(Int)
   | below_minimum
   | too_few_unassigned
+  | has_open_transfer(Text)
+  | not_open
+  | more_than_asked
 
 pub Refusal is Shown {
   fn text(self) -> Text {
@@ -14,6 +17,9 @@ pub Refusal is Shown {
       :negative_pages(pages) => "a number of pages can't be negative, but was {pages}"
       :below_minimum => "a consumer can't start with less than its minimum"
       :too_few_unassigned => "there aren't that many unassigned pages to spare"
+      :has_open_transfer(name) => "{name} still has an open transfer"
+      :not_open => "that transfer isn't open"
+      :more_than_asked => "that's more pages than the transfer asked for"
     }
   }
 }
