@@ -5,14 +5,19 @@ pub module
 
 must only panic explicitly
 
+import ./src/consumer { Consumer }
+import ./src/curve { Sample }
 import ./src/ledger { Ledger }
 import ./src/refusal
 
+pub type Curve = curve.Curve
+pub type Report = curve.Report
 pub type Refusal = refusal.Refusal
 pub type Transfer = ledger.Transfer
 pub type TransferId = ledger.TransferId
 
-pub type Tuner { ledger: Ledger }
+pub type Tuner { ledger: Ledger, consumers: Map<Text, Consumer> = Map() }
+  claim every name: Text { @consumers.has(name) == @ledger.accounts.has(name) }
 
 // Returns a tuner whose pages are all unassigned.
 pub fn Tuner.new(total: Size) -> Tuner {
@@ -30,6 +35,7 @@ pub fn Tuner.add(edit self, name: Str, pages: Int, minimum: Int = 0) fails Refus
   claim every other: Text { other == name or @pages(other) == (old self).pages(other) }
 
   @ledger.add(name, pages, minimum)
+  @consumers[name] = Consumer.new()
 }
 
 // Removes a consumer that has freed all of its memory. Its pages become unassigned. Close its open
@@ -40,6 +46,27 @@ pub fn Tuner.remove(edit self, name: Str) fails Refusal {
   claim every other: Text { other == name or @pages(other) == (old self).pages(other) }
 
   @ledger.remove(name)
+  @consumers.swap_remove(name)
+}
+
+// Takes what a consumer measured in this interval, at the size that it has now. A second report in
+// the same interval replaces the first.
+pub fn Tuner.report(edit self, name: Str, report: Report) fails Refusal {
+  claim succeeds
+    == ((old self).pages(name) is not none
+      and report.probe > 0
+      and report.saved >= 0s
+      and report.lost >= 0s)
+  claim if succeeds { @latest_report(name) == report } else { identical(self, old self) }
+  claim every other: Text {
+    other == name or @latest_report(other) == (old self).latest_report(other)
+  }
+
+  claim @has_allocations_of(old self)
+
+  size = @pages(name) else fail :no_such_consumer(name)
+  if not report.is_valid() { fail :invalid_report }
+  @consumers[name].report(Sample { report, size })
 }
 
 // Records that the donor has released `released` of a transfer's pages, and hands them to the
@@ -114,6 +141,9 @@ pub fn Tuner.pages(self, name: Str) -> Size? { @ledger.accounts.get(name)?.pages
 
 pub fn Tuner.minimum(self, name: Str) -> Size? { @ledger.accounts.get(name)?.minimum }
 
+// Returns a consumer's benefit curve, or none if it hasn't reported in this interval.
+pub fn Tuner.curve(self, name: Str) -> Curve? { (try @consumers.get(name)).curve }
+
 // Returns a transfer, or none if it isn't open.
 pub fn Tuner.transfer(self, id: TransferId) -> Transfer? { @ledger.transfers.get(id) }
 
@@ -127,6 +157,8 @@ pub fn Tuner.open_transfers(self) -> List<Transfer> {
 pub spec fn Tuner.has_allocations_of(self, other: Tuner) -> Bool {
   @unassigned() == other.unassigned() and every name: Text { @pages(name) == other.pages(name) }
 }
+
+pub spec fn Tuner.latest_report(self, name: Str) -> Report? { @curve(name)?.latest }
 
 pub spec fn Tuner.is_in_transfer(self, name: Str) -> Bool {
   any _, transfer in @ledger.transfers { transfer.donor == name or transfer.receiver == name }

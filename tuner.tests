@@ -19,3 +19,29 @@ test "a consumer that doesn't fit is refused" {
   expect tuner.add("sort", -1, minimum: -1) fails :negative_pages(-1)
   expect tuner.names() == ["cache"] and tuner.unassigned() == 40
 }
+
+test "a report gives its consumer a curve, and a second one replaces it" {
+  var tuner = Tuner.new(100)
+  tuner.add("cache", 60)
+  expect tuner.curve("cache") is none
+
+  tuner.report("cache", Report { probe: 10, saved: 90ms, lost: 90ms })
+  tuner.report("cache", Report { probe: 10, saved: 5ms, lost: 7ms })
+  expect tuner.curve("cache") is some(fitted)
+    and fitted.gain(60, 10) == 5ms
+    and fitted.loss(60, 10) == 7ms
+}
+
+test "a report that makes no sense is refused" {
+  var tuner = Tuner.new(100)
+  tuner.add("cache", 60)
+  good = Report { probe: 10, saved: 5ms, lost: 7ms }
+  bad = each(
+    Report { ..good, probe: 0 },
+    Report { ..good, saved: -1us },
+    Report { ..good, lost: -1us },
+  )
+  expect tuner.report("cache", bad) fails :invalid_report
+  expect tuner.report("sort", good) fails :no_such_consumer("sort")
+  expect tuner.curve("cache") is none
+}

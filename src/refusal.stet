@@ -8,6 +8,7 @@ pub type Refusal =
   | has_open_transfer(Text)
   | not_open
   | more_than_asked
+  | invalid_report
 
 pub Refusal is Shown {
   fn text(self) -> Text {
@@ -20,6 +21,8 @@ pub Refusal is Shown {
       :has_open_transfer(name) => "{name} still has an open transfer"
       :not_open => "that transfer isn't open"
       :more_than_asked => "that's more pages than the transfer asked for"
+      :invalid_report =>
+        "a report needs a probe of at least one page, and times that aren't negative"
     }
   }
 }
