@@ -5,25 +5,34 @@ pub module
 
 must only panic explicitly
 
+import ./src/appraisal
 import ./src/consumer { Consumer }
 import ./src/curve { Sample }
 import ./src/ledger { Ledger }
+import ./src/planner
 import ./src/refusal
+import ./src/settings
+
+pub type StepSize = settings.StepSize
+
+pub type Cost = settings.Cost
 
 pub type Curve = curve.Curve
+pub type Estimate = appraisal.Estimate
 pub type Report = curve.Report
 pub type Refusal = refusal.Refusal
+pub type Settings = settings.Settings
 pub type Transfer = ledger.Transfer
 pub type TransferId = ledger.TransferId
 
-pub type Tuner { ledger: Ledger, consumers: Map<Text, Consumer> = Map() }
+pub type Tuner { settings: Settings, ledger: Ledger, consumers: Map<Text, Consumer> = Map() }
   claim every name: Text { @consumers.has(name) == @ledger.accounts.has(name) }
 
 // Returns a tuner whose pages are all unassigned.
-pub fn Tuner.new(total: Size) -> Tuner {
+pub fn Tuner.new(total: Size, settings: Settings = Settings {}) -> Tuner {
   claim result.total() == total and result.unassigned() == total
 
-  Tuner { ledger: Ledger.new(total) }
+  Tuner { settings, ledger: Ledger.new(total) }
 }
 
 // Adds a consumer, and gives it `pages` of the unassigned pages.
@@ -35,7 +44,7 @@ pub fn Tuner.add(edit self, name: Str, pages: Int, minimum: Int = 0) fails Refus
   claim every other: Text { other == name or @pages(other) == (old self).pages(other) }
 
   @ledger.add(name, pages, minimum)
-  @consumers[name] = Consumer.new()
+  @consumers[name] = Consumer.new(@settings.largest_step(@ledger.total))
 }
 
 // Removes a consumer that has freed all of its memory. Its pages become unassigned. Close its open
@@ -67,6 +76,17 @@ pub fn Tuner.report(edit self, name: Str, report: Report) fails Refusal {
   size = @pages(name) else fail :no_such_consumer(name)
   if not report.is_valid() { fail :invalid_report }
   @consumers[name].report(Sample { report, size })
+}
+
+// Ends the interval, and returns the transfers that its reports call for. No page moves until it's
+// confirmed. A consumer that didn't report neither gives nor receives.
+pub fn Tuner.propose(edit self) -> List<Transfer> {
+  claim @has_allocations_of(old self)
+  claim every transfer in result { (old self).justifies(transfer) }
+
+  plan = planner.propose(edit @ledger, @consumers, @settings)
+  for _, edit consumer in @consumers { consumer.end_interval() }
+  plan.transfers
 }
 
 // Records that the donor has released `released` of a transfer's pages, and hands them to the
@@ -155,7 +175,12 @@ pub fn Tuner.open_transfers(self) -> List<Transfer> {
 // The claims above are written in terms of these definitions.
 
 pub spec fn Tuner.has_allocations_of(self, other: Tuner) -> Bool {
-  @unassigned() == other.unassigned() and every name: Text { @pages(name) == other.pages(name) }
+  @ledger.has_allocations_of(other.ledger)
+}
+
+pub spec fn Tuner.justifies(self, transfer: Transfer) -> Bool {
+  offer = appraisal.Offer { pages: transfer.pages, estimate: transfer.estimate }
+  planner.is_justified(transfer.donor, transfer.receiver, offer, @consumers, @settings)
 }
 
 pub spec fn Tuner.latest_report(self, name: Str) -> Report? { @curve(name)?.latest }

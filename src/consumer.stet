@@ -1,17 +1,28 @@
 // What the tuner remembers about one consumer from one interval to the next.
-import ./curve { Curve, Sample }
+import ./curve { Curve, Report, Sample }
+import ./settings { StepSize }
 
 pub type Consumer {
   earlier: List<Sample> = [],
   // These two are none until the consumer reports in this interval.
   latest: Sample? = none,
   pub readonly curve: Curve? = none,
+  pub readonly step: StepSize,
 }
 
-pub fn Consumer.new() -> Consumer { Consumer {} }
+pub fn Consumer.new(step: StepSize) -> Consumer { Consumer { step } }
 
 // Takes this interval's report, in place of any that it already had.
 pub fn Consumer.report(edit self, sample: Sample) {
   @latest = sample
   @curve = curve.fit(sample, @earlier)
 }
+
+pub fn Consumer.end_interval(edit self) {
+  if @latest.take() is some(sample) { @earlier.push(sample) }
+  @curve = none
+  @earlier.retain(sample => sample.age + 1 < curve.window)
+  for edit sample in @earlier { sample.age += 1 }
+}
+
+pub spec fn Consumer.latest_report(self) -> Report? { @curve?.latest }

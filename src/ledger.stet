@@ -1,5 +1,6 @@
 // Records who holds each page, and which pages have been asked for. Only this module can change an
 // allocation, so its claims hold whatever the rest of the package decides.
+import ./appraisal { Estimate }
 import ./refusal { Refusal }
 
 pub type TransferId = distinct Int
@@ -10,6 +11,7 @@ pub data Transfer {
   donor: Text?,  // This is none if the pages are unassigned ones.
   receiver: Text,
   pages: Size,
+  estimate: Estimate,
   released: Size = 0,  // How many of the pages have been confirmed so far.
 } where released < pages
 
@@ -18,6 +20,7 @@ pub fn Transfer.outstanding(self) -> Size { @pages - @released }
 // `outgoing` and `incoming` count the pages of open transfers that haven't been released yet. Those
 // still belong to the donor.
 pub data Account { pages: Size, minimum: Size, outgoing: Size = 0, incoming: Size = 0 }
+  where outgoing <= pages
 
 // Returns how many more pages this account can be asked for.
 pub fn Account.spare(self) -> Int { @pages - @outgoing - @minimum }
@@ -37,7 +40,7 @@ pub type Ledger {
       and account.outgoing == owed_by(@transfers, name)
       and account.incoming == owed_to(@transfers, name)
   }
-  claim @unassigned.pages >= @unassigned.outgoing and @unassigned.minimum == 0
+  claim @unassigned.minimum == 0
   claim @unassigned.outgoing == owed_by(@transfers, none)
   // A transfer is between two different parties that exist, and its id is never used again.
   claim every id, transfer in @transfers {
@@ -80,20 +83,17 @@ pub fn Ledger.remove(edit self, name: Str) fails Refusal {
   @accounts.swap_remove(name)
 }
 
-// Returns how many more pages a donor can be asked for.
-pub fn Ledger.spare(self, donor: Text?) -> Int {
-  proved require if donor is some(name) { @accounts.has(name) }
-
-  if donor is some(name) { @accounts[name].spare() } else { @unassigned.spare() }
-}
-
 // Asks a donor for pages. None of them move until they're confirmed.
-pub fn Ledger.open(edit self, donor: Text?, receiver: Text, pages: Size) -> Transfer {
-  proved require @accounts.has(receiver) and donor != receiver
-  proved require if donor is some(name) { @accounts.has(name) }
-  proved require 0 < pages <= @spare(donor)
+pub fn Ledger.open(
+  edit self,
+  donor: Text?,
+  receiver: Text,
+  pages: Size,
+  estimate: Estimate,
+) -> Transfer {
+  proved require @can_open(donor, receiver, pages)
 
-  transfer = Transfer { id: TransferId(@next_id), donor, receiver, pages }
+  transfer = Transfer { id: TransferId(@next_id), donor, receiver, pages, estimate }
   @next_id += 1
   @transfers[transfer.id] = transfer
   edit source = if donor is some(name) { @accounts[name] } else { @unassigned }
@@ -113,8 +113,8 @@ pub fn Ledger.confirm(edit self, id: TransferId, released: Int) -> Size fails Re
 
   moved = released - transfer.released
   edit source = if transfer.donor is some(name) { @accounts[name] } else { @unassigned }
-  source.pages -= moved
   source.outgoing -= moved
+  source.pages -= moved
   edit target = @accounts[transfer.receiver]
   target.pages += moved
   target.incoming -= moved
@@ -135,4 +135,19 @@ pub fn Ledger.close(edit self, id: TransferId) -> Transfer fails Refusal {
   source.outgoing -= transfer.outstanding()
   @accounts[transfer.receiver].incoming -= transfer.outstanding()
   transfer
+}
+
+pub spec fn Ledger.can_open(self, donor: Text?, receiver: Text, pages: Int) -> Bool {
+  source = if donor is some(name) { @accounts.get(name) } else { some(@unassigned) }
+  @accounts.has(receiver)
+    and donor != receiver
+    and source is some(account)
+    and 0 < pages <= account.spare()
+}
+
+pub spec fn Ledger.has_allocations_of(self, other: Ledger) -> Bool {
+  @total == other.total and @unassigned.pages == other.unassigned.pages and every name: Text {
+    @accounts.get(name)?.pages == other.accounts.get(name)?.pages
+      and @accounts.get(name)?.minimum == other.accounts.get(name)?.minimum
+  }
 }

@@ -1,3 +1,5 @@
+const estimate = Estimate { gain: 3ms, loss: 1ms, cost: 1ms }
+
 fn cache_and_sort() -> Ledger {
   var ledger = Ledger.new(100)
   ledger.add("cache", 60, 20)
@@ -11,12 +13,12 @@ fn Ledger.sizes(self) -> (Int, Int, Int) {
 
 test "pages move as they're confirmed, and a repeated or overtaken confirmation moves none" {
   var ledger = cache_and_sort()
-  id = ledger.open("cache", "sort", 30).id
-  expect ledger.sizes() == (60, 30, 10) and ledger.spare("cache") == 10
+  id = ledger.open("cache", "sort", 30, estimate).id
+  expect ledger.sizes() == (60, 30, 10) and ledger.accounts["cache"].spare() == 10
 
   expect ledger.confirm(id, 12) == 12
   expect ledger.confirm(id, 12) == 0 and ledger.confirm(id, 5) == 0
-  expect ledger.sizes() == (48, 42, 10) and ledger.spare("cache") == 10
+  expect ledger.sizes() == (48, 42, 10) and ledger.accounts["cache"].spare() == 10
 
   expect ledger.confirm(id, 30) == 18
   expect ledger.confirm(id, 30) fails :not_open
@@ -25,7 +27,7 @@ test "pages move as they're confirmed, and a repeated or overtaken confirmation 
 
 test "a donor can't confirm more than it was asked for, or less than nothing" {
   var ledger = cache_and_sort()
-  id = ledger.open("cache", "sort", 30).id
+  id = ledger.open("cache", "sort", 30, estimate).id
   expect ledger.confirm(id, 31) fails :more_than_asked
   expect ledger.confirm(id, -1) fails :negative_pages(-1)
   expect ledger.sizes() == (60, 30, 10)
@@ -33,11 +35,11 @@ test "a donor can't confirm more than it was asked for, or less than nothing" {
 
 test "the donor keeps the rest of a closed transfer, and a late confirmation is refused" {
   var ledger = cache_and_sort()
-  id = ledger.open("cache", "sort", 30).id
+  id = ledger.open("cache", "sort", 30, estimate).id
   _ = ledger.confirm(id, 10)
   expect ledger.close(id).released == 10
 
-  _ = ledger.open("cache", "sort", 30)
+  _ = ledger.open("cache", "sort", 30, estimate)
   expect ledger.confirm(id, 30) fails :not_open
   expect ledger.close(id) fails :not_open
   expect ledger.sizes() == (50, 40, 10)
@@ -45,7 +47,7 @@ test "the donor keeps the rest of a closed transfer, and a late confirmation is 
 
 test "unassigned pages that were offered to one consumer can't go to a new one" {
   var ledger = cache_and_sort()
-  id = ledger.open(none, "sort", 8).id
+  id = ledger.open(none, "sort", 8, estimate).id
   expect ledger.add("pool", 3, 0) fails :too_few_unassigned
   ledger.add("pool", 2, 0)
   expect ledger.confirm(id, 8) == 8 and ledger.sizes() == (60, 38, 0)
@@ -53,7 +55,7 @@ test "unassigned pages that were offered to one consumer can't go to a new one" 
 
 test "neither side of an open transfer can be removed" {
   var ledger = cache_and_sort()
-  id = ledger.open("cache", "sort", 1).id
+  id = ledger.open("cache", "sort", 1, estimate).id
   expect ledger.remove("cache") fails :has_open_transfer("cache")
   expect ledger.remove("sort") fails :has_open_transfer("sort")
   _ = ledger.close(id)

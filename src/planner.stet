@@ -1,0 +1,135 @@
+// Decides on an interval's transfers, by matching the neediest consumers with the least needy.
+import ./appraisal { Offer, Side, appraise }
+import ./consumer { Consumer }
+import ./ledger { Account, Ledger, Transfer }
+import ./settings { Settings }
+
+// The transfers proposed in one interval, and each consumer's totals.
+pub data Plan {
+  transfers: List<Transfer> = [],
+  given: Map<Text, Size> = Map(),
+  received: Map<Text, Size> = Map(),
+}
+
+fn Plan.given_by(self, name: Str) -> Size { @given.get(name) else 0 }
+
+fn Plan.received_by(self, name: Str) -> Size { @received.get(name) else 0 }
+
+// Opens the transfers that are worth making among the consumers that have reported.
+pub fn propose(edit ledger: Ledger, consumers: Map<Text, Consumer>, settings: Settings) -> Plan {
+  claim ledger.has_allocations_of(old ledger)
+  claim every transfer in result.transfers {
+    is_justified(
+      transfer.donor,
+      transfer.receiver,
+      Offer { pages: transfer.pages, estimate: transfer.estimate },
+      consumers,
+      settings,
+    )
+  }
+
+  donors = least_needy_first(ledger, consumers)
+  receivers = neediest_first(ledger, consumers)
+  var plan = Plan {}
+  for receiver in receivers {
+    for donor in donors {
+      offer = offer_between(donor, receiver, ledger, consumers, plan, settings) else continue
+      plan.transfers.push(ledger.open(donor, receiver, offer.pages, offer.estimate))
+      plan.received[receiver] = plan.received_by(receiver) + offer.pages
+      if donor is some(name) { plan.given[name] = plan.given_by(name) + offer.pages }
+    }
+  }
+
+  plan
+}
+
+fn neediest_first(ledger: Ledger, consumers: Map<Text, Consumer>) -> List<Text> {
+  ranked = ledger.accounts.filter_map((name, account) => {
+    side = try as_receiver(account, try consumers.get(name))
+    (-side.curve.next_page_gain(side.size), name)
+  })
+
+  ranked.sorted_by(entry => entry.0).map(entry => entry.1)
+}
+
+// The unassigned pages, which are listed as none, go before anybody's own.
+fn least_needy_first(ledger: Ledger, consumers: Map<Text, Consumer>) -> List<Text?> {
+  ranked = ledger.accounts.filter_map((name, account) => {
+    side = try as_donor(account, try consumers.get(name))
+    (side.curve.last_page_loss(side.size), name)
+  })
+
+  var donors: List<Text?> = [none]
+  for (_, name) in ranked.sorted_by(entry => entry.0) { donors.push(name) }
+  donors
+}
+
+// Nobody knows yet how much of the open transfers will be carried out. So a gain is estimated from
+// the most pages that the receiver could end up with, and a loss from the fewest that the donor
+// could.
+fn as_receiver(account: Account, consumer: Consumer) -> Side? {
+  Side { curve: try consumer.curve, size: account.pages + account.incoming }
+}
+
+fn as_donor(account: Account, consumer: Consumer) -> Side? {
+  Side { curve: try consumer.curve, size: account.pages - account.outgoing }
+}
+
+// Returns the best transfer that the plan still has room for, if that's worth making. A consumer
+// only gives or only receives in one interval, and no more than its step.
+fn offer_between(
+  donor: Text?,
+  receiver: Text,
+  ledger: Ledger,
+  consumers: Map<Text, Consumer>,
+  plan: Plan,
+  settings: Settings,
+) -> Offer? {
+  claim if result is some(offer) {
+    ledger.can_open(donor, receiver, offer.pages)
+      and is_justified(donor, receiver, offer, consumers, settings)
+  }
+
+  claim if result is some(offer) {
+    plan.received_by(receiver) + offer.pages <= consumers[receiver].step
+      and if donor is some(name) { plan.given_by(name) + offer.pages <= consumers[name].step }
+  }
+
+  if donor == receiver or plan.given.has(receiver) { return none }
+  taker = try consumers.get(receiver)
+  to = try as_receiver(try ledger.accounts.get(receiver), taker)
+  wanted = taker.step - plan.received_by(receiver)
+  if wanted <= 0 { return none }
+
+  name = donor else return appraise(none, to, min(wanted, ledger.unassigned.spare()), settings)
+  if plan.received.has(name) { return none }
+  giver = try consumers.get(name)
+  account = try ledger.accounts.get(name)
+  offered = min(giver.step - plan.given_by(name), account.spare())
+  if offered <= 0 { return none }
+  appraise(try as_donor(account, giver), to, min(wanted, offered), settings)
+}
+
+// Whether an offer pays for itself, by estimates that are no more hopeful than the latest reports
+// of both sides. Each of those is a time for `probe` pages, so they're compared page for page.
+pub spec fn is_justified(
+  donor: Text?,
+  receiver: Text,
+  offer: Offer,
+  consumers: Map<Text, Consumer>,
+  settings: Settings,
+) -> Bool {
+  gain = offer.estimate.gain.micros()
+  loss = offer.estimate.loss.micros()
+  cost = offer.estimate.cost.micros()
+  offer.pages > 0
+    and gain > loss + cost
+    and loss >= 0
+    and cost == settings.cost_per_transfer.micros() + settings.cost_per_page.micros() * offer.pages
+    and (consumers.get(receiver)?.latest_report() is some(more)
+      and gain * more.probe <= more.saved.micros() * offer.pages)
+    and if donor is some(name) {
+      consumers.get(name)?.latest_report() is some(less)
+        and loss * less.probe >= less.lost.micros() * offer.pages
+    }
+}

@@ -1,0 +1,22 @@
+import tuner { Report, Transfer, Tuner }
+
+// Reports that every page is worth the same, in milliseconds.
+pub fn report_worth(edit memory: Tuner, name: Str, worth: Int) {
+  memory.report(name, Report { probe: 10, saved: worth * 10ms, lost: worth * 10ms })
+}
+
+pub fn describe(transfers: [Transfer]) -> Text {
+  transfers
+    .map(transfer => "{transfer.pages} {transfer.donor else "unassigned"}>{transfer.receiver}")
+    .join(", ")
+}
+
+// Plays one interval in which each consumer reports a flat worth, and describes what's proposed.
+pub fn interval(edit memory: Tuner, worths: [(Str, Int)]) -> Text {
+  for (name, worth) in worths { report_worth(edit memory, name, worth) }
+  describe(memory.propose())
+}
+
+pub fn confirm_all(edit memory: Tuner) {
+  for transfer in memory.open_transfers() { _ = memory.confirm(transfer.id, transfer.pages) }
+}
