@@ -85,7 +85,7 @@ pub fn Tuner.propose(edit self) -> List<Transfer> {
   claim every transfer in result { (old self).justifies(transfer) }
 
   plan = planner.propose(edit @ledger, @consumers, @settings)
-  for _, edit consumer in @consumers { consumer.end_interval() }
+  for name, edit consumer in @consumers { consumer.end_interval(plan.direction(name)) }
   plan.transfers
 }
 
@@ -160,6 +160,9 @@ pub fn Tuner.names(self) -> List<Text> { @ledger.accounts.keys() }
 pub fn Tuner.pages(self, name: Str) -> Size? { @ledger.accounts.get(name)?.pages }
 
 pub fn Tuner.minimum(self, name: Str) -> Size? { @ledger.accounts.get(name)?.minimum }
+
+// Returns the most pages that the next proposals may give to a consumer, or ask of it.
+pub fn Tuner.step(self, name: Str) -> StepSize? { @consumers.get(name)?.step.pages }
 
 // Returns a consumer's benefit curve, or none if it hasn't reported in this interval.
 pub fn Tuner.curve(self, name: Str) -> Curve? { (try @consumers.get(name)).curve }

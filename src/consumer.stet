@@ -1,16 +1,19 @@
 // What the tuner remembers about one consumer from one interval to the next.
 import ./curve { Curve, Report, Sample }
 import ./settings { StepSize }
+import ./step { Direction, Step }
 
 pub type Consumer {
   earlier: List<Sample> = [],
   // These two are none until the consumer reports in this interval.
   latest: Sample? = none,
   pub readonly curve: Curve? = none,
-  pub readonly step: StepSize,
+  pub readonly step: Step,
 }
 
-pub fn Consumer.new(step: StepSize) -> Consumer { Consumer { step } }
+pub fn Consumer.new(largest_step: StepSize) -> Consumer {
+  Consumer { step: Step.new(largest_step) }
+}
 
 // Takes this interval's report, in place of any that it already had.
 pub fn Consumer.report(edit self, sample: Sample) {
@@ -18,7 +21,8 @@ pub fn Consumer.report(edit self, sample: Sample) {
   @curve = curve.fit(sample, @earlier)
 }
 
-pub fn Consumer.end_interval(edit self) {
+pub fn Consumer.end_interval(edit self, direction: Direction?) {
+  @step.end_interval(direction)
   if @latest.take() is some(sample) { @earlier.push(sample) }
   @curve = none
   @earlier.retain(sample => sample.age + 1 < curve.window)

@@ -3,6 +3,7 @@ import ./appraisal { Offer, Side, appraise }
 import ./consumer { Consumer }
 import ./ledger { Account, Ledger, Transfer }
 import ./settings { Settings }
+import ./step { Direction }
 
 // The transfers proposed in one interval, and each consumer's totals.
 pub data Plan {
@@ -14,6 +15,10 @@ pub data Plan {
 fn Plan.given_by(self, name: Str) -> Size { @given.get(name) else 0 }
 
 fn Plan.received_by(self, name: Str) -> Size { @received.get(name) else 0 }
+
+pub fn Plan.direction(self, name: Str) -> Direction? {
+  if @received.has(name) { :growing } else if @given.has(name) { :shrinking } else { none }
+}
 
 // Opens the transfers that are worth making among the consumers that have reported.
 pub fn propose(edit ledger: Ledger, consumers: Map<Text, Consumer>, settings: Settings) -> Plan {
@@ -91,21 +96,23 @@ fn offer_between(
   }
 
   claim if result is some(offer) {
-    plan.received_by(receiver) + offer.pages <= consumers[receiver].step
-      and if donor is some(name) { plan.given_by(name) + offer.pages <= consumers[name].step }
+    plan.received_by(receiver) + offer.pages <= consumers[receiver].step.pages
+      and if donor is some(name) {
+        plan.given_by(name) + offer.pages <= consumers[name].step.pages
+      }
   }
 
   if donor == receiver or plan.given.has(receiver) { return none }
   taker = try consumers.get(receiver)
   to = try as_receiver(try ledger.accounts.get(receiver), taker)
-  wanted = taker.step - plan.received_by(receiver)
+  wanted = taker.step.pages - plan.received_by(receiver)
   if wanted <= 0 { return none }
 
   name = donor else return appraise(none, to, min(wanted, ledger.unassigned.spare()), settings)
   if plan.received.has(name) { return none }
   giver = try consumers.get(name)
   account = try ledger.accounts.get(name)
-  offered = min(giver.step - plan.given_by(name), account.spare())
+  offered = min(giver.step.pages - plan.given_by(name), account.spare())
   if offered <= 0 { return none }
   appraise(try as_donor(account, giver), to, min(wanted, offered), settings)
 }

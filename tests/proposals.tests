@@ -80,3 +80,33 @@ test "the step is a twentieth of the total by default, and at least a page" {
   var memory = with_consumers(total, [("a", 0, 0)], Settings {})
   expect interval(edit memory, [("a", 1)]) == expected
 }
+
+test "two consumers that keep trading places move less each time, and others aren't slowed" {
+  var memory = with_consumers(300, [("a", 100, 0), ("b", 100, 0), ("c", 100, 0)])
+  for round, step in [50, 50, 25, 12, 6, 3, 1, 1] {
+    expect memory.step("a") == step and memory.step("b") == step and memory.step("c") == 50
+    (donor, receiver) = if round % 2 == 0 { ("a", "b") } else { ("b", "a") }
+    _ = interval(edit memory, [(donor, 0), (receiver, 100)])
+    expect memory.open_transfers() is [transfer]
+      and transfer.receiver == receiver
+      and transfer.pages <= step
+    confirm_all(edit memory)
+  }
+}
+
+test "a step that's too small to pay for a transfer grows until it does" {
+  settings = Settings { max_step: 50, cost_per_transfer: 400ms }
+  var memory = with_consumers(200, [("a", 100, 0), ("b", 100, 0)], settings)
+  expect interval(edit memory, [("a", 0), ("b", 10)]) == "50 a>b"
+  confirm_all(edit memory)
+
+  // The old reports are left to expire, so that the curves are flat and only the step limits a
+  // move.
+  for _ in 0..8 { _ = memory.propose() }
+  expect interval(edit memory, [("a", 10), ("b", 0)]) == "50 b>a"
+  confirm_all(edit memory)
+
+  // Steps of 25 and then 38 pages save only 250 and 380 ms.
+  for _ in 0..6 { expect interval(edit memory, [("a", 10), ("b", 0)]) == "" }
+  expect interval(edit memory, [("a", 10), ("b", 0)]) == "50 b>a"
+}
