@@ -133,7 +133,8 @@ pub fn Tuner.confirm(edit self, id: TransferId, released: Int) -> Size fails Ref
   @ledger.confirm(id, released)
 }
 
-// Ends a transfer whose donor won't release any more. The donor keeps the rest.
+// Ends a transfer whose donor won't release any more. The donor keeps the rest, and isn't asked
+// again for three intervals.
 pub fn Tuner.close(edit self, id: TransferId) fails Refusal {
   claim succeeds == ((old self).transfer(id) is not none)
   claim if succeeds { @transfer(id) is none } else { identical(self, old self) }
@@ -143,7 +144,7 @@ pub fn Tuner.close(edit self, id: TransferId) fails Refusal {
 
   claim @has_allocations_of(old self)
 
-  _ = @ledger.close(id)
+  if @ledger.close(id).donor is some(name) { @consumers[name].stopped_short() }
 }
 
 pub fn Tuner.total(self) -> Size { @ledger.total }

@@ -3,12 +3,18 @@ import ./curve { Curve, Report, Sample }
 import ./settings { StepSize }
 import ./step { Direction, Step }
 
+// A donor that stops short may be unable to give more, whatever its reports say. If it were asked
+// again at once, it could take up a receiver's whole step in every interval, and starve it. So it's
+// passed over for this many intervals.
+const rest_intervals = 3
+
 pub type Consumer {
   earlier: List<Sample> = [],
   // These two are none until the consumer reports in this interval.
   latest: Sample? = none,
   pub readonly curve: Curve? = none,
   pub readonly step: Step,
+  rest: Size = 0,
 }
 
 pub fn Consumer.new(largest_step: StepSize) -> Consumer {
@@ -21,8 +27,13 @@ pub fn Consumer.report(edit self, sample: Sample) {
   @curve = curve.fit(sample, @earlier)
 }
 
+pub fn Consumer.stopped_short(edit self) { @rest = rest_intervals }
+
+pub fn Consumer.is_resting(self) -> Bool { @rest > 0 }
+
 pub fn Consumer.end_interval(edit self, direction: Direction?) {
   @step.end_interval(direction)
+  if @rest > 0 { @rest -= 1 }
   if @latest.take() is some(sample) { @earlier.push(sample) }
   @curve = none
   @earlier.retain(sample => sample.age + 1 < curve.window)

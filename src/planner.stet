@@ -57,10 +57,13 @@ fn neediest_first(ledger: Ledger, consumers: Map<Text, Consumer>) -> List<Text> 
   ranked.sorted_by(entry => entry.0).map(entry => entry.1)
 }
 
-// The unassigned pages, which are listed as none, go before anybody's own.
+// Lists those who may be asked for pages. The unassigned pages, which are listed as none, go before
+// anybody's own. A donor that's still working on an earlier request isn't given another.
 fn least_needy_first(ledger: Ledger, consumers: Map<Text, Consumer>) -> List<Text?> {
   ranked = ledger.accounts.filter_map((name, account) => {
-    side = try as_donor(account, try consumers.get(name))
+    consumer = try consumers.get(name)
+    if account.outgoing > 0 or consumer.is_resting() { return none }
+    side = try as_donor(account, consumer)
     (side.curve.last_page_loss(side.size), name)
   })
 

@@ -1,4 +1,15 @@
-import tuner { Report, Transfer, Tuner }
+import tuner { Report, Settings, Transfer, Tuner }
+
+// Each consumer is a name, its pages and its minimum.
+pub fn with_consumers(
+  total: Size,
+  consumers: [(Str, Int, Int)],
+  settings: Settings = Settings { max_step: 50 },
+) -> Tuner {
+  var memory = Tuner.new(total, settings)
+  for (name, pages, minimum) in consumers { memory.add(name, pages, minimum) }
+  memory
+}
 
 // Reports that every page is worth the same, in milliseconds.
 pub fn report_worth(edit memory: Tuner, name: Str, worth: Int) {

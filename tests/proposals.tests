@@ -1,15 +1,5 @@
 import tuner { Estimate, Settings, Tuner }
-import ./helpers { confirm_all, interval, report_worth }
-
-fn with_consumers(
-  total: Size,
-  consumers: [(Str, Int, Int)],
-  settings: Settings = Settings { max_step: 50 },
-) -> Tuner {
-  var memory = Tuner.new(total, settings)
-  for (name, pages, minimum) in consumers { memory.add(name, pages, minimum) }
-  memory
-}
+import ./helpers { confirm_all, interval, report_worth, with_consumers }
 
 test "pages go from the less needy to the needier, once they're confirmed" {
   var memory = with_consumers(200, [("a", 100, 0), ("b", 100, 0)])
