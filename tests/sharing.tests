@@ -1,0 +1,77 @@
+// An application whose tasks share one tuner, and whose donors free their pages in the background.
+import sim
+import tasks
+import tuner { Transfer, Tuner }
+import ./helpers { report_worth, with_consumers }
+
+// `in_use` is the memory that each consumer really holds.
+shared type App { memory: Tuner, in_use: Map<Text, Int> }
+
+shared port Memory = App { play_interval, free, confirm, close, fits, is_settled }
+
+fn App.play_interval(edit self, neediest: Str) -> List<Transfer> {
+  for name in @memory.names() {
+    report_worth(edit @memory, name, if name == neediest { 9 } else { 1 }) catch e { panic("{e}") }
+  }
+
+  @memory.propose()
+}
+
+fn App.free(edit self, transfer: Transfer, pages: Int) {
+  if transfer.donor is some(name) { @in_use[name] -= pages }
+}
+
+// The receiver takes up its new pages at once.
+fn App.confirm(edit self, transfer: Transfer, released: Int) {
+  @in_use[transfer.receiver] += @memory.confirm(transfer.id, released) catch e {
+    if e is :not_open { 0 } else { panic("{e}") }
+  }
+}
+
+fn App.close(edit self, transfer: Transfer) {
+  @memory.close(transfer.id) catch e { expect e is :not_open }
+}
+
+fn App.fits(self) -> Bool {
+  @in_use.values().sum() <= 300
+    and @in_use.all((name, pages) => 60 <= pages <= (@memory.pages(name) else 0))
+}
+
+fn App.is_settled(self) -> Bool {
+  @memory.open_transfers() == [] and @in_use.all((name, pages) => @memory.pages(name) == pages)
+}
+
+// Frees some of the pages, a few at a time. Each confirmation is sent twice, at different speeds.
+fn release(transfer: Transfer) {
+  willing = Sim.below(transfer.pages + 1)
+  var released = 0
+  while released < willing {
+    pages = min(willing - released, 15)
+    Memory.free(transfer, pages)
+    released += pages
+    _ = tasks.map([1, 2], _ => {
+      _ = tasks.sleep(Sim.below(3) * 1s)
+      Memory.confirm(transfer, released)
+      expect Memory.fits()
+    })
+  }
+
+  Memory.close(transfer)
+}
+
+test "real memory never exceeds the total while donors release at the same time" {
+  memory = with_consumers(300, [("a", 90, 60), ("b", 90, 60), ("c", 90, 60)])
+  with Memory = App { memory, in_use: Map.of(memory.names(), name => (name, 90)) } {
+    simulate(() => {
+      _ = tasks.map(
+        [(0, "a"), (1, "a"), (2, "b"), (3, "c"), (4, "b"), (5, "a")],
+        ((second, neediest)) => {
+          _ = tasks.sleep(second * 1s)
+          _ = tasks.map(Memory.play_interval(neediest), release)
+        },
+      )
+    })
+
+    expect Memory.fits() and Memory.is_settled()
+  }
+}
