@@ -27,6 +27,21 @@ pub type TransferId = ledger.TransferId
 
 pub type Tuner { settings: Settings, ledger: Ledger, consumers: Map<Text, Consumer> = Map() }
   claim every name: Text { @consumers.has(name) == @ledger.accounts.has(name) }
+  // The total is fixed, and so is a consumer's minimum.
+  claim every pub method { @total() == (old self).total() }
+  claim every pub method {
+    every name: Text {
+      if @minimum(name) is some(now) and (old self).minimum(name) is some(before) { now == before }
+    }
+  }
+  // Each part of the state is changed only by the calls that are meant to change it.
+  claim every pub method except [add, remove, confirm] { @has_allocations_of(old self) }
+  claim every pub method except [propose, confirm, close] {
+    every id: TransferId { @transfer(id) == (old self).transfer(id) }
+  }
+  claim every pub method except [report, propose, remove] {
+    every name: Text { @latest_report(name) == (old self).latest_report(name) }
+  }
 
 // Returns a tuner whose pages are all unassigned.
 pub fn Tuner.new(total: Size, settings: Settings = Settings {}) -> Tuner {
@@ -71,8 +86,6 @@ pub fn Tuner.report(edit self, name: Str, report: Report) fails Refusal {
     other == name or @latest_report(other) == (old self).latest_report(other)
   }
 
-  claim @has_allocations_of(old self)
-
   size = @pages(name) else fail :no_such_consumer(name)
   if not report.is_valid() { fail :invalid_report }
   @consumers[name].report(Sample { report, size })
@@ -81,8 +94,11 @@ pub fn Tuner.report(edit self, name: Str, report: Report) fails Refusal {
 // Ends the interval, and returns the transfers that its reports call for. No page moves until it's
 // confirmed. A consumer that didn't report neither gives nor receives.
 pub fn Tuner.propose(edit self) -> List<Transfer> {
-  claim @has_allocations_of(old self)
-  claim every transfer in result { (old self).justifies(transfer) }
+  claim (old self).justifies(result)
+  claim every name: Text { @latest_report(name) is none }
+
+  // The transfers that it returns are the ones that it opens, and earlier ones are left alone.
+  claim @has_opened(result, old self)
 
   plan = planner.propose(edit @ledger, @consumers, @settings)
   for name, edit consumer in @consumers { consumer.end_interval(plan.direction(name)) }
@@ -142,8 +158,6 @@ pub fn Tuner.close(edit self, id: TransferId) fails Refusal {
     other == id or @transfer(other) == (old self).transfer(other)
   }
 
-  claim @has_allocations_of(old self)
-
   if @ledger.close(id).donor is some(name) { @consumers[name].stopped_short() }
 }
 
@@ -182,9 +196,12 @@ pub spec fn Tuner.has_allocations_of(self, other: Tuner) -> Bool {
   @ledger.has_allocations_of(other.ledger)
 }
 
-pub spec fn Tuner.justifies(self, transfer: Transfer) -> Bool {
-  offer = appraisal.Offer { pages: transfer.pages, estimate: transfer.estimate }
-  planner.is_justified(transfer.donor, transfer.receiver, offer, @consumers, @settings)
+pub spec fn Tuner.has_opened(self, opened: [Transfer], before: Tuner) -> Bool {
+  @ledger.has_opened(opened, before.ledger)
+}
+
+pub spec fn Tuner.justifies(self, transfers: [Transfer]) -> Bool {
+  planner.are_justified(transfers, @consumers, @settings)
 }
 
 pub spec fn Tuner.latest_report(self, name: Str) -> Report? { @curve(name)?.latest }

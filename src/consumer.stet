@@ -32,6 +32,8 @@ pub fn Consumer.stopped_short(edit self) { @rest = rest_intervals }
 pub fn Consumer.is_resting(self) -> Bool { @rest > 0 }
 
 pub fn Consumer.end_interval(edit self, direction: Direction?) {
+  claim @curve is none
+
   @step.end_interval(direction)
   if @rest > 0 { @rest -= 1 }
   if @latest.take() is some(sample) { @earlier.push(sample) }

@@ -93,6 +93,12 @@ pub fn Ledger.open(
 ) -> Transfer {
   proved require @can_open(donor, receiver, pages)
 
+  claim @has_allocations_of(old self)
+  claim @transfers.get(result.id) == result and not (old @transfers).has(result.id)
+  claim every id: TransferId {
+    id == result.id or @transfers.get(id) == (old @transfers).get(id)
+  }
+
   transfer = Transfer { id: TransferId(@next_id), donor, receiver, pages, estimate }
   @next_id += 1
   @transfers[transfer.id] = transfer
@@ -150,4 +156,13 @@ pub spec fn Ledger.has_allocations_of(self, other: Ledger) -> Bool {
     @accounts.get(name)?.pages == other.accounts.get(name)?.pages
       and @accounts.get(name)?.minimum == other.accounts.get(name)?.minimum
   }
+}
+
+// Whether the open transfers are those of `before`, unchanged, and these new ones.
+pub spec fn Ledger.has_opened(self, opened: [Transfer], before: Ledger) -> Bool {
+  (every transfer in opened {
+    @transfers.get(transfer.id) == transfer and not before.transfers.has(transfer.id)
+  })
+    and (every id, transfer in before.transfers { @transfers.get(id) == transfer })
+    and @transfers.size == before.transfers.size + opened.size
 }

@@ -23,21 +23,20 @@ pub fn Plan.direction(self, name: Str) -> Direction? {
 // Opens the transfers that are worth making among the consumers that have reported.
 pub fn propose(edit ledger: Ledger, consumers: Map<Text, Consumer>, settings: Settings) -> Plan {
   claim ledger.has_allocations_of(old ledger)
-  claim every transfer in result.transfers {
-    is_justified(
-      transfer.donor,
-      transfer.receiver,
-      Offer { pages: transfer.pages, estimate: transfer.estimate },
-      consumers,
-      settings,
-    )
-  }
+  claim are_justified(result.transfers, consumers, settings)
+  claim ledger.has_opened(result.transfers, old ledger)
 
   donors = least_needy_first(ledger, consumers)
   receivers = neediest_first(ledger, consumers)
   var plan = Plan {}
   for receiver in receivers {
+    invariant ledger.has_opened(plan.transfers, old ledger)
+    invariant are_justified(plan.transfers, consumers, settings)
+
     for donor in donors {
+      invariant ledger.has_opened(plan.transfers, old ledger)
+      invariant are_justified(plan.transfers, consumers, settings)
+
       offer = offer_between(donor, receiver, ledger, consumers, plan, settings) else continue
       plan.transfers.push(ledger.open(donor, receiver, offer.pages, offer.estimate))
       plan.received[receiver] = plan.received_by(receiver) + offer.pages
@@ -120,15 +119,28 @@ fn offer_between(
   appraise(try as_donor(account, giver), to, min(wanted, offered), settings)
 }
 
+pub spec fn are_justified(
+  transfers: [Transfer],
+  consumers: Map<Text, Consumer>,
+  settings: Settings,
+) -> Bool {
+  every transfer in transfers {
+    offer = Offer { pages: transfer.pages, estimate: transfer.estimate }
+    is_justified(transfer.donor, transfer.receiver, offer, consumers, settings)
+  }
+}
+
 // Whether an offer pays for itself, by estimates that are no more hopeful than the latest reports
 // of both sides. Each of those is a time for `probe` pages, so they're compared page for page.
-pub spec fn is_justified(
+spec fn is_justified(
   donor: Text?,
   receiver: Text,
   offer: Offer,
   consumers: Map<Text, Consumer>,
   settings: Settings,
 ) -> Bool {
+  opaque
+
   gain = offer.estimate.gain.micros()
   loss = offer.estimate.loss.micros()
   cost = offer.estimate.cost.micros()
