@@ -17,3 +17,24 @@
 5. No transfer is proposed that the two consumers' own latest reports say isn't worth it.
 6. A consumer whose transfers keep reversing moves in smaller and smaller steps.
 7. A call that's refused changes nothing.
+
+## Other rules
+- A consumer that doesn't report in an interval neither gives nor receives in it.
+- A second report in one interval replaces the first.
+- A report needs a probe of at least one page, and times that aren't negative. If the probe is larger
+  than the consumer, `lost` is the loss of all that it has.
+- A report's weight in the fit is multiplied by 0.6 in each interval. Reports that rise with the size
+  are fitted by a flat line.
+- Estimates are whole microseconds, and stop at the longest Duration.
+- A tie moves nothing, so unassigned pages stay unassigned until somebody would gain from them.
+- In one interval, a consumer either gives or receives.
+- A reversal is counted when it's proposed, and halves the step for the next interval, down to one
+  page. After four intervals without one, the step grows by half in each interval, up to `max_step`.
+- A donor with an open transfer isn't asked for more. Its receiver may still get pages from others.
+- A gain is estimated as if the receiver's open transfers had all arrived, and a loss as if the donor's
+  had not.
+- A donor whose transfer is closed early isn't asked again for three intervals.
+- A confirmation is refused if it's for more than was asked, or if its transfer has ended, even when
+  it repeats the one that ended it.
+- A new consumer's pages have to be available already. One that joins a full tuner starts with no
+  pages and no minimum, and earns pages by its reports.

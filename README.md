@@ -1,3 +1,90 @@
 # tuner
-A Stet package that moves a fixed allowance of memory among competing consumers, according to how much
-each reports that it would gain from more or lose from less.
+A Stet package that moves a fixed allowance of memory among competing consumers, such as caches, sort
+buffers and pools. In each interval they report the time that they'd have saved with a little more and
+lost with a little less. The tuner fits a benefit curve to each, and proposes transfers from the least
+needy to the neediest. It only keeps the books: it allocates nothing for you, and reads no clock.
+
+Add it to your project with `stet add PATH/TO/tuner local/tuner`, and then:
+
+```stet
+import local/tuner { Report, Settings, Tuner }
+
+fn main() {
+  var memory = Tuner.new(1000, Settings { cost_per_page: 10us })
+  memory.add("cache", 500, minimum: 100)
+  memory.add("sort", 500, minimum: 100)
+
+  // In each interval, every consumer says what 20 pages more or fewer would have meant.
+  memory.report("cache", Report { probe: 20, saved: 80ms, lost: 84ms })
+  memory.report("sort", Report { probe: 20, saved: 5ms, lost: 6ms })
+
+  for transfer in memory.propose() {
+    // Have the donor free up to transfer.pages, and only then confirm. Here it manages 30 of 50.
+    freed = 30
+    granted = memory.confirm(transfer.id, freed)
+    Console.print("{transfer.receiver} may grow by {granted} pages")
+
+    // If the donor may free more later, leave the transfer open instead.
+    if freed < transfer.pages { memory.close(transfer.id) }
+  }
+}
+```
+
+That prints `cache may grow by 30 pages`. For a day and a night in a small database, with a slow donor,
+build the demo with `stet build demo/main.stet -o tmp/demo`, and run `tmp/demo`.
+
+## Calls
+| Call | What it does |
+|-|-|
+| `Tuner.new(total, settings)` | Starts with every page unassigned. A page is any unit that you like. |
+| `add(name, pages, minimum)` | Adds a consumer, out of the unassigned pages. |
+| `remove(name)` | Makes its pages unassigned again. Close its open transfers first. |
+| `report(name, report)` | Takes what it measured in this interval, at the size that it has now. |
+| `propose()` | Ends the interval, and returns new transfers, each with its estimated gain, loss and cost. |
+| `confirm(id, released)` | Takes the donor's **running total** for a transfer, and returns how many more pages the receiver now has. The transfer ends when all of it is confirmed. |
+| `close(id)` | Ends a transfer early. The donor keeps the rest. A transfer never expires by itself. |
+| `pages(name)`, `minimum(name)`, `step(name)`, `curve(name)`, `names()` | Describe the consumers. |
+| `total()`, `unassigned()`, `available()` | Count pages. The available ones are unassigned, and not on offer to anyone. |
+| `transfer(id)`, `open_transfers()` | Describe the open transfers. |
+
+A transfer whose `donor` is none offers unassigned pages. Confirm it like any other. A call that can't
+be honored fails with a `Refusal`. To use a tuner from several tasks, keep it in a shared type, as
+tests/sharing.tests does.
+
+| Setting | Default | Meaning |
+|-|-|-|
+| `cost_per_transfer`, `cost_per_page` | 0s | The cost of moving. A transfer has to repay it in one interval. Raise it to move less on noise. |
+| `max_step` | a twentieth of the total | The most pages proposed to or from one consumer in an interval. |
+
+## How it decides
+- **The curve.** A line is fitted to the worth of a page at each size reported in the last eight
+  intervals, with recent reports counting for more. The benefit is the area under it.
+- **The transfers.** The neediest consumer takes unassigned pages first, and then those of the least
+  needy, until the next page wouldn't pay for itself, or a step or a minimum stops it.
+- **The step.** It's halved when a consumer turns from giving to receiving or back, and grows again
+  when things are calm.
+
+Give all consumers the same interval, and keep each probe small, since the tuner settles anywhere
+within about a probe of the best size. It assumes diminishing returns, so it won't find a gain that
+only begins beyond the probe. Proposing takes time in the square of the number of consumers: about
+60 ms for a thousand.
+
+## What's proved
+- The allocations and the unassigned pages always add up to the total, which never changes.
+- Nobody is below their minimum, or would be if every open transfer were carried out.
+- Apart from adding or removing a consumer, only `confirm` changes an allocation. It moves just the
+  newly released pages, from that donor to that receiver, so repeated or reordered confirmations move
+  no page twice.
+- Each proposal's estimated gain exceeds its estimated loss plus the cost of moving. Page for page,
+  that gain is no more than the receiver reported in this interval, and that loss is no less than the
+  donor did.
+- A call is refused exactly when its arguments don't fit the tuner's state, and then changes nothing.
+- No index or arithmetic can panic. One bound, on the pages on their way to a receiver, is checked on
+  every transfer instead.
+
+## What's only tested
+- That worthwhile transfers are proposed at all, and in order of need. Simulated consumers come within
+  0.1% of the least possible time in 20 intervals, and stay within 1% when reports are off by up to 30%.
+- The fit of the curve, and the size of each transfer.
+- That a reversal in the proposals halves the step, and that an interval's transfers keep within it.
+- That slow or unwilling donors don't starve a receiver, and that tasks can share a tuner.
