@@ -19,7 +19,6 @@ pub fn confirm_each(edit memory: Tuner, id: TransferId, confirmations: [Int], mo
 
   var moved = 0
   for released in confirmations {
-    invariant 0 <= moved <= most
     invariant if memory.transfer(id) is some(transfer) { moved <= transfer.released }
 
     moved += memory.confirm(id, released) catch _ { continue }

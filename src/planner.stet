@@ -30,10 +30,12 @@ pub fn propose(edit ledger: Ledger, consumers: Map<Text, Consumer>, settings: Se
   receivers = neediest_first(ledger, consumers)
   var plan = Plan {}
   for receiver in receivers {
+    // The plan so far is always one that could be returned.
     invariant ledger.has_opened(plan.transfers, old ledger)
     invariant are_justified(plan.transfers, consumers, settings)
 
     for donor in donors {
+      // That holds after each transfer too.
       invariant ledger.has_opened(plan.transfers, old ledger)
       invariant are_justified(plan.transfers, consumers, settings)
 
