@@ -1,4 +1,4 @@
-import tuner { Estimate, Settings, Tuner }
+import tuner { Estimate, Report, Settings, Tuner }
 import ./helpers { confirm_all, interval, report_worth, with_consumers }
 
 test "pages go from the less needy to the needier, once they're confirmed" {
@@ -99,4 +99,13 @@ test "a step that's too small to pay for a transfer grows until it does" {
   // Steps of 25 and then 38 pages save only 250 and 380 ms.
   for _ in 0..6 { expect interval(edit memory, [("a", 10), ("b", 0)]) == "" }
   expect interval(edit memory, [("a", 10), ("b", 0)]) == "50 b>a"
+}
+
+test "a donor's second transfer in an interval is priced after its first" {
+  var memory = with_consumers(630, [("a", 400, 0), ("b", 100, 0), ("c", 100, 0)])
+
+  // The nth page that a gives up is worth 200 + n microseconds.
+  memory.report("a", Report { probe: 10, saved: 1950us, lost: 2050us })
+  expect interval(edit memory, [("b", 1), ("c", 2)]) == "30 unassigned>c, 20 a>c, 30 a>b"
+  expect memory.open_transfers().map(transfer => transfer.estimate.loss) == [0s, 4200us, 7050us]
 }
