@@ -78,9 +78,10 @@ only begins beyond the probe. Proposing takes time in the square of the number o
 - Each proposal's estimated gain exceeds its estimated loss plus the cost of moving. Page for page,
   that gain is no more than the receiver reported in this interval, and that loss is no less than the
   donor did.
-- A call is refused exactly when its arguments don't fit the tuner's state, and then changes nothing.
-- No index or arithmetic can panic. One bound, on the pages on their way to a receiver, is checked on
-  every transfer instead.
+- Valid calls to `add`, `remove`, `report`, `confirm` and `close` are never refused, and a refused one
+  changes nothing.
+- No lookup or arithmetic can panic, with three exceptions that are checked at run time and that no
+  real run should reach: the count of transfers, a report's age, and the pages due to one receiver.
 
 ## What's only tested
 - That worthwhile transfers are proposed at all, and in order of need. Simulated consumers come within
