@@ -1,5 +1,5 @@
 // The package's rules as a user sees them, through a Tuner's own methods.
-import ./tuner { TransferId, Tuner }
+import ./tuner { Refusal, Report, Transfer, TransferId, Tuner }
 
 pub proof fn pages_add_up(memory: Tuner) {
   claim memory.names().sum(name => memory.pages(name) else 0) + memory.unassigned()
@@ -25,4 +25,19 @@ pub fn confirm_each(edit memory: Tuner, id: TransferId, confirmations: [Int], mo
   }
 
   moved
+}
+
+// A consumer is never asked for all of its pages to save less time than it just said it would lose.
+pub fn report_and_propose(edit memory: Tuner, name: Text, report: Report) -> List<Transfer>
+    fails Refusal {
+  claim if succeeds {
+    every transfer in result {
+      if transfer.donor == name and transfer.pages == (old memory).pages(name) {
+        transfer.estimate.gain > report.lost + transfer.estimate.cost
+      }
+    }
+  }
+
+  memory.report(name, report)
+  memory.propose()
 }

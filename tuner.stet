@@ -40,7 +40,7 @@ pub type Tuner { settings: Settings, ledger: Ledger, consumers: Map<Text, Consum
     every id: TransferId { @transfer(id) == (old self).transfer(id) }
   }
   claim every pub method except [report, propose, remove] {
-    every name: Text { @latest_report(name) == (old self).latest_report(name) }
+    every name: Text { @has_report_of(old self, name) }
   }
 
 // Returns a tuner whose pages are all unassigned.
@@ -82,9 +82,8 @@ pub fn Tuner.report(edit self, name: Str, report: Report) fails Refusal {
       and report.saved >= 0s
       and report.lost >= 0s)
   claim if succeeds { @latest_report(name) == report } else { identical(self, old self) }
-  claim every other: Text {
-    other == name or @latest_report(other) == (old self).latest_report(other)
-  }
+  claim if succeeds { @curve(name)?.reported_size == @pages(name) }
+  claim every other: Text { other == name or @has_report_of(old self, other) }
 
   size = @pages(name) else fail :no_such_consumer(name)
   if not report.is_valid() { fail :invalid_report }
@@ -205,6 +204,11 @@ pub spec fn Tuner.justifies(self, transfers: [Transfer]) -> Bool {
 }
 
 pub spec fn Tuner.latest_report(self, name: Str) -> Report? { @curve(name)?.latest }
+
+pub spec fn Tuner.has_report_of(self, other: Tuner, name: Str) -> Bool {
+  @latest_report(name) == other.latest_report(name)
+    and @curve(name)?.reported_size == other.curve(name)?.reported_size
+}
 
 pub spec fn Tuner.is_in_transfer(self, name: Str) -> Bool {
   any _, transfer in @ledger.transfers { transfer.donor == name or transfer.receiver == name }

@@ -43,3 +43,5 @@ pub fn Consumer.end_interval(edit self, direction: Direction?) {
 }
 
 pub spec fn Consumer.latest_report(self) -> Report? { @curve?.latest }
+
+pub spec fn Consumer.reported_size(self) -> Size? { @curve?.reported_size }

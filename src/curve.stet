@@ -22,14 +22,19 @@ pub data Sample { report: Report, size: Size, age: Size = 0 } where report.is_va
 // changes that by `slope`, which is never positive.
 type Line { center: F64, level: F64, slope: F64 }
 
-pub type Curve { line: Line, pub readonly latest: Report } where latest.is_valid()
+pub type Curve {
+  line: Line,
+  pub readonly latest: Report,
+  pub readonly reported_size: Size,  // The pages that the consumer had when it made that report.
+} where latest.is_valid()
 
 pub fn fit(latest: Sample, earlier: [Sample]) -> Curve {
-  claim result.latest == latest.report
+  claim result.latest == latest.report and result.reported_size == latest.size
 
   Curve {
     line: Line.fit(latest.points() + earlier.flat_map(sample => sample.points())),
     latest: latest.report,
+    reported_size: latest.size,
   }
 }
 
@@ -46,6 +51,11 @@ pub fn Curve.gain(self, size: Int, pages: Size) -> Duration {
 pub fn Curve.loss(self, size: Int, pages: Size) -> Duration {
   claim result >= 0s
   claim result == longest or result.micros() * @latest.probe >= @latest.lost.micros() * pages
+
+  // Nobody can have lost more pages than they had.
+  claim if @reported_size > 0 {
+    result == longest or result.micros() * @reported_size >= @latest.lost.micros() * pages
+  }
 
   fitted = @line.area(F64(size) - F64(pages), F64(pages)).round().to_int_clamped(low: 0)
   reported = (i128(@latest.lost.micros()) * pages + @latest.probe - 1) / @latest.probe

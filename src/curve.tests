@@ -52,6 +52,11 @@ test "a consumer that's smaller than its probe reports the loss of all that it h
   expect fit(sample(0, 100, 5ms, 0s), []).gain(0, 100) == 5ms
 }
 
+test "a loss that's reported with no pages is spread over the probe" {
+  curve = fit(sample(0, 100, 0s, 5ms), [])
+  expect curve.loss(10, 10) == 500us and curve.last_page_loss(10) == 50.0
+}
+
 test "an estimate too long for a Duration is the longest one" {
   curve = fit(sample(1 << 56, 1, longest, longest), [])
   expect curve.gain(0, 1 << 56) == longest and curve.loss(1 << 56, 1 << 56) == longest
@@ -75,6 +80,19 @@ test "any reports give a finite curve with diminishing returns" (
   expect curve.next_page_gain(min(a, b)) >= curve.next_page_gain(max(a, b))
   expect curve.last_page_loss(min(a, b)) >= curve.last_page_loss(max(a, b))
   expect curve.last_page_loss(a) >= curve.next_page_gain(a)
+}
+
+// This is the price that sizes a transfer and orders the donors.
+test "no page is priced below its share of the latest loss" (
+  latest: Reading,
+  earlier: List<Reading>,
+  at: Size,
+) {
+  curve = fit(latest.sample(0), earlier.map(reading => reading.sample(reading.age)))
+  expect curve.last_page_loss(at) >= F64(latest.lost) / F64(curve.latest.probe)
+  if latest.size > 0 {
+    expect curve.last_page_loss(at) >= F64(latest.lost) / F64(latest.size)
+  }
 }
 
 test "the area under a line is the sum of its pages" (level: u8, fall: u8, start: u8, pages: u8) {

@@ -133,7 +133,8 @@ pub spec fn are_justified(
 }
 
 // Whether an offer pays for itself, by estimates that are no more hopeful than the latest reports
-// of both sides. Each of those is a time for `probe` pages, so they're compared page for page.
+// of both sides. They're compared page for page. A reported time is for no more than `probe` pages,
+// and a reported loss is for no more pages than the donor had.
 spec fn is_justified(
   donor: Text?,
   receiver: Text,
@@ -155,5 +156,7 @@ spec fn is_justified(
     and if donor is some(name) {
       consumers.get(name)?.latest_report() is some(less)
         and loss * less.probe >= less.lost.micros() * offer.pages
+        and consumers.get(name)?.reported_size() is some(had)
+        and if had > 0 { loss * had >= less.lost.micros() * offer.pages }
     }
 }

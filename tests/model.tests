@@ -84,15 +84,17 @@ fn play_interval(edit memory: Tuner, readings: [Reading?], settings: Settings) -
   transfers = memory.propose()
   for transfer in transfers {
     more = reports[transfer.receiver]
-    less = if transfer.donor is some(name) {
-      reports[name]
+    (lost, lost_pages) = if transfer.donor is some(name) {
+      // A consumer that's smaller than its probe reports the loss of all that it has.
+      had = memory.pages(name) else panic("it reported")
+      (reports[name].lost, min(had, reports[name].probe))
     } else {
-      Report { probe: 1, saved: 0s, lost: 0s }
+      (0s, 1)
     }
 
     cost = settings.cost_per_transfer + settings.cost_per_page * transfer.pages
-    expect more.saved * transfer.pages * less.probe
-      > (less.lost * transfer.pages + cost * less.probe) * more.probe
+    expect more.saved * transfer.pages * lost_pages
+      > (lost * transfer.pages + cost * lost_pages) * more.probe
     expect transfer.estimate.gain > transfer.estimate.loss + cost
   }
 

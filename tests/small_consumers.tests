@@ -1,6 +1,7 @@
 // Consumers that are smaller than their probe, whose reports give the loss of all that they have.
+import random
 import tuner { Estimate, Report, Settings, Tuner }
-import ./helpers { confirm_all, describe, with_consumers }
+import ./helpers { confirm_all, describe, report_worth, with_consumers }
 
 // "sort" is idle for three intervals, which drags its fitted line down. In the fourth, which is
 // left open, it reports that it would lose 10 ms.
@@ -80,4 +81,65 @@ test "pages that arrive after a report don't spread its loss thinner" {
   confirm_all(edit memory)
   memory.report("pool", ten_pages_worth(8ms))
   expect describe(memory.propose()) == ""
+}
+
+type Pages = Int where 1 <= it <= 40
+
+test "a small consumer's pages move just when they're worth more to another" (
+  pages: Pages,
+  extra: Pages,
+  worth: u8,
+) {
+  // Three idle intervals put the fitted line below the latest report, which then sets the price.
+  var memory = with_consumers(1000, [("sort", pages, 0), ("pool", 1000 - pages, 0)])
+  idle = Report { probe: pages + extra, saved: 0s, lost: 0s }
+  for _ in 0..3 {
+    memory.report("sort", idle)
+    _ = memory.propose()
+  }
+
+  loss = pages * 1ms * worth
+  memory.report("sort", Report { ..idle, lost: loss })
+  offered = max(Int(worth) + each(-1, 0, 1), 0)
+  report_worth(edit memory, "pool", offered)
+  if offered > worth {
+    estimate = Estimate { gain: pages * 1ms * offered, loss, cost: 0s }
+    expect_one_transfer(edit memory, "{pages} sort>pool", estimate)
+  } else {
+    expect describe(memory.propose()) == ""
+  }
+}
+
+// The times that a consumer last reported, and how many pages each is for.
+data Prices { saved: Duration, saved_pages: Int, lost: Duration, lost_pages: Int }
+
+test "among twenty uneven, noisy consumers, each transfer pays by their own reports" (seed: u16) {
+  var memory = Tuner.new(1000), rng = random.new(seed)
+  for n in 0..20 {
+    memory.add("{n}", if n < 3 { 200 } else { rng.below(20) })
+  }
+
+  var proposed = 0
+  for _ in 0..12 {
+    var prices = Map<Text, Prices>()
+    for name in memory.names() {
+      had = memory.pages(name) else panic("it has a name")
+      probe = 1 + rng.below(40)
+      (saved, lost) = (rng.below(20_000) * 1us, rng.below(20_000) * 1us)
+      memory.report(name, Report { probe, saved, lost })
+      lost_pages = if 0 < had < probe { had } else { probe }
+      prices[name] = Prices { saved, saved_pages: probe, lost, lost_pages }
+    }
+
+    // The last interval's pages move only now, so some consumers aren't the size that they were.
+    confirm_all(edit memory)
+    for transfer in memory.propose() {
+      (more, less) = (prices[transfer.receiver], prices[transfer.donor else continue])
+      expect more.saved * less.lost_pages > less.lost * more.saved_pages
+      expect transfer.estimate.loss * less.lost_pages >= less.lost * transfer.pages
+      proposed += 1
+    }
+  }
+
+  expect proposed > 0
 }
