@@ -14,15 +14,19 @@
 2. Nobody falls below their minimum, even if every open transfer is carried out in full.
 3. A receiver gets only pages that the donor has confirmed releasing, and gets each of them once.
 4. No transfer is proposed unless its estimated gain exceeds its estimated loss plus the cost of moving.
-5. No transfer is proposed that the two consumers' own latest reports say isn't worth it.
+5. No transfer is proposed that the two consumers' own latest reports say isn't worth it, however
+   small either of them is.
 6. A consumer whose transfers keep reversing moves in smaller and smaller steps.
 7. A call that's refused changes nothing.
+8. A small consumer still gives up pages that are worth more to another.
 
 ## Other rules
 - A consumer that doesn't report in an interval neither gives nor receives in it.
 - A second report in one interval replaces the first.
-- A report needs a probe of at least one page, and times that aren't negative. If the probe is larger
-  than the consumer, `lost` is the loss of all that it has.
+- A report needs a probe of at least one page, and times that aren't negative.
+- A page that a consumer gives up is priced at no less than `lost` divided by the probe, or by the pages
+  that it had when it reported if those were fewer. If it had none, it's the probe. That price holds for
+  a transfer's estimate and size, for the order of the donors, and for `curve(name)`.
 - A report's weight in the fit is multiplied by 0.6 in each interval. Reports that rise with the size
   are fitted by a flat line.
 - Estimates are whole microseconds, and stop at the longest Duration.

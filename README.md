@@ -59,6 +59,8 @@ tests/sharing.tests does.
 ## How it decides
 - **The curve.** A line is fitted to the worth of a page at each size reported in the last eight
   intervals, with recent reports counting for more. The benefit is the area under it.
+- **The latest report.** No estimate favors a move more than that does. A consumer that's smaller than
+  its probe reports the loss of all that it has, so each of its pages is priced at that share or more.
 - **The transfers.** The neediest consumer takes unassigned pages first, and then those of the least
   needy, until the next page wouldn't pay for itself, or a step or a minimum stops it.
 - **The step.** It's halved when a consumer turns from giving to receiving or back, and grows again
@@ -77,15 +79,17 @@ only begins beyond the probe. Proposing takes time in the square of the number o
   no page twice.
 - Each proposal's estimated gain exceeds its estimated loss plus the cost of moving. Page for page,
   that gain is no more than the receiver reported in this interval, and that loss is no less than the
-  donor did.
+  donor did. The donor's report counts for its probe, or for the pages that it had when it reported if
+  it had some, but fewer than that.
 - Valid calls to `add`, `remove`, `report`, `confirm` and `close` are never refused, and a refused one
   changes nothing.
 - No lookup or arithmetic can panic, with three exceptions that are checked at run time and that no
   real run should reach: the count of transfers, a report's age, and the pages due to one receiver.
 
 ## What's only tested
-- That worthwhile transfers are proposed at all, and in order of need. Simulated consumers come within
-  0.1% of the least possible time in 20 intervals, and stay within 1% when reports are off by up to 30%.
+- That worthwhile transfers are proposed at all, even from a small consumer, and in order of need.
+  Simulated consumers come within 0.1% of the least possible time in 20 intervals, and stay within 1%
+  when reports are off by up to 30%.
 - The fit of the curve, and the size of each transfer.
 - That a reversal in the proposals halves the step, and that an interval's transfers keep within it.
 - That slow or unwilling donors don't starve a receiver, and that tasks can share a tuner.

@@ -15,6 +15,12 @@ pub data Report { probe: Int, saved: Duration, lost: Duration }
 
 pub fn Report.is_valid(self) -> Bool { @probe > 0 and @saved >= 0s and @lost >= 0s }
 
+// Returns how many pages `lost` is spread over, if the consumer had `size` when it reported. One
+// that had none may have some by the time that it's asked, and those are priced by the probe.
+fn Report.lost_pages(self, size: Size) -> Int {
+  if 0 < size < @probe { size } else { @probe }
+}
+
 // A report, the consumer's size when it made it, and how many intervals ago that was.
 pub data Sample { report: Report, size: Size, age: Size = 0 } where report.is_valid()
 
@@ -58,7 +64,8 @@ pub fn Curve.loss(self, size: Int, pages: Size) -> Duration {
   }
 
   fitted = @line.area(F64(size) - F64(pages), F64(pages)).round().to_int_clamped(low: 0)
-  reported = (i128(@latest.lost.micros()) * pages + @latest.probe - 1) / @latest.probe
+  below = @latest.lost_pages(@reported_size)
+  reported = (i128(@latest.lost.micros()) * pages + below - 1) / below
   saturated(max(i128(fitted), reported))
 }
 
@@ -71,7 +78,7 @@ pub fn Curve.next_page_gain(self, size: Int) -> F64 {
 // Returns the microseconds that one page fewer would lose at this size. It never rises with the
 // size.
 pub fn Curve.last_page_loss(self, size: Int) -> F64 {
-  max(@line.worth(F64(size) - 0.5), per_page(@latest.lost, @latest.probe))
+  max(@line.worth(F64(size) - 0.5), per_page(@latest.lost, @latest.lost_pages(@reported_size)))
 }
 
 // One measurement of what a page is worth.
@@ -81,11 +88,11 @@ data Point { size: F64, worth: F64, weight: F64 }
 fn Sample.points(self) -> List<Point> {
   weight = decay.powi(@age)
   above = @report.probe
-  below = min(@report.probe, @size)
   var points: List<Point> = [
     Point { size: F64(@size) + F64(above) / 2.0, worth: per_page(@report.saved, above), weight },
   ]
-  if below > 0 {
+  if @size > 0 {
+    below = @report.lost_pages(@size)
     points.push(Point {
       size: F64(@size) - F64(below) / 2.0,
       worth: per_page(@report.lost, below),
