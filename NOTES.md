@@ -1,13 +1,7 @@
 # Notes
 
 ## Open questions about the spec
-- **Does "exceeds the loss and the cost of moving" mean their sum?** It's taken to, since that's the
-  stricter reading. The gain and the loss are for one interval, so a move has to pay for itself in
-  one. An application that can wait longer should divide its costs by the intervals that it can wait.
-- **Who confirms unassigned pages, which have no donor?** The application does, as for any other
-  transfer. So proposing never changes an allocation.
-- **What if a donor never answers?** Its transfer stays open until the application closes it. The
-  tuner can't tell a slow donor from a stuck one, and a timeout would refuse a late but true release.
+None.
 
 ## Rules that must always hold
 1. No page is lost or made up: the allocations and the unassigned pages add up to the total.
@@ -21,6 +15,11 @@
 8. A small consumer still gives up pages that are worth more to another.
 
 ## Other rules
+- The gain has to exceed the sum of the loss and the cost in one interval. An application that can wait
+  longer should divide its costs by the intervals that it can wait.
+- The application confirms a transfer of unassigned pages, as it does any other. So proposing never
+  changes an allocation.
+- A transfer never expires by itself. If its donor never answers, it stays open until it's closed.
 - A consumer that doesn't report in an interval neither gives nor receives in it.
 - A second report in one interval replaces the first.
 - A report needs a probe of at least one page, and times that aren't negative.
