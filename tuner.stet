@@ -11,6 +11,7 @@ import ./src/curve { Sample }
 import ./src/ledger { Ledger }
 import ./src/planner
 import ./src/refusal
+import ./src/rules
 import ./src/settings
 
 pub type StepSize = settings.StepSize
@@ -95,6 +96,14 @@ pub fn Tuner.report(edit self, name: Str, report: Report) fails Refusal {
 pub fn Tuner.propose(edit self) -> List<Transfer> {
   claim (old self).justifies(result)
   claim every name: Text { @latest_report(name) is none }
+
+  // A consumer only gives or only receives, and no more than its step in all.
+  claim every name: Text {
+    if (old self).step(name) is some(step) {
+      (given, received) = (pages_from(result, name), pages_to(result, name))
+      (given == 0 or received == 0) and given + received <= step
+    }
+  }
 
   // The transfers that it returns are the ones that it opens, and earlier ones are left alone.
   claim @has_opened(result, old self)
@@ -191,6 +200,14 @@ pub fn Tuner.open_transfers(self) -> List<Transfer> {
 
 // The claims above are written in terms of these definitions.
 
+pub spec fn pages_from(transfers: [Transfer], donor: Text?) -> Int {
+  rules.pages_from(transfers, donor)
+}
+
+pub spec fn pages_to(transfers: [Transfer], receiver: Text) -> Int {
+  rules.pages_to(transfers, receiver)
+}
+
 pub spec fn Tuner.has_allocations_of(self, other: Tuner) -> Bool {
   @ledger.has_allocations_of(other.ledger)
 }
@@ -200,7 +217,7 @@ pub spec fn Tuner.has_opened(self, opened: [Transfer], before: Tuner) -> Bool {
 }
 
 pub spec fn Tuner.justifies(self, transfers: [Transfer]) -> Bool {
-  planner.are_justified(transfers, @consumers, @settings)
+  rules.are_justified(transfers, @consumers, @settings)
 }
 
 pub spec fn Tuner.latest_report(self, name: Str) -> Report? { @curve(name)?.latest }

@@ -94,6 +94,7 @@ pub fn Ledger.open(
   proved require @can_open(donor, receiver, pages)
 
   claim @has_allocations_of(old self)
+  claim @transfers.size == (old @transfers).size + 1
   claim @transfers.get(result.id) == result and not (old @transfers).has(result.id)
   claim every id: TransferId {
     id == result.id or @transfers.get(id) == (old @transfers).get(id)
@@ -160,6 +161,8 @@ pub spec fn Ledger.has_allocations_of(self, other: Ledger) -> Bool {
 
 // Whether the open transfers are those of `before`, unchanged, and these new ones.
 pub spec fn Ledger.has_opened(self, opened: [Transfer], before: Ledger) -> Bool {
+  opaque
+
   (every transfer in opened {
     @transfers.get(transfer.id) == transfer and not before.transfers.has(transfer.id)
   })

@@ -2,14 +2,32 @@
 import ./appraisal { Offer, Side, appraise }
 import ./consumer { Consumer }
 import ./ledger { Account, Ledger, Transfer }
+import ./rules { are_justified, is_justified, keep_within_steps, pages_from, pages_to }
 import ./settings { Settings }
 import ./step { Direction }
 
 // The transfers proposed in one interval, and each consumer's totals.
-pub data Plan {
-  transfers: List<Transfer> = [],
+pub type Plan {
+  pub readonly transfers: List<Transfer> = [],
   given: Map<Text, Size> = Map(),
   received: Map<Text, Size> = Map(),
+}
+  claim every name: Text {
+    (@given.get(name) else 0) == pages_from(@transfers, name)
+      and (@received.get(name) else 0) == pages_to(@transfers, name)
+      and @given.get(name) != 0
+      and @received.get(name) != 0
+  }
+
+fn Plan.add(edit self, take transfer: Transfer) {
+  proved require @received_by(transfer.receiver) + transfer.pages <= 1 << 56
+  proved require if transfer.donor is some(name) { @given_by(name) + transfer.pages <= 1 << 56 }
+
+  claim @transfers == old @transfers + [transfer]
+
+  @received.get_or_insert(transfer.receiver, 0) += transfer.pages
+  if transfer.donor is some(name) { @given.get_or_insert(name, 0) += transfer.pages }
+  @transfers.push(transfer)
 }
 
 fn Plan.given_by(self, name: Str) -> Size { @given.get(name) else 0 }
@@ -24,6 +42,7 @@ pub fn Plan.direction(self, name: Str) -> Direction? {
 pub fn propose(edit ledger: Ledger, consumers: Map<Text, Consumer>, settings: Settings) -> Plan {
   claim ledger.has_allocations_of(old ledger)
   claim are_justified(result.transfers, consumers, settings)
+  claim keep_within_steps(result.transfers, consumers)
   claim ledger.has_opened(result.transfers, old ledger)
 
   donors = least_needy_first(ledger, consumers)
@@ -33,16 +52,16 @@ pub fn propose(edit ledger: Ledger, consumers: Map<Text, Consumer>, settings: Se
     // The plan so far is always one that could be returned.
     invariant ledger.has_opened(plan.transfers, old ledger)
     invariant are_justified(plan.transfers, consumers, settings)
+    invariant keep_within_steps(plan.transfers, consumers)
 
     for donor in donors {
       // That holds after each transfer too.
       invariant ledger.has_opened(plan.transfers, old ledger)
       invariant are_justified(plan.transfers, consumers, settings)
+      invariant keep_within_steps(plan.transfers, consumers)
 
       offer = offer_between(donor, receiver, ledger, consumers, plan, settings) else continue
-      plan.transfers.push(ledger.open(donor, receiver, offer.pages, offer.estimate))
-      plan.received[receiver] = plan.received_by(receiver) + offer.pages
-      if donor is some(name) { plan.given[name] = plan.given_by(name) + offer.pages }
+      plan.add(ledger.open(donor, receiver, offer.pages, offer.estimate))
     }
   }
 
@@ -101,8 +120,10 @@ fn offer_between(
 
   claim if result is some(offer) {
     plan.received_by(receiver) + offer.pages <= consumers[receiver].step.pages
+      and plan.given_by(receiver) == 0
       and if donor is some(name) {
         plan.given_by(name) + offer.pages <= consumers[name].step.pages
+          and plan.received_by(name) == 0
       }
   }
 
@@ -119,44 +140,4 @@ fn offer_between(
   offered = min(giver.step.pages - plan.given_by(name), account.spare())
   if offered <= 0 { return none }
   appraise(try as_donor(account, giver), to, min(wanted, offered), settings)
-}
-
-pub spec fn are_justified(
-  transfers: [Transfer],
-  consumers: Map<Text, Consumer>,
-  settings: Settings,
-) -> Bool {
-  every transfer in transfers {
-    offer = Offer { pages: transfer.pages, estimate: transfer.estimate }
-    is_justified(transfer.donor, transfer.receiver, offer, consumers, settings)
-  }
-}
-
-// Whether an offer pays for itself, by estimates that are no more hopeful than the latest reports
-// of both sides. They're compared page for page. A reported time is for no more than `probe` pages,
-// and a reported loss is for no more pages than the donor had.
-spec fn is_justified(
-  donor: Text?,
-  receiver: Text,
-  offer: Offer,
-  consumers: Map<Text, Consumer>,
-  settings: Settings,
-) -> Bool {
-  opaque
-
-  gain = offer.estimate.gain.micros()
-  loss = offer.estimate.loss.micros()
-  cost = offer.estimate.cost.micros()
-  offer.pages > 0
-    and gain > loss + cost
-    and loss >= 0
-    and cost == settings.cost_per_transfer.micros() + settings.cost_per_page.micros() * offer.pages
-    and (consumers.get(receiver)?.latest_report() is some(more)
-      and gain * more.probe <= more.saved.micros() * offer.pages)
-    and if donor is some(name) {
-      consumers.get(name)?.latest_report() is some(less)
-        and loss * less.probe >= less.lost.micros() * offer.pages
-        and consumers.get(name)?.reported_size() is some(had)
-        and if had > 0 { loss * had >= less.lost.micros() * offer.pages }
-    }
 }
