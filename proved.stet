@@ -1,5 +1,5 @@
 // The package's rules as a user sees them, through a Tuner's own methods.
-import ./tuner { Refusal, Report, Transfer, TransferId, Tuner }
+import ./tuner { Refusal, Report, Transfer, TransferId, Tuner, pages_from, pages_to }
 
 pub proof fn pages_add_up(memory: Tuner) {
   claim memory.names().sum(name => memory.pages(name) else 0) + memory.unassigned()
@@ -40,4 +40,85 @@ pub fn report_and_propose(edit memory: Tuner, name: Text, report: Report) -> Lis
 
   memory.report(name, report)
   memory.propose()
+}
+
+pub proof fn no_step_is_above_the_largest(memory: Tuner, name: Text) {
+  claim if memory.step(name) is some(step) { 1 <= step <= memory.largest_step() }
+}
+
+// What an application does in one interval, before it asks for proposals.
+pub type Event = report(Text, Report) | confirm(TransferId, Int) | close(TransferId)
+
+fn play(edit memory: Tuner, events: [Event]) {
+  claim memory.keeps_steps_of(old memory)
+  claim every name: Text {
+    (memory.step(name) is none) == ((old memory).step(name) is none)
+  }
+
+  for event in events {
+    invariant memory.keeps_steps_of(old memory)
+    invariant every name: Text {
+      (memory.step(name) is none) == ((old memory).step(name) is none)
+    }
+
+    match event {
+      :report(name, report) => memory.report(name, report) catch _ {}
+      :confirm(id, released) => _ = memory.confirm(id, released) catch _ { 0 }
+      :close(id) => memory.close(id) catch _ {}
+    }
+  }
+}
+
+// For as long as a consumer is proposed to give and receive by turns, the most that it can move is
+// halved in each interval, down to a page. The first reversal can come in the second interval.
+pub fn play_intervals(
+  edit memory: Tuner,
+  name: Text,
+  intervals: [List<Event>],
+) -> List<List<Transfer>> {
+  proved require memory.step(name) is not none
+  claim result.size == intervals.size
+  claim if swings(result, name) { shrinks(result, name, memory.largest_step()) }
+
+  spec largest = memory.largest_step()
+  var proposed = List<List<Transfer>>()
+  for at, events in intervals {
+    invariant proposed.size == at and memory.largest_step() == largest
+    invariant memory.step(name) is not none
+    invariant if at > 0 and moved(proposed[at - 1], name) > 0 {
+      memory.last_received(name) == (pages_to(proposed[at - 1], name) > 0)
+        and (pages_to(proposed[at - 1], name) == 0 or pages_from(proposed[at - 1], name) == 0)
+    }
+
+    invariant if swings(proposed, name) {
+      shrinks(proposed, name, largest) and (memory.step(name) else 0) <= halved(largest, at - 1)
+    }
+
+    play(edit memory, events)
+    transfers = memory.propose()
+    prove if swings(proposed + [transfers], name) { swings(proposed, name) }
+    proposed.push(transfers)
+  }
+
+  proposed
+}
+
+pub spec fn shrinks(intervals: [List<Transfer>], name: Text, largest: Int) -> Bool {
+  every i, transfers in intervals { moved(transfers, name) <= halved(largest, i - 1) }
+}
+
+pub spec fn moved(transfers: [Transfer], name: Text) -> Int {
+  pages_from(transfers, name) + pages_to(transfers, name)
+}
+
+// Whether the consumer gives in one of each two intervals in a row, and receives in the other.
+pub spec fn swings(intervals: [List<Transfer>], name: Text) -> Bool {
+  every i in 1..intervals.size {
+    (pages_from(intervals[i - 1], name) > 0 and pages_to(intervals[i], name) > 0)
+      or (pages_to(intervals[i - 1], name) > 0 and pages_from(intervals[i], name) > 0)
+  }
+}
+
+pub spec fn halved(pages: Int, times: Int) -> Int {
+  if times <= 0 { pages } else { max(halved(pages, times - 1) / 2, 1) }
 }

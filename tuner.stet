@@ -28,8 +28,12 @@ pub type TransferId = ledger.TransferId
 
 pub type Tuner { settings: Settings, ledger: Ledger, consumers: Map<Text, Consumer> = Map() }
   claim every name: Text { @consumers.has(name) == @ledger.accounts.has(name) }
-  // The total is fixed, and so is a consumer's minimum.
-  claim every pub method { @total() == (old self).total() }
+  // No step is larger than the settings allow.
+  claim every _, consumer in @consumers { consumer.step.largest == @largest_step() }
+  // The total and the settings are fixed, and so is a consumer's minimum.
+  claim every pub method {
+    @total() == (old self).total() and @settings() == (old self).settings()
+  }
   claim every pub method {
     every name: Text {
       if @minimum(name) is some(now) and (old self).minimum(name) is some(before) { now == before }
@@ -43,10 +47,12 @@ pub type Tuner { settings: Settings, ledger: Ledger, consumers: Map<Text, Consum
   claim every pub method except [report, propose, remove] {
     every name: Text { @has_report_of(old self, name) }
   }
+  claim every pub method except [propose] { @keeps_steps_of(old self) }
 
 // Returns a tuner whose pages are all unassigned.
 pub fn Tuner.new(total: Size, settings: Settings = Settings {}) -> Tuner {
   claim result.total() == total and result.unassigned() == total
+  claim result.settings() == settings
 
   Tuner { settings, ledger: Ledger.new(total) }
 }
@@ -56,6 +62,10 @@ pub fn Tuner.add(edit self, name: Str, pages: Int, minimum: Int = 0) fails Refus
   claim succeeds
     == ((old self).pages(name) is none and 0 <= minimum <= pages <= (old self).available())
   claim if succeeds { @pages(name) == pages and @minimum(name) == minimum }
+  claim if succeeds {
+    @step(name) == @largest_step() and @last_received(name) is none
+  }
+
   claim if fails { identical(self, old self) }
   claim every other: Text { other == name or @pages(other) == (old self).pages(other) }
 
@@ -104,6 +114,9 @@ pub fn Tuner.propose(edit self) -> List<Transfer> {
       (given == 0 or received == 0) and given + received <= step
     }
   }
+
+  // A reversal in these transfers halves that consumer's step. Otherwise it holds or grows.
+  claim every name: Text { @has_next_step(old self, name, result) }
 
   // The transfers that it returns are the ones that it opens, and earlier ones are left alone.
   claim @has_opened(result, old self)
@@ -218,6 +231,32 @@ pub spec fn Tuner.has_opened(self, opened: [Transfer], before: Tuner) -> Bool {
 
 pub spec fn Tuner.justifies(self, transfers: [Transfer]) -> Bool {
   rules.are_justified(transfers, @consumers, @settings)
+}
+
+pub spec fn Tuner.settings(self) -> Settings { @settings }
+
+pub spec fn Tuner.largest_step(self) -> Int {
+  @settings.max_step else max((@ledger.total + 19) / 20, 1)
+}
+
+// Whether those who are in both have the same step, and the same memory of their last transfer.
+pub spec fn Tuner.keeps_steps_of(self, other: Tuner) -> Bool {
+  every name, consumer in @consumers {
+    if other.consumers.get(name) is some(before) { consumer.step == before.step }
+  }
+}
+
+// Whether the last transfer that was proposed for a consumer was to it, or none if there wasn't
+// one.
+pub spec fn Tuner.last_received(self, name: Text) -> Bool? {
+  (try @consumers.get(name)?.step.direction) == :growing
+}
+
+pub spec fn Tuner.has_next_step(self, before: Tuner, name: Text, transfers: [Transfer]) -> Bool {
+  if before.consumers.get(name) is some(was) {
+    @consumers.get(name) is some(now)
+      and now.step.follows(was.step, rules.direction_in(transfers, name))
+  }
 }
 
 pub spec fn Tuner.latest_report(self, name: Str) -> Report? { @curve(name)?.latest }

@@ -32,7 +32,7 @@ pub fn Consumer.stopped_short(edit self) { @rest = rest_intervals }
 pub fn Consumer.is_resting(self) -> Bool { @rest > 0 }
 
 pub fn Consumer.end_interval(edit self, direction: Direction?) {
-  claim @curve is none
+  claim @curve is none and @step.follows(old @step, direction)
 
   @step.end_interval(direction)
   if @rest > 0 { @rest -= 1 }

@@ -2,7 +2,9 @@
 import ./appraisal { Offer, Side, appraise }
 import ./consumer { Consumer }
 import ./ledger { Account, Ledger, Transfer }
-import ./rules { are_justified, is_justified, keep_within_steps, pages_from, pages_to }
+import ./rules {
+  are_justified, direction_in, is_justified, keep_within_steps, pages_from, pages_to,
+}
 import ./settings { Settings }
 import ./step { Direction }
 
@@ -35,6 +37,8 @@ fn Plan.given_by(self, name: Str) -> Size { @given.get(name) else 0 }
 fn Plan.received_by(self, name: Str) -> Size { @received.get(name) else 0 }
 
 pub fn Plan.direction(self, name: Str) -> Direction? {
+  claim result == direction_in(@transfers, name)
+
   if @received.has(name) { :growing } else if @given.has(name) { :shrinking } else { none }
 }
 

@@ -4,6 +4,7 @@ import ./appraisal { Offer }
 import ./consumer { Consumer }
 import ./ledger { Transfer }
 import ./settings { Settings }
+import ./step { Direction }
 
 pub spec fn pages_from(transfers: [Transfer], donor: Text?) -> Int {
   claim result >= 0
@@ -15,6 +16,16 @@ pub spec fn pages_to(transfers: [Transfer], receiver: Text) -> Int {
   claim result >= 0
 
   transfers.sum(transfer => if transfer.receiver == receiver { transfer.pages } else { 0 })
+}
+
+pub spec fn direction_in(transfers: [Transfer], name: Text) -> Direction? {
+  if pages_to(transfers, name) > 0 {
+    :growing
+  } else if pages_from(transfers, name) > 0 {
+    :shrinking
+  } else {
+    none
+  }
 }
 
 // Whether each consumer only gives or only receives, and no more than its step in all.

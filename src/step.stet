@@ -12,8 +12,9 @@ const calm_intervals = 4
 pub type Step {
   pub readonly pages: StepSize,
   pub readonly largest: StepSize,
-  direction: Direction? = none,  // That of the consumer's last transfer, however long ago it was.
-  calm: Size = 0,
+  // That of the consumer's last transfer, however long ago it was.
+  pub readonly direction: Direction? = none,
+  pub readonly calm: Size = 0,  // The intervals since the last reversal, up to `calm_intervals`.
 } where pages <= largest
 
 pub fn Step.new(largest: StepSize) -> Step { Step { pages: largest, largest } }
@@ -25,6 +26,7 @@ pub fn Step.end_interval(edit self, direction: Direction?) {
   claim if reversed { @pages == max(old @pages / 2, 1) } else { @pages >= old @pages }
   claim if reversed and old @pages > 1 { @pages < old @pages }
   claim @largest == old @largest and @direction == (direction else old @direction)
+  claim @follows(old self, direction)
 
   if direction is not none and @direction is not none and direction != @direction {
     @pages = max(@pages / 2, 1)
@@ -36,4 +38,21 @@ pub fn Step.end_interval(edit self, direction: Direction?) {
   }
 
   @direction = direction else @direction
+}
+
+// Whether this is the step after an interval that began with `before`. A reversal halves it. It
+// then holds for four intervals, and grows by half in each one after that.
+pub spec fn Step.follows(self, before: Step, direction: Direction?) -> Bool {
+  (pages, calm) = if direction is some(now) and before.direction is some(last) and now != last {
+    (max(before.pages / 2, 1), 0)
+  } else if before.calm < 4 {
+    (before.pages, before.calm + 1)
+  } else {
+    (min(before.pages + (before.pages + 1) / 2, before.largest), before.calm)
+  }
+
+  @pages == pages
+    and @calm == calm
+    and @largest == before.largest
+    and @direction == (direction else before.direction)
 }
