@@ -52,11 +52,23 @@ pub type Event = report(Text, Report) | confirm(TransferId, Int) | close(Transfe
 fn play(edit memory: Tuner, events: [Event]) {
   claim memory.keeps_steps_of(old memory)
   claim every name: Text {
+    if (old memory).rest(name) is some(before) {
+      memory.rest(name) is some(now) and now >= min(before, 3)
+    }
+  }
+
+  claim every name: Text {
     (memory.step(name) is none) == ((old memory).step(name) is none)
   }
 
   for event in events {
     invariant memory.keeps_steps_of(old memory)
+    invariant every name: Text {
+      if (old memory).rest(name) is some(before) {
+        memory.rest(name) is some(now) and now >= min(before, 3)
+      }
+    }
+
     invariant every name: Text {
       (memory.step(name) is none) == ((old memory).step(name) is none)
     }
@@ -121,4 +133,31 @@ pub spec fn swings(intervals: [List<Transfer>], name: Text) -> Bool {
 
 pub spec fn halved(pages: Int, times: Int) -> Int {
   if times <= 0 { pages } else { max(halved(pages, times - 1) / 2, 1) }
+}
+
+// A donor whose transfer is closed isn't asked in the next three intervals, whatever it reports.
+pub fn close_and_play(
+  edit memory: Tuner,
+  id: TransferId,
+  intervals: [List<Event>; 3],
+) -> List<Transfer> fails Refusal {
+  claim if succeeds and (old memory).transfer(id) is some(closed) and closed.donor is some(name) {
+    every transfer in result { transfer.donor != name }
+  }
+
+  spec donor = memory.transfer(id)?.donor
+  memory.close(id)
+  var proposed = List<Transfer>()
+  for at, events in intervals {
+    invariant if donor is some(name) {
+      memory.rest(name) is some(rest)
+        and rest >= 3 - at
+        and every transfer in proposed { transfer.donor != name }
+    }
+
+    play(edit memory, events)
+    proposed += memory.propose()
+  }
+
+  proposed
 }

@@ -48,6 +48,11 @@ pub type Tuner { settings: Settings, ledger: Ledger, consumers: Map<Text, Consum
     every name: Text { @has_report_of(old self, name) }
   }
   claim every pub method except [propose] { @keeps_steps_of(old self) }
+  claim every pub method except [propose, close] {
+    every name: Text {
+      if @rest(name) is some(now) { now == ((old self).rest(name) else 0) }
+    }
+  }
 
 // Returns a tuner whose pages are all unassigned.
 pub fn Tuner.new(total: Size, settings: Settings = Settings {}) -> Tuner {
@@ -115,6 +120,19 @@ pub fn Tuner.propose(edit self) -> List<Transfer> {
     }
   }
 
+  // A donor that's resting, or busy with an open transfer, isn't asked. A rest runs out.
+  claim every transfer in result {
+    if transfer.donor is some(name) {
+      (old self).rest(name) == 0 and not (old self).is_giving(name)
+    }
+  }
+
+  claim every name: Text {
+    if (old self).rest(name) is some(before) {
+      @rest(name) is some(now) and now == max(before - 1, 0)
+    }
+  }
+
   // A reversal in these transfers halves that consumer's step. Otherwise it holds or grows.
   claim every name: Text { @has_next_step(old self, name, result) }
 
@@ -177,6 +195,15 @@ pub fn Tuner.close(edit self, id: TransferId) fails Refusal {
   claim if succeeds { @transfer(id) is none } else { identical(self, old self) }
   claim every other: TransferId {
     other == id or @transfer(other) == (old self).transfer(other)
+  }
+
+  claim every name: Text {
+    @rest(name)
+      == if (old self).transfer(id) is some(closed) and closed.donor == name {
+        some(3)
+      } else {
+        (old self).rest(name)
+      }
   }
 
   if @ledger.close(id).donor is some(name) { @consumers[name].stopped_short() }
@@ -265,6 +292,11 @@ pub spec fn Tuner.has_report_of(self, other: Tuner, name: Str) -> Bool {
   @latest_report(name) == other.latest_report(name)
     and @curve(name)?.reported_size == other.curve(name)?.reported_size
 }
+
+// Returns how many more intervals a consumer won't be asked for pages in.
+pub spec fn Tuner.rest(self, name: Text) -> Size? { @consumers.get(name)?.rest }
+
+pub spec fn Tuner.is_giving(self, name: Text) -> Bool { @ledger.is_giving(name) }
 
 pub spec fn Tuner.is_in_transfer(self, name: Str) -> Bool {
   any _, transfer in @ledger.transfers { transfer.donor == name or transfer.receiver == name }

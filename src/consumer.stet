@@ -14,7 +14,7 @@ pub type Consumer {
   latest: Sample? = none,
   pub readonly curve: Curve? = none,
   pub readonly step: Step,
-  rest: Size = 0,
+  pub readonly rest: Size = 0,  // The intervals that it still won't be asked for pages in.
 }
 
 pub fn Consumer.new(largest_step: StepSize) -> Consumer {
@@ -33,6 +33,7 @@ pub fn Consumer.is_resting(self) -> Bool { @rest > 0 }
 
 pub fn Consumer.end_interval(edit self, direction: Direction?) {
   claim @curve is none and @step.follows(old @step, direction)
+  claim @rest == max(old @rest - 1, 0)
 
   @step.end_interval(direction)
   if @rest > 0 { @rest -= 1 }

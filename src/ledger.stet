@@ -51,12 +51,12 @@ pub type Ledger {
       and if transfer.donor is some(donor) { @accounts.has(donor) }
   }
 
-spec fn owed_by(transfers: Map<TransferId, Transfer>, donor: Text?) -> Int {
+pub spec fn owed_by(transfers: Map<TransferId, Transfer>, donor: Text?) -> Int {
   transfers.values()
     .sum(transfer => if transfer.donor == donor { transfer.outstanding() } else { 0 })
 }
 
-spec fn owed_to(transfers: Map<TransferId, Transfer>, receiver: Text) -> Int {
+pub spec fn owed_to(transfers: Map<TransferId, Transfer>, receiver: Text) -> Int {
   transfers.values()
     .sum(transfer => if transfer.receiver == receiver { transfer.outstanding() } else { 0 })
 }
@@ -142,6 +142,14 @@ pub fn Ledger.close(edit self, id: TransferId) -> Transfer fails Refusal {
   source.outgoing -= transfer.outstanding()
   @accounts[transfer.receiver].incoming -= transfer.outstanding()
   transfer
+}
+
+pub spec fn Ledger.is_giving(self, name: Text) -> Bool {
+  opaque
+
+  claim result == (owed_by(@transfers, name) > 0)
+
+  any _, transfer in @transfers { transfer.donor == name }
 }
 
 pub spec fn Ledger.can_open(self, donor: Text?, receiver: Text, pages: Int) -> Bool {

@@ -3,7 +3,7 @@ import ./appraisal { Offer, Side, appraise }
 import ./consumer { Consumer }
 import ./ledger { Account, Ledger, Transfer }
 import ./rules {
-  are_justified, direction_in, is_justified, keep_within_steps, pages_from, pages_to,
+  are_justified, direction_in, is_justified, keep_within_steps, may_be_asked, pages_from, pages_to,
 }
 import ./settings { Settings }
 import ./step { Direction }
@@ -47,6 +47,7 @@ pub fn propose(edit ledger: Ledger, consumers: Map<Text, Consumer>, settings: Se
   claim ledger.has_allocations_of(old ledger)
   claim are_justified(result.transfers, consumers, settings)
   claim keep_within_steps(result.transfers, consumers)
+  claim every transfer in result.transfers { may_be_asked(transfer.donor, old ledger, consumers) }
   claim ledger.has_opened(result.transfers, old ledger)
 
   donors = least_needy_first(ledger, consumers)
@@ -57,12 +58,18 @@ pub fn propose(edit ledger: Ledger, consumers: Map<Text, Consumer>, settings: Se
     invariant ledger.has_opened(plan.transfers, old ledger)
     invariant are_justified(plan.transfers, consumers, settings)
     invariant keep_within_steps(plan.transfers, consumers)
+    invariant every transfer in plan.transfers {
+      may_be_asked(transfer.donor, old ledger, consumers)
+    }
 
     for donor in donors {
       // That holds after each transfer too.
       invariant ledger.has_opened(plan.transfers, old ledger)
       invariant are_justified(plan.transfers, consumers, settings)
       invariant keep_within_steps(plan.transfers, consumers)
+      invariant every transfer in plan.transfers {
+        may_be_asked(transfer.donor, old ledger, consumers)
+      }
 
       offer = offer_between(donor, receiver, ledger, consumers, plan, settings) else continue
       plan.add(ledger.open(donor, receiver, offer.pages, offer.estimate))
@@ -84,6 +91,8 @@ fn neediest_first(ledger: Ledger, consumers: Map<Text, Consumer>) -> List<Text> 
 // Lists those who may be asked for pages. The unassigned pages, which are listed as none, go before
 // anybody's own. A donor that's still working on an earlier request isn't given another.
 fn least_needy_first(ledger: Ledger, consumers: Map<Text, Consumer>) -> List<Text?> {
+  claim every donor in result { may_be_asked(donor, ledger, consumers) }
+
   ranked = ledger.accounts.filter_map((name, account) => {
     consumer = try consumers.get(name)
     if account.outgoing > 0 or consumer.is_resting() { return none }

@@ -2,7 +2,7 @@
 // out from the list of transfers alone, and share none of the planner's bookkeeping.
 import ./appraisal { Offer }
 import ./consumer { Consumer }
-import ./ledger { Transfer }
+import ./ledger { Ledger, Transfer }
 import ./settings { Settings }
 import ./step { Direction }
 
@@ -30,9 +30,19 @@ pub spec fn direction_in(transfers: [Transfer], name: Text) -> Direction? {
 
 // Whether each consumer only gives or only receives, and no more than its step in all.
 pub spec fn keep_within_steps(transfers: [Transfer], consumers: Map<Text, Consumer>) -> Bool {
+  opaque
+
   every name, consumer in consumers {
     (pages_from(transfers, name) == 0 or pages_to(transfers, name) == 0)
       and pages_from(transfers, name) + pages_to(transfers, name) <= consumer.step.pages
+  }
+}
+
+// Whether a donor is neither resting, nor busy with a transfer from an earlier interval. Unassigned
+// pages can always be asked for.
+pub spec fn may_be_asked(donor: Text?, before: Ledger, consumers: Map<Text, Consumer>) -> Bool {
+  if donor is some(name) {
+    consumers.get(name)?.rest == 0 and not before.is_giving(name)
   }
 }
 
