@@ -11,7 +11,7 @@ import ./src/curve { Sample }
 import ./src/ledger { Ledger }
 import ./src/planner
 import ./src/refusal
-import ./src/rules
+import ./src/rules { Interval }
 import ./src/settings
 
 pub type StepSize = settings.StepSize
@@ -110,6 +110,9 @@ pub fn Tuner.report(edit self, name: Str, report: Report) fails Refusal {
 // confirmed. A consumer that didn't report neither gives nor receives.
 pub fn Tuner.propose(edit self) -> List<Transfer> {
   claim (old self).justifies(result)
+
+  // Each estimate is what the two curves give, from the sizes that the transfers before it leave.
+  claim every at, transfer in result { (old self).prices(result[..at], transfer) }
   claim every name: Text { @latest_report(name) is none }
 
   // A consumer only gives or only receives, and no more than its step in all.
@@ -140,6 +143,7 @@ pub fn Tuner.propose(edit self) -> List<Transfer> {
   claim @has_opened(result, old self)
 
   plan = planner.propose(edit @ledger, @consumers, @settings)
+  proof rules.allowed_transfers_keep_the_rules((old self).interval(), plan.transfers)
   for name, edit consumer in @consumers { consumer.end_interval(plan.direction(name)) }
   plan.transfers
 }
@@ -260,6 +264,28 @@ pub spec fn Tuner.justifies(self, transfers: [Transfer]) -> Bool {
   rules.are_justified(transfers, @consumers, @settings)
 }
 
+spec fn Tuner.interval(self) -> Interval {
+  Interval { ledger: @ledger, consumers: @consumers, settings: @settings }
+}
+
+// Returns the pages that a consumer's open transfers have yet to bring it.
+pub spec fn Tuner.due_to(self, name: Text) -> Int { ledger.owed_to(@ledger.transfers, name) }
+
+// Whether a transfer's gain and loss are those of the two curves, once `earlier` have been
+// proposed.
+pub spec fn Tuner.prices(self, earlier: [Transfer], transfer: Transfer) -> Bool {
+  Transfer { donor, receiver, pages, estimate, .. } = transfer
+  grown = (@pages(receiver) else 0) + @due_to(receiver) + pages_to(earlier, receiver)
+  0 <= grown <= 1 << 57
+    and estimate.gain == @curve(receiver)?.gain(grown, pages)
+    and if donor is some(name) {
+      shrunk = (@pages(name) else 0) - pages_from(earlier, name)
+      shrunk >= 0 and estimate.loss == @curve(name)?.loss(shrunk, pages)
+    } else {
+      estimate.loss == 0s
+    }
+}
+
 pub spec fn Tuner.settings(self) -> Settings { @settings }
 
 pub spec fn Tuner.largest_step(self) -> Int {
@@ -289,8 +315,7 @@ pub spec fn Tuner.has_next_step(self, before: Tuner, name: Text, transfers: [Tra
 pub spec fn Tuner.latest_report(self, name: Str) -> Report? { @curve(name)?.latest }
 
 pub spec fn Tuner.has_report_of(self, other: Tuner, name: Str) -> Bool {
-  @latest_report(name) == other.latest_report(name)
-    and @curve(name)?.reported_size == other.curve(name)?.reported_size
+  identical(@curve(name), other.curve(name))
 }
 
 // Returns how many more intervals a consumer won't be asked for pages in.

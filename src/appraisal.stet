@@ -14,14 +14,9 @@ pub data Offer { pages: Size, estimate: Estimate }
 // Returns the best transfer of up to `limit` pages, or none if that isn't worth making. A donor of
 // none stands for the unassigned pages, which nobody misses.
 pub fn appraise(donor: Side?, receiver: Side, limit: Size, settings: Settings) -> Offer? {
-  claim if result is some(Offer { pages, estimate }) {
-    0 < pages <= limit
-      and estimate.gain == receiver.curve.gain(receiver.size, pages)
-      and estimate.loss
-        == (if donor is some(side) { side.curve.loss(side.size, pages) } else { 0s })
-      and estimate.cost == settings.cost(pages)
-      and estimate.gain > estimate.loss + estimate.cost
-  }
+  spec choice = Choice { donor, receiver, limit }
+
+  claim if result is some(offer) { choice.is_met_by(offer, settings) }
 
   pages = paying_pages(donor, receiver, limit, settings.cost_per_page)
   if pages == 0 { return none }
@@ -49,4 +44,22 @@ fn paying_pages(donor: Side?, receiver: Side, limit: Size, cost_per_page: Durati
   }
 
   low
+}
+
+// What `appraise` has to decide, for claims to describe.
+pub spec data Choice { donor: Side?, receiver: Side, limit: Size }
+
+// Returns what the two curves say of moving this many pages.
+pub spec fn Choice.estimate(self, pages: Size, settings: Settings) -> Estimate {
+  Estimate {
+    gain: @receiver.curve.gain(@receiver.size, pages),
+    loss: if @donor is some(side) { side.curve.loss(side.size, pages) } else { 0s },
+    cost: settings.cost_per_transfer + settings.cost_per_page * pages,
+  }
+}
+
+pub spec fn Choice.is_met_by(self, offer: Offer, settings: Settings) -> Bool {
+  0 < offer.pages <= @limit
+    and offer.estimate == @estimate(offer.pages, settings)
+    and offer.estimate.gain > offer.estimate.loss + offer.estimate.cost
 }

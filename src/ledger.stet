@@ -100,6 +100,17 @@ pub fn Ledger.open(
     id == result.id or @transfers.get(id) == (old @transfers).get(id)
   }
 
+  claim result == Transfer { id: result.id, donor, receiver, pages, estimate }
+  claim every other: Text? {
+    owed_by(@transfers, other)
+      == owed_by(old @transfers, other) + if other == donor { pages } else { 0 }
+  }
+
+  claim every other: Text {
+    owed_to(@transfers, other)
+      == owed_to(old @transfers, other) + if other == receiver { pages } else { 0 }
+  }
+
   transfer = Transfer { id: TransferId(@next_id), donor, receiver, pages, estimate }
   @next_id += 1
   @transfers[transfer.id] = transfer

@@ -2,9 +2,7 @@
 import ./appraisal { Offer, Side, appraise }
 import ./consumer { Consumer }
 import ./ledger { Account, Ledger, Transfer }
-import ./rules {
-  are_justified, direction_in, is_justified, keep_within_steps, may_be_asked, pages_from, pages_to,
-}
+import ./rules { Interval, direction_in, pages_from, pages_to }
 import ./settings { Settings }
 import ./step { Direction }
 
@@ -44,11 +42,11 @@ pub fn Plan.direction(self, name: Str) -> Direction? {
 
 // Opens the transfers that are worth making among the consumers that have reported.
 pub fn propose(edit ledger: Ledger, consumers: Map<Text, Consumer>, settings: Settings) -> Plan {
+  spec interval = Interval { ledger: old ledger, consumers, settings }
+
   claim ledger.has_allocations_of(old ledger)
-  claim are_justified(result.transfers, consumers, settings)
-  claim keep_within_steps(result.transfers, consumers)
-  claim every transfer in result.transfers { may_be_asked(transfer.donor, old ledger, consumers) }
   claim ledger.has_opened(result.transfers, old ledger)
+  claim interval.allows_all(result.transfers)
 
   donors = least_needy_first(ledger, consumers)
   receivers = neediest_first(ledger, consumers)
@@ -56,22 +54,22 @@ pub fn propose(edit ledger: Ledger, consumers: Map<Text, Consumer>, settings: Se
   for receiver in receivers {
     // The plan so far is always one that could be returned.
     invariant ledger.has_opened(plan.transfers, old ledger)
-    invariant are_justified(plan.transfers, consumers, settings)
-    invariant keep_within_steps(plan.transfers, consumers)
-    invariant every transfer in plan.transfers {
-      may_be_asked(transfer.donor, old ledger, consumers)
-    }
+    invariant interval.has_led_to(ledger, plan.transfers) and interval.allows_all(plan.transfers)
 
     for donor in donors {
       // That holds after each transfer too.
       invariant ledger.has_opened(plan.transfers, old ledger)
-      invariant are_justified(plan.transfers, consumers, settings)
-      invariant keep_within_steps(plan.transfers, consumers)
-      invariant every transfer in plan.transfers {
-        may_be_asked(transfer.donor, old ledger, consumers)
-      }
+      invariant interval.has_led_to(ledger, plan.transfers) and interval.allows_all(plan.transfers)
 
-      offer = offer_between(donor, receiver, ledger, consumers, plan, settings) else continue
+      offer = offer_between(
+        donor,
+        receiver,
+        ledger,
+        consumers,
+        plan,
+        settings,
+        proof_only(interval),
+      ) else continue
       plan.add(ledger.open(donor, receiver, offer.pages, offer.estimate))
     }
   }
@@ -91,7 +89,11 @@ fn neediest_first(ledger: Ledger, consumers: Map<Text, Consumer>) -> List<Text> 
 // Lists those who may be asked for pages. The unassigned pages, which are listed as none, go before
 // anybody's own. A donor that's still working on an earlier request isn't given another.
 fn least_needy_first(ledger: Ledger, consumers: Map<Text, Consumer>) -> List<Text?> {
-  claim every donor in result { may_be_asked(donor, ledger, consumers) }
+  claim every donor in result {
+    if donor is some(name) {
+      consumers.get(name)?.rest == 0 and not ledger.is_giving(name)
+    }
+  }
 
   ranked = ledger.accounts.filter_map((name, account) => {
     consumer = try consumers.get(name)
@@ -125,19 +127,16 @@ fn offer_between(
   consumers: Map<Text, Consumer>,
   plan: Plan,
   settings: Settings,
+  interval: ProofOnly<Interval>,
 ) -> Offer? {
+  proved require identical(interval.consumers, consumers) and interval.settings == settings
+  proved require interval.has_led_to(ledger, plan.transfers) and interval.may_ask(donor)
+
+  claim if result is some(offer) { interval.allows(plan.transfers, donor, receiver, offer) }
   claim if result is some(offer) {
     ledger.can_open(donor, receiver, offer.pages)
-      and is_justified(donor, receiver, offer, consumers, settings)
-  }
-
-  claim if result is some(offer) {
-    plan.received_by(receiver) + offer.pages <= consumers[receiver].step.pages
-      and plan.given_by(receiver) == 0
-      and if donor is some(name) {
-        plan.given_by(name) + offer.pages <= consumers[name].step.pages
-          and plan.received_by(name) == 0
-      }
+      and plan.received_by(receiver) + offer.pages <= 1 << 56
+      and if donor is some(name) { plan.given_by(name) + offer.pages <= 1 << 56 }
   }
 
   if donor == receiver or plan.given.has(receiver) { return none }

@@ -1,8 +1,8 @@
 // What an interval's transfers have to be like. Only claims use these definitions. They're worked
 // out from the list of transfers alone, and share none of the planner's bookkeeping.
-import ./appraisal { Offer }
+import ./appraisal { Choice, Offer, Side }
 import ./consumer { Consumer }
-import ./ledger { Ledger, Transfer }
+import ./ledger { Ledger, Transfer, owed_by, owed_to }
 import ./settings { Settings }
 import ./step { Direction }
 
@@ -35,14 +35,6 @@ pub spec fn keep_within_steps(transfers: [Transfer], consumers: Map<Text, Consum
   every name, consumer in consumers {
     (pages_from(transfers, name) == 0 or pages_to(transfers, name) == 0)
       and pages_from(transfers, name) + pages_to(transfers, name) <= consumer.step.pages
-  }
-}
-
-// Whether a donor is neither resting, nor busy with a transfer from an earlier interval. Unassigned
-// pages can always be asked for.
-pub spec fn may_be_asked(donor: Text?, before: Ledger, consumers: Map<Text, Consumer>) -> Bool {
-  if donor is some(name) {
-    consumers.get(name)?.rest == 0 and not before.is_giving(name)
   }
 }
 
@@ -84,4 +76,122 @@ pub spec fn is_justified(
         and consumers.get(name)?.reported_size() is some(had)
         and if had > 0 { loss * had >= less.lost.micros() * offer.pages }
     }
+}
+
+// The tuner as it was before it proposed. Below, `earlier` is what it has proposed since.
+pub spec data Interval { ledger: Ledger, consumers: Map<Text, Consumer>, settings: Settings }
+
+// Returns a consumer's curve at a size, or none if it hasn't reported. No consumer can be outside
+// that range of sizes.
+spec fn Interval.side(self, name: Text, size: Int) -> Side? {
+  curve = try @consumers.get(name)?.curve
+  if 0 <= size <= 1 << 57 { Side { curve, size } } else { none }
+}
+
+// A gain is estimated as if all that's due to the receiver had arrived.
+pub spec fn Interval.receiving(self, earlier: [Transfer], name: Text) -> Side? {
+  pages = try @ledger.accounts.get(name)?.pages
+  @side(name, pages + owed_to(@ledger.transfers, name) + pages_to(earlier, name))
+}
+
+// A loss is estimated as if the donor had released all that it was asked for, and received nothing.
+pub spec fn Interval.giving(self, earlier: [Transfer], name: Text) -> Side? {
+  pages = try @ledger.accounts.get(name)?.pages
+  @side(name, pages - owed_by(@ledger.transfers, name) - pages_from(earlier, name))
+}
+
+// Whether a donor is neither resting, nor busy with a transfer from an earlier interval. Unassigned
+// pages can always be asked for.
+pub spec fn Interval.may_ask(self, donor: Text?) -> Bool {
+  if donor is some(name) {
+    @consumers.get(name)?.rest == 0 and not @ledger.is_giving(name)
+  }
+}
+
+// Returns the most pages that the steps and the donor's minimum leave room for.
+pub spec fn Interval.room(self, earlier: [Transfer], donor: Text?, receiver: Text) -> Int {
+  if donor == receiver or pages_from(earlier, receiver) > 0 { return 0 }
+  taker = @consumers.get(receiver) else return 0
+  wanted = taker.step.pages - pages_to(earlier, receiver)
+  asked = owed_by(@ledger.transfers, donor) + pages_from(earlier, donor)
+  name = donor else return min(wanted, @ledger.unassigned.pages - asked)
+
+  if pages_to(earlier, name) > 0 { return 0 }
+  giver = @consumers.get(name) else return 0
+  account = @ledger.accounts.get(name) else return 0
+  min(
+    wanted,
+    min(giver.step.pages - pages_from(earlier, name), account.pages - asked - account.minimum),
+  )
+}
+
+// Returns what there is to decide between two parties, or none if nothing can move between them.
+pub spec fn Interval.choice(self, earlier: [Transfer], donor: Text?, receiver: Text) -> Choice? {
+  opaque
+
+  limit = @room(earlier, donor, receiver)
+  if not 0 < limit <= 1 << 56 { return none }
+  to = try @receiving(earlier, receiver)
+  name = donor else return Choice { donor: none, receiver: to, limit }
+  from = try @giving(earlier, name)
+  Choice { donor: from, receiver: to, limit }
+}
+
+// Whether an offer may come next. There's room for it, and its estimate is what the curves give.
+pub spec fn Interval.allows(
+  self,
+  earlier: [Transfer],
+  donor: Text?,
+  receiver: Text,
+  offer: Offer,
+) -> Bool {
+  opaque
+
+  @may_ask(donor)
+    and is_justified(donor, receiver, offer, @consumers, @settings)
+    and @choice(earlier, donor, receiver) is some(choice)
+    and choice.is_met_by(offer, @settings)
+}
+
+pub spec fn Interval.allows_all(self, transfers: [Transfer]) -> Bool {
+  opaque
+
+  last = transfers.last() else return true
+  earlier = transfers[..transfers.size - 1]
+  offer = Offer { pages: last.pages, estimate: last.estimate }
+  @allows_all(earlier) and @allows(earlier, last.donor, last.receiver, offer)
+}
+
+// Whether `now` is this interval's ledger, with those transfers booked in its accounts.
+pub spec fn Interval.has_led_to(self, now: Ledger, earlier: [Transfer]) -> Bool {
+  opaque
+
+  now.has_allocations_of(@ledger)
+    and (every donor: Text? {
+      owed_by(now.transfers, donor)
+        == owed_by(@ledger.transfers, donor) + pages_from(earlier, donor)
+    })
+    and every name: Text {
+      owed_to(now.transfers, name) == owed_to(@ledger.transfers, name) + pages_to(earlier, name)
+    }
+}
+
+// What holds of all of an interval's transfers, if each was allowed in its turn.
+pub proof fn allowed_transfers_keep_the_rules(interval: Interval, transfers: [Transfer]) {
+  require interval.allows_all(transfers)
+
+  claim are_justified(transfers, interval.consumers, interval.settings)
+  claim keep_within_steps(transfers, interval.consumers)
+  claim every transfer in transfers { interval.may_ask(transfer.donor) }
+  claim every at, transfer in transfers {
+    offer = Offer { pages: transfer.pages, estimate: transfer.estimate }
+    interval.allows(transfers[..at], transfer.donor, transfer.receiver, offer)
+  }
+
+  if transfers.last() is some(last) {
+    earlier = transfers[..transfers.size - 1]
+    allowed_transfers_keep_the_rules(interval, earlier)
+    prove transfers == earlier + [last]
+    prove 0 < last.pages <= interval.room(earlier, last.donor, last.receiver)
+  }
 }
