@@ -113,6 +113,20 @@ pub fn Tuner.propose(edit self) -> List<Transfer> {
 
   // Each estimate is what the two curves give, from the sizes that the transfers before it leave.
   claim every at, transfer in result { (old self).prices(result[..at], transfer) }
+
+  // Each transfer goes on until the next page wouldn't pay, or a step or a minimum stops it.
+  claim every at, transfer in result { (old self).sizes(result[..at], transfer) }
+
+  // A move that's worth making is proposed, unless other transfers take its room or its reason.
+  claim every donor: Text? {
+    every receiver: Text {
+      result.any(transfer => transfer.donor == donor and transfer.receiver == receiver)
+        or any at in 0..=result.size {
+          not (old self).is_worth_moving(result[..at], donor, receiver)
+        }
+    }
+  }
+
   claim every name: Text { @latest_report(name) is none }
 
   // A consumer only gives or only receives, and no more than its step in all.
@@ -144,6 +158,14 @@ pub fn Tuner.propose(edit self) -> List<Transfer> {
 
   plan = planner.propose(edit @ledger, @consumers, @settings)
   proof rules.allowed_transfers_keep_the_rules((old self).interval(), plan.transfers)
+  prove every at, transfer in plan.transfers {
+    (old self).prices(plan.transfers[..at], transfer)
+      and (old self).sizes(plan.transfers[..at], transfer)
+  } by {
+    allowed_transfer_is_priced(old self, plan.transfers[..at], transfer)
+  }
+
+  proof rules.nothing_worthwhile_is_left_out((old self).interval(), plan.transfers)
   for name, edit consumer in @consumers { consumer.end_interval(plan.direction(name)) }
   plan.transfers
 }
@@ -274,6 +296,8 @@ pub spec fn Tuner.due_to(self, name: Text) -> Int { ledger.owed_to(@ledger.trans
 // Whether a transfer's gain and loss are those of the two curves, once `earlier` have been
 // proposed.
 pub spec fn Tuner.prices(self, earlier: [Transfer], transfer: Transfer) -> Bool {
+  opaque
+
   Transfer { donor, receiver, pages, estimate, .. } = transfer
   grown = (@pages(receiver) else 0) + @due_to(receiver) + pages_to(earlier, receiver)
   0 <= grown <= 1 << 57
@@ -284,6 +308,17 @@ pub spec fn Tuner.prices(self, earlier: [Transfer], transfer: Transfer) -> Bool 
     } else {
       estimate.loss == 0s
     }
+}
+
+pub spec fn Tuner.sizes(self, earlier: [Transfer], transfer: Transfer) -> Bool {
+  opaque
+
+  @interval().choice(earlier, transfer.donor, transfer.receiver) is some(choice)
+    and choice.stops_at(transfer.pages, @settings.cost_per_page)
+}
+
+pub spec fn Tuner.is_worth_moving(self, earlier: [Transfer], donor: Text?, receiver: Text) -> Bool {
+  @interval().is_worth_moving(earlier, donor, receiver)
 }
 
 pub spec fn Tuner.settings(self) -> Settings { @settings }
@@ -325,4 +360,15 @@ pub spec fn Tuner.is_giving(self, name: Text) -> Bool { @ledger.is_giving(name) 
 
 pub spec fn Tuner.is_in_transfer(self, name: Str) -> Bool {
   any _, transfer in @ledger.transfers { transfer.donor == name or transfer.receiver == name }
+}
+
+proof fn allowed_transfer_is_priced(tuner: Tuner, earlier: [Transfer], transfer: Transfer) {
+  require tuner.interval().allows(earlier, transfer.donor, transfer.receiver, appraisal.Offer {
+    pages: transfer.pages,
+    estimate: transfer.estimate,
+  })
+
+  claim tuner.prices(earlier, transfer) and tuner.sizes(earlier, transfer)
+
+  prove if transfer.donor is some(name) { ledger.owed_by(tuner.ledger.transfers, name) == 0 }
 }

@@ -17,6 +17,7 @@ pub fn appraise(donor: Side?, receiver: Side, limit: Size, settings: Settings) -
   spec choice = Choice { donor, receiver, limit }
 
   claim if result is some(offer) { choice.is_met_by(offer, settings) }
+  claim if choice.is_worth_making(settings) { result is not none }
 
   pages = paying_pages(donor, receiver, limit, settings.cost_per_page)
   if pages == 0 { return none }
@@ -30,10 +31,21 @@ pub fn appraise(donor: Side?, receiver: Side, limit: Size, settings: Settings) -
 // Returns how many pages can move before one doesn't pay for itself. Each page gains no more than
 // the one before it and loses no less, so a binary search finds that one.
 fn paying_pages(donor: Side?, receiver: Side, limit: Size, cost_per_page: Duration) -> Size {
+  spec choice = Choice { donor, receiver, limit }
+
+  claim if result == 0 {
+    limit == 0 or not choice.page_pays(0, cost_per_page)
+  } else {
+    choice.stops_at(result, cost_per_page)
+  }
+
   claim result <= limit
 
   var low: Size = 0, high = limit
   while low < high {
+    invariant low <= high <= limit
+    invariant low == 0 or choice.page_pays(low - 1, cost_per_page)
+    invariant high == limit or not choice.page_pays(high, cost_per_page)
     decreases high - low
 
     // The first page is tried first, since for most pairs even that one doesn't pay.
@@ -58,8 +70,31 @@ pub spec fn Choice.estimate(self, pages: Size, settings: Settings) -> Estimate {
   }
 }
 
+// Whether one more page would pay for itself, once `moved` have moved.
+pub spec fn Choice.page_pays(self, moved: Size, cost_per_page: Duration) -> Bool {
+  loss = if @donor is some(side) { side.curve.last_page_loss(side.size - moved) } else { 0.0 }
+  @receiver.curve.next_page_gain(@receiver.size + moved) > loss + F64(cost_per_page.micros())
+}
+
+// Whether the last of this many pages pays for itself, and the next doesn't or is over the limit.
+pub spec fn Choice.stops_at(self, pages: Size, cost_per_page: Duration) -> Bool {
+  0 < pages <= @limit
+    and @page_pays(pages - 1, cost_per_page)
+    and (pages == @limit or not @page_pays(pages, cost_per_page))
+}
+
+// Whether the first page pays for itself, and so does the whole move, at the size where it stops.
+pub spec fn Choice.is_worth_making(self, settings: Settings) -> Bool {
+  @limit > 0 and @page_pays(0, settings.cost_per_page) and every pages: Size {
+    if @stops_at(pages, settings.cost_per_page) {
+      estimate = @estimate(pages, settings)
+      estimate.gain > estimate.loss + estimate.cost
+    }
+  }
+}
+
 pub spec fn Choice.is_met_by(self, offer: Offer, settings: Settings) -> Bool {
-  0 < offer.pages <= @limit
+  @stops_at(offer.pages, settings.cost_per_page)
     and offer.estimate == @estimate(offer.pages, settings)
     and offer.estimate.gain > offer.estimate.loss + offer.estimate.cost
 }

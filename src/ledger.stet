@@ -93,23 +93,8 @@ pub fn Ledger.open(
 ) -> Transfer {
   proved require @can_open(donor, receiver, pages)
 
-  claim @has_allocations_of(old self)
-  claim @transfers.size == (old @transfers).size + 1
-  claim @transfers.get(result.id) == result and not (old @transfers).has(result.id)
-  claim every id: TransferId {
-    id == result.id or @transfers.get(id) == (old @transfers).get(id)
-  }
-
   claim result == Transfer { id: result.id, donor, receiver, pages, estimate }
-  claim every other: Text? {
-    owed_by(@transfers, other)
-      == owed_by(old @transfers, other) + if other == donor { pages } else { 0 }
-  }
-
-  claim every other: Text {
-    owed_to(@transfers, other)
-      == owed_to(old @transfers, other) + if other == receiver { pages } else { 0 }
-  }
+  claim @is_after_opening(result, old self)
 
   transfer = Transfer { id: TransferId(@next_id), donor, receiver, pages, estimate }
   @next_id += 1
@@ -187,4 +172,26 @@ pub spec fn Ledger.has_opened(self, opened: [Transfer], before: Ledger) -> Bool 
   })
     and (every id, transfer in before.transfers { @transfers.get(id) == transfer })
     and @transfers.size == before.transfers.size + opened.size
+}
+
+// Whether this is `before` with one more open transfer, and no other change.
+pub spec fn Ledger.is_after_opening(self, transfer: Transfer, before: Ledger) -> Bool {
+  opaque
+
+  Transfer { id, donor, receiver, pages, .. } = transfer
+  @has_allocations_of(before)
+    and @transfers.size == before.transfers.size + 1
+    and @transfers.get(id) == transfer
+    and not before.transfers.has(id)
+    and (every other: TransferId {
+      other == id or @transfers.get(other) == before.transfers.get(other)
+    })
+    and (every party: Text? {
+      owed_by(@transfers, party)
+        == owed_by(before.transfers, party) + if party == donor { pages } else { 0 }
+    })
+    and every party: Text {
+      owed_to(@transfers, party)
+        == owed_to(before.transfers, party) + if party == receiver { pages } else { 0 }
+    }
 }

@@ -2,7 +2,7 @@
 import ./appraisal { Offer, Side, appraise }
 import ./consumer { Consumer }
 import ./ledger { Account, Ledger, Transfer }
-import ./rules { Interval, direction_in, pages_from, pages_to }
+import ./rules { Interval, direction_in, is_ready_to_give, pages_from, pages_to }
 import ./settings { Settings }
 import ./step { Direction }
 
@@ -11,6 +11,7 @@ pub type Plan {
   pub readonly transfers: List<Transfer> = [],
   given: Map<Text, Size> = Map(),
   received: Map<Text, Size> = Map(),
+  interval: ProofOnly<Interval>,
 }
   claim every name: Text {
     (@given.get(name) else 0) == pages_from(@transfers, name)
@@ -23,7 +24,7 @@ fn Plan.add(edit self, take transfer: Transfer) {
   proved require @received_by(transfer.receiver) + transfer.pages <= 1 << 56
   proved require if transfer.donor is some(name) { @given_by(name) + transfer.pages <= 1 << 56 }
 
-  claim @transfers == old @transfers + [transfer]
+  claim @transfers == old @transfers + [transfer] and identical(@interval, old @interval)
 
   @received.get_or_insert(transfer.receiver, 0) += transfer.pages
   if transfer.donor is some(name) { @given.get_or_insert(name, 0) += transfer.pages }
@@ -47,37 +48,42 @@ pub fn propose(edit ledger: Ledger, consumers: Map<Text, Consumer>, settings: Se
   claim ledger.has_allocations_of(old ledger)
   claim ledger.has_opened(result.transfers, old ledger)
   claim interval.allows_all(result.transfers)
+  claim every donor: Text? {
+    every receiver: Text { interval.has_settled(result.transfers, donor, receiver) }
+  }
 
   donors = least_needy_first(ledger, consumers)
   receivers = neediest_first(ledger, consumers)
-  var plan = Plan {}
-  for receiver in receivers {
-    // The plan so far is always one that could be returned.
-    invariant ledger.has_opened(plan.transfers, old ledger)
+  var plan = Plan { interval: proof_only(interval) }
+  for served, receiver in receivers {
+    // The plan so far is always one that could be returned, but for those who are still waiting.
     invariant interval.has_led_to(ledger, plan.transfers) and interval.allows_all(plan.transfers)
+    invariant every at in 0..served { interval.has_served(plan.transfers, donors, receivers[at]) }
 
-    for donor in donors {
+    for asked, donor in donors {
       // That holds after each transfer too.
-      invariant ledger.has_opened(plan.transfers, old ledger)
       invariant interval.has_led_to(ledger, plan.transfers) and interval.allows_all(plan.transfers)
+      invariant every at in 0..served { interval.has_served(plan.transfers, donors, receivers[at]) }
+      invariant every at in 0..asked { interval.has_settled(plan.transfers, donors[at], receiver) }
 
-      offer = offer_between(
-        donor,
-        receiver,
-        ledger,
-        consumers,
-        plan,
-        settings,
-        proof_only(interval),
-      ) else continue
-      plan.add(ledger.open(donor, receiver, offer.pages, offer.estimate))
+      offer = offer_between(donor, receiver, ledger, consumers, plan, settings) else continue
+      spec before = ledger
+      transfer = ledger.open(donor, receiver, offer.pages, offer.estimate)
+      proof rules.opening_leads_on(interval, before, plan.transfers, ledger, transfer)
+      proof rules.settled_moves_stay_settled(interval, plan.transfers, transfer)
+      plan.add(transfer)
     }
   }
 
+  proof rules.only_listed_moves_matter(interval, plan.transfers, donors, receivers)
   plan
 }
 
 fn neediest_first(ledger: Ledger, consumers: Map<Text, Consumer>) -> List<Text> {
+  claim every name, _ in ledger.accounts {
+    if consumers.get(name)?.curve is not none { result.has(name) }
+  }
+
   ranked = ledger.accounts.filter_map((name, account) => {
     side = try as_receiver(account, try consumers.get(name))
     (-side.curve.next_page_gain(side.size), name)
@@ -89,10 +95,13 @@ fn neediest_first(ledger: Ledger, consumers: Map<Text, Consumer>) -> List<Text> 
 // Lists those who may be asked for pages. The unassigned pages, which are listed as none, go before
 // anybody's own. A donor that's still working on an earlier request isn't given another.
 fn least_needy_first(ledger: Ledger, consumers: Map<Text, Consumer>) -> List<Text?> {
+  claim result.has(none)
   claim every donor in result {
-    if donor is some(name) {
-      consumers.get(name)?.rest == 0 and not ledger.is_giving(name)
-    }
+    if donor is some(name) { is_ready_to_give(name, ledger, consumers) }
+  }
+
+  claim every name, _ in ledger.accounts {
+    if is_ready_to_give(name, ledger, consumers) { result.has(name) }
   }
 
   ranked = ledger.accounts.filter_map((name, account) => {
@@ -102,8 +111,20 @@ fn least_needy_first(ledger: Ledger, consumers: Map<Text, Consumer>) -> List<Tex
     (side.curve.last_page_loss(side.size), name)
   })
 
+  names = ranked.sorted_by(entry => entry.0).map(entry => entry.1)
+  prove every name, _ in ledger.accounts {
+    if is_ready_to_give(name, ledger, consumers) { names.has(name) }
+  }
+
   var donors: List<Text?> = [none]
-  for (_, name) in ranked.sorted_by(entry => entry.0) { donors.push(name) }
+  for at, name in names {
+    invariant donors.size == at + 1
+      and donors[0] is none
+      and every i in 0..at { donors[i + 1] == names[i] }
+
+    donors.push(name)
+  }
+
   donors
 }
 
@@ -127,12 +148,17 @@ fn offer_between(
   consumers: Map<Text, Consumer>,
   plan: Plan,
   settings: Settings,
-  interval: ProofOnly<Interval>,
 ) -> Offer? {
+  spec interval = plan.interval
+
   proved require identical(interval.consumers, consumers) and interval.settings == settings
   proved require interval.has_led_to(ledger, plan.transfers) and interval.may_ask(donor)
 
   claim if result is some(offer) { interval.allows(plan.transfers, donor, receiver, offer) }
+  claim if result is none {
+    not interval.is_worth_moving(plan.transfers, donor, receiver)
+  }
+
   claim if result is some(offer) {
     ledger.can_open(donor, receiver, offer.pages)
       and plan.received_by(receiver) + offer.pages <= 1 << 56
@@ -143,6 +169,7 @@ fn offer_between(
   taker = try consumers.get(receiver)
   to = try as_receiver(try ledger.accounts.get(receiver), taker)
   wanted = taker.step.pages - plan.received_by(receiver)
+  prove identical(interval.receiving(plan.transfers, receiver), some(to))
   if wanted <= 0 { return none }
 
   name = donor else return appraise(none, to, min(wanted, ledger.unassigned.spare()), settings)
@@ -150,6 +177,8 @@ fn offer_between(
   giver = try consumers.get(name)
   account = try ledger.accounts.get(name)
   offered = min(giver.step.pages - plan.given_by(name), account.spare())
+  prove identical(interval.giving(plan.transfers, name), as_donor(account, giver))
+  prove interval.room(plan.transfers, donor, receiver) == min(wanted, offered)
   if offered <= 0 { return none }
   appraise(try as_donor(account, giver), to, min(wanted, offered), settings)
 }

@@ -38,6 +38,13 @@ pub spec fn keep_within_steps(transfers: [Transfer], consumers: Map<Text, Consum
   }
 }
 
+pub spec fn is_ready_to_give(name: Text, ledger: Ledger, consumers: Map<Text, Consumer>) -> Bool {
+  consumers.get(name) is some(consumer)
+    and consumer.curve is not none
+    and consumer.rest == 0
+    and ledger.accounts.get(name)?.outgoing == 0
+}
+
 pub spec fn are_justified(
   transfers: [Transfer],
   consumers: Map<Text, Consumer>,
@@ -162,11 +169,49 @@ pub spec fn Interval.allows_all(self, transfers: [Transfer]) -> Bool {
   @allows_all(earlier) and @allows(earlier, last.donor, last.receiver, offer)
 }
 
-// Whether `now` is this interval's ledger, with those transfers booked in its accounts.
+pub spec fn Interval.is_worth_moving(
+  self,
+  earlier: [Transfer],
+  donor: Text?,
+  receiver: Text,
+) -> Bool {
+  opaque
+
+  @may_ask(donor)
+    and @choice(earlier, donor, receiver) is some(choice)
+    and choice.is_worth_making(@settings)
+}
+
+// Whether a move is among the transfers, or wasn't worth making at some point on the way to them.
+pub spec fn Interval.has_settled(
+  self,
+  transfers: [Transfer],
+  donor: Text?,
+  receiver: Text,
+) -> Bool {
+  opaque
+
+  if not @is_worth_moving(transfers, donor, receiver) { return true }
+  last = transfers.last() else return false
+  (last.donor == donor and last.receiver == receiver)
+    or @has_settled(transfers[..transfers.size - 1], donor, receiver)
+}
+
+pub spec fn Interval.has_served(
+  self,
+  transfers: [Transfer],
+  donors: [Text?],
+  receiver: Text,
+) -> Bool {
+  every donor in donors { @has_settled(transfers, donor, receiver) }
+}
+
+// Whether `now` is this interval's ledger, once those transfers have been opened.
 pub spec fn Interval.has_led_to(self, now: Ledger, earlier: [Transfer]) -> Bool {
   opaque
 
   now.has_allocations_of(@ledger)
+    and now.has_opened(earlier, @ledger)
     and (every donor: Text? {
       owed_by(now.transfers, donor)
         == owed_by(@ledger.transfers, donor) + pages_from(earlier, donor)
@@ -193,5 +238,75 @@ pub proof fn allowed_transfers_keep_the_rules(interval: Interval, transfers: [Tr
     allowed_transfers_keep_the_rules(interval, earlier)
     prove transfers == earlier + [last]
     prove 0 < last.pages <= interval.room(earlier, last.donor, last.receiver)
+  }
+}
+
+pub proof fn settled_moves_stay_settled(interval: Interval, earlier: [Transfer], next: Transfer) {
+  claim interval.has_settled(earlier + [next], next.donor, next.receiver)
+  claim every donor: Text? {
+    every receiver: Text {
+      if interval.has_settled(earlier, donor, receiver) {
+        interval.has_settled(earlier + [next], donor, receiver)
+      }
+    }
+  }
+}
+
+pub proof fn opening_leads_on(
+  interval: Interval,
+  before: Ledger,
+  earlier: [Transfer],
+  after: Ledger,
+  next: Transfer,
+) {
+  require interval.has_led_to(before, earlier), after.is_after_opening(next, before)
+
+  claim interval.has_led_to(after, earlier + [next])
+}
+
+pub proof fn nothing_worthwhile_is_left_out(interval: Interval, transfers: [Transfer]) {
+  claim every donor: Text? {
+    every receiver: Text {
+      if interval.has_settled(transfers, donor, receiver) {
+        transfers.any(transfer => transfer.donor == donor and transfer.receiver == receiver)
+          or any at in 0..=transfers.size {
+            not interval.is_worth_moving(transfers[..at], donor, receiver)
+          }
+      }
+    }
+  }
+
+  prove transfers[..transfers.size] == transfers
+
+  if transfers.size > 0 {
+    nothing_worthwhile_is_left_out(interval, transfers[..transfers.size - 1])
+  }
+}
+
+// A move to or from someone whom the planner doesn't list is never worth making.
+pub proof fn only_listed_moves_matter(
+  interval: Interval,
+  transfers: [Transfer],
+  donors: [Text?],
+  receivers: [Text],
+) {
+  require donors.has(none)
+  require every name, _ in interval.ledger.accounts {
+    (if is_ready_to_give(name, interval.ledger, interval.consumers) { donors.has(name) })
+      and if interval.consumers.get(name)?.curve is not none { receivers.has(name) }
+  }
+
+  require every receiver in receivers { interval.has_served(transfers, donors, receiver) }
+
+  claim every donor: Text? {
+    every receiver: Text { interval.has_settled(transfers, donor, receiver) }
+  }
+
+  prove every donor: Text? {
+    every receiver: Text {
+      if interval.is_worth_moving(transfers, donor, receiver) {
+        donors.has(donor) and receivers.has(receiver)
+      }
+    }
   }
 }
