@@ -1,4 +1,5 @@
 // The package's rules as a user sees them, through a Tuner's own methods.
+import ./src/appraisal
 import ./tuner { Refusal, Report, Transfer, TransferId, Tuner, pages_from, pages_to }
 
 pub proof fn pages_add_up(memory: Tuner) {
@@ -160,4 +161,160 @@ pub fn close_and_play(
   }
 
   proposed
+}
+
+// A move that's clearly worth making is proposed in full, unless another transfer takes one of its
+// two parties first.
+pub fn propose_clear_move(
+  edit memory: Tuner,
+  donor: Text?,
+  receiver: Text,
+  _ask: Int,
+  _bid: Int,
+) -> List<Transfer> {
+  claim if is_clearly_worth_it(old memory, donor, receiver, _ask, _bid) {
+    result.find_where(transfer => involves(transfer, donor, receiver)) is some(at)
+      and if result[at].donor == donor and result[at].receiver == receiver {
+        result[at].pages == room_for(old memory, donor, receiver)
+      }
+  }
+
+  claim (old memory).justifies(result)
+  claim every at, transfer in result { (old memory).sizes(result[..at], transfer) }
+
+  transfers = memory.propose()
+  spec first =
+    transfers.find_where(transfer => involves(transfer, donor, receiver)) else transfers.size
+  proof if is_clearly_worth_it(old memory, donor, receiver, _ask, _bid) {
+    prove every at in 0..=first {
+      (old memory).is_worth_moving(transfers[..at], donor, receiver)
+    } by {
+      others_leave_it_clear(old memory, transfers[..at], donor, receiver, _ask, _bid)
+    }
+
+    others_leave_it_clear(old memory, transfers[..first], donor, receiver, _ask, _bid)
+    prove first < transfers.size
+  }
+
+  transfers
+}
+
+// However small a consumer is, it gives up the pages that are clearly worth more to the only other
+// one. Its own are priced at its reported loss divided by the pages that it had, and no higher.
+pub fn propose_between_two(
+  edit memory: Tuner,
+  small: Text,
+  other: Text,
+  ask: Int,
+  bid: Int,
+) -> List<Transfer> {
+  spec before = old memory
+  spec are_alone = before.available() == 0 and every name: Text {
+    if before.pages(name) is not none { name == small or name == other }
+  }
+
+  spec has_enough = before.latest_report(small)?.saved == 0s
+
+  claim if are_alone and has_enough and is_clearly_worth_it(before, small, other, ask, bid) {
+    result.first() is some(transfer)
+      and transfer.donor == small
+      and transfer.receiver == other
+      and transfer.pages == room_for(before, small, other)
+  }
+
+  transfers = propose_clear_move(edit memory, small, other, ask, bid)
+  proof if are_alone and has_enough and transfers.first() is some(transfer) {
+    prove before.sizes(transfers[..0], transfer)
+    first_transfer_is_to_the_other(before, transfer, small, other)
+  }
+
+  transfers
+}
+
+pub spec fn involves(transfer: Transfer, donor: Text?, receiver: Text) -> Bool {
+  transfer.donor == donor
+    or transfer.donor == receiver
+    or transfer.receiver == donor
+    or transfer.receiver == receiver
+}
+
+// Returns the most pages that the steps and the donor's minimum let move in one interval.
+pub spec fn room_for(memory: Tuner, donor: Text?, receiver: Text) -> Int {
+  wanted = memory.step(receiver) else 0
+  name = donor else return min(wanted, memory.available())
+  spare = (memory.pages(name) else 0) - (memory.minimum(name) else 0)
+  min(wanted, min(memory.step(name) else 0, spare))
+}
+
+// Whether each page that there's room for is worth at least `bid` microseconds to the receiver and
+// at most `ask` to the donor, by their latest reports and by their fitted lines, and the difference
+// more than pays for the move.
+pub spec fn is_clearly_worth_it(
+  memory: Tuner,
+  donor: Text?,
+  receiver: Text,
+  ask: Int,
+  bid: Int,
+) -> Bool {
+  opaque
+
+  pages = room_for(memory, donor, receiver)
+  more = memory.curve(receiver) else return false
+  settings = memory.settings()
+  0 < pages <= 1 << 56
+    and donor != receiver
+    and (bid - ask - settings.cost_per_page.micros()) * pages > settings.cost_per_transfer.micros()
+    and more.bids(bid, (memory.pages(receiver) else 0) + memory.due_to(receiver), pages)
+    and if donor is some(name) {
+      memory.rest(name) == 0
+        and not memory.is_giving(name)
+        and memory.curve(name) is some(less)
+        and less.asks(ask, memory.pages(name) else 0, pages)
+    } else {
+      ask == 0
+    }
+}
+
+proof fn others_leave_it_clear(
+  memory: Tuner,
+  earlier: [Transfer],
+  donor: Text?,
+  receiver: Text,
+  ask: Int,
+  bid: Int,
+) {
+  require is_clearly_worth_it(memory, donor, receiver, ask, bid)
+  require every transfer in earlier { not involves(transfer, donor, receiver) }
+
+  claim memory.is_worth_moving(earlier, donor, receiver)
+  claim every next: Transfer {
+    if next.donor == donor and next.receiver == receiver and memory.sizes(earlier, next) {
+      next.pages == room_for(memory, donor, receiver)
+    }
+  }
+
+  prove pages_from(earlier, donor) == 0
+    and pages_from(earlier, receiver) == 0
+    and pages_to(earlier, receiver) == 0
+  prove if donor is some(name) { pages_to(earlier, name) == 0 }
+  prove memory.choice(earlier, donor, receiver)?.limit == room_for(memory, donor, receiver)
+
+  if memory.choice(earlier, donor, receiver) is some(choice) {
+    appraisal.a_clear_choice_moves_every_page(choice, ask, bid, memory.settings())
+  }
+}
+
+proof fn first_transfer_is_to_the_other(memory: Tuner, first: Transfer, small: Text, other: Text) {
+  require memory.sizes([], first), memory.justifies([first])
+  require memory.available() == 0, memory.latest_report(small)?.saved == 0s
+  require every name: Text {
+    if memory.pages(name) is not none { name == small or name == other }
+  }
+
+  claim first.donor == small and first.receiver == other
+
+  prove memory.choice([], first.donor, first.receiver) is not none
+  prove first.donor is some(name) and memory.pages(name) is not none and name != first.receiver
+  prove memory.pages(first.receiver) is not none
+  prove first.receiver != small
 }

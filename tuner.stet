@@ -310,10 +310,19 @@ pub spec fn Tuner.prices(self, earlier: [Transfer], transfer: Transfer) -> Bool 
     }
 }
 
+internal spec fn Tuner.choice(
+  self,
+  earlier: [Transfer],
+  donor: Text?,
+  receiver: Text,
+) -> appraisal.Choice? {
+  @interval().choice(earlier, donor, receiver)
+}
+
 pub spec fn Tuner.sizes(self, earlier: [Transfer], transfer: Transfer) -> Bool {
   opaque
 
-  @interval().choice(earlier, transfer.donor, transfer.receiver) is some(choice)
+  @choice(earlier, transfer.donor, transfer.receiver) is some(choice)
     and choice.stops_at(transfer.pages, @settings.cost_per_page)
 }
 

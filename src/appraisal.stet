@@ -98,3 +98,57 @@ pub spec fn Choice.is_met_by(self, offer: Offer, settings: Settings) -> Bool {
     and offer.estimate == @estimate(offer.pages, settings)
     and offer.estimate.gain > offer.estimate.loss + offer.estimate.cost
 }
+
+// Whether the receiver's price for every page up to the limit exceeds the donor's, by enough to pay
+// for the move. Unassigned pages have a price of zero.
+pub spec fn Choice.is_clear(self, ask: Int, bid: Int, settings: Settings) -> Bool {
+  opaque
+
+  @limit > 0
+    and @receiver.curve.bids(bid, @receiver.size, @limit)
+    and (if @donor is some(side) {
+      side.size <= 1 << 56 and side.curve.asks(ask, side.size, @limit)
+    } else {
+      ask == 0
+    })
+    and (bid - ask - settings.cost_per_page.micros()) * @limit > settings.cost_per_transfer.micros()
+}
+
+pub proof fn a_clear_choice_moves_every_page(
+  choice: Choice,
+  ask: Int,
+  bid: Int,
+  settings: Settings,
+) {
+  require choice.is_clear(ask, bid, settings)
+
+  claim choice.is_worth_making(settings)
+  claim every pages: Size {
+    if choice.stops_at(pages, settings.cost_per_page) { pages == choice.limit }
+  }
+
+  cost = settings.cost_per_page
+  prove bid > ask + cost.micros()
+  curve.a_bid_is_the_least_gain(choice.receiver.curve, bid, choice.receiver.size, choice.limit)
+  if choice.donor is some(side) {
+    curve.an_ask_is_the_most_loss(side.curve, ask, side.size, choice.limit)
+  }
+
+  prove every moved in 0..choice.limit { choice.page_pays(moved, cost) } by {
+    gain = choice.receiver.curve.next_page_gain(choice.receiver.size + moved)
+    loss = if choice.donor is some(side) {
+      side.curve.last_page_loss(side.size - moved)
+    } else {
+      0.0
+    }
+
+    a_microsecond_is_told_apart(gain, loss, bid, ask, cost.micros())
+  }
+}
+
+proof fn a_microsecond_is_told_apart(gain: F64, loss: F64, bid: Int, ask: Int, cost: Int) {
+  require 0 <= ask, 0 <= cost, ask + cost < bid <= 1h.micros()
+  require gain >= F64(bid) - 0.25, 0.0 <= loss <= F64(ask) + 0.25
+
+  claim gain > loss + F64(cost)
+}

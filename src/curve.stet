@@ -48,6 +48,12 @@ pub fn fit(latest: Sample, earlier: [Sample]) -> Curve {
 pub fn Curve.gain(self, size: Int, pages: Size) -> Duration {
   claim result >= 0s and result.micros() * @latest.probe <= @latest.saved.micros() * pages
 
+  // It's the lesser of what the line and the report say, and no lower.
+  claim result.micros() <= @fitted_gain(size, pages)
+  claim result == longest
+    or result.micros() >= @fitted_gain(size, pages)
+    or (result.micros() + 1) * @latest.probe > @latest.saved.micros() * pages
+
   fitted = @line.area(F64(size), F64(pages)).round().to_int_clamped(low: 0)
   reported = i128(@latest.saved.micros()) * pages / @latest.probe
   saturated(min(i128(fitted), reported))
@@ -62,6 +68,12 @@ pub fn Curve.loss(self, size: Int, pages: Size) -> Duration {
   claim if @reported_size > 0 {
     result == longest or result.micros() * @reported_size >= @latest.lost.micros() * pages
   }
+
+  // It's the greater of what the line and the report say, and no higher, however small the
+  // consumer.
+  claim result == longest or result.micros() >= @fitted_loss(size, pages)
+  claim result.micros() <= @fitted_loss(size, pages)
+    or (result.micros() - 1) * @pages_reported_lost() < @latest.lost.micros() * pages
 
   fitted = @line.area(F64(size) - F64(pages), F64(pages)).round().to_int_clamped(low: 0)
   below = @latest.lost_pages(@reported_size)
@@ -135,4 +147,60 @@ fn saturated(micros: i128) -> Duration {
   proved require micros >= 0
 
   if micros < longest.micros() { Int(micros) * 1us } else { longest }
+}
+
+spec fn Curve.fitted_gain(self, size: Int, pages: Size) -> Int {
+  @line.area(F64(size), F64(pages)).round().to_int_clamped(low: 0)
+}
+
+spec fn Curve.fitted_loss(self, size: Int, pages: Size) -> Int {
+  @line.area(F64(size) - F64(pages), F64(pages)).round().to_int_clamped(low: 0)
+}
+
+pub spec fn Curve.pages_reported_lost(self) -> Int {
+  if @reported_size == 0 { @latest.probe } else { min(@reported_size, @latest.probe) }
+}
+
+// A price is a page's worth in whole microseconds. The limit keeps floats' errors well below one.
+spec fn is_price(micros: Int) -> Bool { 0 <= micros <= 1h.micros() }
+
+// Whether the latest report and the line both say that this many more pages would save at least
+// `price` each.
+pub spec fn Curve.bids(self, price: Int, size: Int, pages: Size) -> Bool {
+  is_price(price)
+    and 0 <= size <= 1 << 57
+    and price * pages <= longest.micros()
+    and @latest.saved.micros() >= price * @latest.probe
+    and @fitted_gain(size, pages) >= price * pages
+    and every moved in 0..pages { @line.worth(F64(size + moved) + 0.5) >= F64(price) }
+}
+
+// Whether they both say that this many fewer pages would lose no more than `price` each.
+pub spec fn Curve.asks(self, price: Int, size: Size, pages: Size) -> Bool {
+  is_price(price)
+    and @latest.lost.micros() <= price * @pages_reported_lost()
+    and @fitted_loss(size, pages) <= price * pages
+    and every moved in 0..pages { @line.worth(F64(size - moved) - 0.5) <= F64(price) }
+}
+
+pub proof fn a_bid_is_the_least_gain(curve: Curve, price: Int, size: Int, pages: Size) {
+  require curve.bids(price, size, pages)
+
+  claim every moved in 0..pages { curve.next_page_gain(size + moved) >= F64(price) - 0.25 }
+  claim curve.gain(size, pages).micros() >= price * pages
+}
+
+pub proof fn an_ask_is_the_most_loss(curve: Curve, price: Int, size: Size, pages: Size) {
+  require curve.asks(price, size, pages)
+
+  claim every moved in 0..pages { curve.last_page_loss(size - moved) <= F64(price) + 0.25 }
+  claim curve.loss(size, pages).micros() <= price * pages
+
+  dividing_keeps_a_limit(curve.latest.lost, curve.latest.lost_pages(curve.reported_size), price)
+}
+
+proof fn dividing_keeps_a_limit(time: Duration, pages: Int, price: Int) {
+  require is_price(price), pages > 0, 0 <= time.micros() <= price * pages
+
+  claim per_page(time, pages) <= F64(price) + 0.25
 }

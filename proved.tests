@@ -1,0 +1,31 @@
+// A law would hold for nothing if no tuner met its conditions. These tuners do.
+import ./tuner { Settings }
+
+test "a small consumer's pages are clearly worth moving once they repay the cost" {
+  var memory = Tuner.new(1000, Settings { cost_per_page: 5us, cost_per_transfer: 9us })
+  memory.add("sort", 10)
+  memory.add("pool", 990)
+  for _ in 0..3 {
+    memory.report("sort", Report { probe: 20, saved: 0s, lost: 0s })
+    _ = memory.propose()
+  }
+
+  memory.report("sort", Report { probe: 20, saved: 0s, lost: 10ms })
+  memory.report("pool", Report { probe: 10, saved: 10060us, lost: 10060us })
+  claim is_clearly_worth_it(memory, "sort", "pool", 1000, 1006)
+  claim not is_clearly_worth_it(memory, "sort", "pool", 1000, 1005)
+  claim not is_clearly_worth_it(memory, "sort", "pool", 999, 1006)
+  expect propose_between_two(edit memory, "sort", "pool", 1000, 1006) is [transfer]
+    and transfer.pages == 10
+}
+
+test "unassigned pages are clearly worth moving to a consumer whose gains fall off" {
+  var memory = Tuner.new(1000)
+  memory.add("cache", 400)
+
+  // Its page at size x is worth 1000 - x microseconds.
+  memory.report("cache", Report { probe: 100, saved: 55ms, lost: 65ms })
+  claim is_clearly_worth_it(memory, none, "cache", 0, 550)
+  expect propose_clear_move(edit memory, none, "cache", 0, 550) is [transfer]
+    and transfer.pages == 50
+}
