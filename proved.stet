@@ -1,6 +1,8 @@
 // The package's rules as a user sees them, through a Tuner's own methods.
 import ./src/appraisal
-import ./tuner { Refusal, Report, Transfer, TransferId, Tuner, pages_from, pages_to }
+import ./tuner {
+  Refusal, Report, Transfer, TransferId, Tuner, outstanding_from, pages_from, pages_to,
+}
 
 pub proof fn pages_add_up(memory: Tuner) {
   claim memory.names().sum(name => memory.pages(name) else 0) + memory.unassigned()
@@ -11,6 +13,17 @@ pub proof fn nobody_is_below_their_minimum(memory: Tuner, name: Text) {
   claim if memory.pages(name) is some(pages) {
     memory.minimum(name) is some(minimum) and pages >= minimum
   }
+}
+
+pub proof fn open_transfers_leave_the_minimum(memory: Tuner, name: Text) {
+  claim if memory.pages(name) is some(pages) {
+    memory.minimum(name) is some(minimum)
+      and pages - outstanding_from(memory.open_transfers(), name) >= minimum
+  }
+}
+
+pub proof fn available_pages_are_those_not_on_offer(memory: Tuner) {
+  claim memory.available() == memory.unassigned() - outstanding_from(memory.open_transfers(), none)
 }
 
 // However the confirmations are repeated or reordered, they move no more than the largest of them.

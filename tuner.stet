@@ -39,6 +39,13 @@ pub type Tuner { settings: Settings, ledger: Ledger, consumers: Map<Text, Consum
       if @minimum(name) is some(now) and (old self).minimum(name) is some(before) { now == before }
     }
   }
+  // A transfer that has ended never opens again, so a late confirmation can't be taken for
+  // another's.
+  claim every pub method {
+    every id: TransferId {
+      if (old self).has_ended(id) { @has_ended(id) }
+    }
+  }
   // Each part of the state is changed only by the calls that are meant to change it.
   claim every pub method except [add, remove, confirm] { @has_allocations_of(old self) }
   claim every pub method except [propose, confirm, close] {
@@ -201,7 +208,7 @@ pub fn Tuner.confirm(edit self, id: TransferId, released: Int) -> Size fails Ref
   // They're remembered, so that they can't move again.
   claim if succeeds and (old self).transfer(id) is some(asked) {
     if released == asked.pages {
-      @transfer(id) is none
+      @has_ended(id)
     } else {
       @transfer(id) == Transfer { ..asked, released: max(released, asked.released) }
     }
@@ -218,7 +225,7 @@ pub fn Tuner.confirm(edit self, id: TransferId, released: Int) -> Size fails Ref
 // again for three intervals.
 pub fn Tuner.close(edit self, id: TransferId) fails Refusal {
   claim succeeds == ((old self).transfer(id) is not none)
-  claim if succeeds { @transfer(id) is none } else { identical(self, old self) }
+  claim if succeeds { @has_ended(id) } else { identical(self, old self) }
   claim every other: TransferId {
     other == id or @transfer(other) == (old self).transfer(other)
   }
@@ -261,6 +268,11 @@ pub fn Tuner.transfer(self, id: TransferId) -> Transfer? { @ledger.transfers.get
 
 // Returns the open transfers, oldest first.
 pub fn Tuner.open_transfers(self) -> List<Transfer> {
+  claim is_permutation(result, @ledger.transfers.values())
+  claim every donor: Text? {
+    outstanding_from(result, donor) == ledger.owed_by(@ledger.transfers, donor)
+  }
+
   @ledger.transfers.values().sorted_by(transfer => Int(transfer.id))
 }
 
@@ -268,6 +280,15 @@ pub fn Tuner.open_transfers(self) -> List<Transfer> {
 
 pub spec fn pages_from(transfers: [Transfer], donor: Text?) -> Int {
   rules.pages_from(transfers, donor)
+}
+
+// Returns the pages of these transfers that a donor has yet to release.
+pub spec fn outstanding_from(transfers: [Transfer], donor: Text?) -> Int {
+  transfers.sum(transfer => if transfer.donor == donor {
+    transfer.pages - transfer.released
+  } else {
+    0
+  })
 }
 
 pub spec fn pages_to(transfers: [Transfer], receiver: Text) -> Int {
@@ -280,6 +301,12 @@ pub spec fn Tuner.has_allocations_of(self, other: Tuner) -> Bool {
 
 pub spec fn Tuner.has_opened(self, opened: [Transfer], before: Tuner) -> Bool {
   @ledger.has_opened(opened, before.ledger)
+}
+
+pub spec fn Tuner.has_ended(self, id: TransferId) -> Bool {
+  claim if result { @transfer(id) is none }
+
+  @ledger.has_ended(id)
 }
 
 pub spec fn Tuner.justifies(self, transfers: [Transfer]) -> Bool {

@@ -50,6 +50,7 @@ pub type Ledger {
       and @accounts.has(transfer.receiver)
       and if transfer.donor is some(donor) { @accounts.has(donor) }
   }
+  claim every method { @next_id >= old @next_id }
 
 pub spec fn owed_by(transfers: Map<TransferId, Transfer>, donor: Text?) -> Int {
   transfers.values()
@@ -148,6 +149,11 @@ pub spec fn Ledger.is_giving(self, name: Text) -> Bool {
   any _, transfer in @transfers { transfer.donor == name }
 }
 
+// Whether an id is used up, and isn't that of an open transfer.
+pub spec fn Ledger.has_ended(self, id: TransferId) -> Bool {
+  Int(id) < @next_id and not @transfers.has(id)
+}
+
 pub spec fn Ledger.can_open(self, donor: Text?, receiver: Text, pages: Int) -> Bool {
   source = if donor is some(name) { @accounts.get(name) } else { some(@unassigned) }
   @accounts.has(receiver)
@@ -168,8 +174,13 @@ pub spec fn Ledger.has_opened(self, opened: [Transfer], before: Ledger) -> Bool 
   opaque
 
   (every transfer in opened {
-    @transfers.get(transfer.id) == transfer and not before.transfers.has(transfer.id)
+    @transfers.get(transfer.id) == transfer
+      and transfer.released == 0
+      and Int(transfer.id) >= before.next_id
   })
+    and (every at in 1..opened.size { Int(opened[at - 1].id) < Int(opened[at].id) })
+    and (every id, _ in @transfers { before.transfers.has(id) or Int(id) >= before.next_id })
+    and @next_id >= before.next_id
     and (every id, transfer in before.transfers { @transfers.get(id) == transfer })
     and @transfers.size == before.transfers.size + opened.size
 }
@@ -182,7 +193,8 @@ pub spec fn Ledger.is_after_opening(self, transfer: Transfer, before: Ledger) ->
   @has_allocations_of(before)
     and @transfers.size == before.transfers.size + 1
     and @transfers.get(id) == transfer
-    and not before.transfers.has(id)
+    and transfer.released == 0
+    and before.next_id <= Int(id) < @next_id
     and (every other: TransferId {
       other == id or @transfers.get(other) == before.transfers.get(other)
     })
