@@ -116,8 +116,13 @@ fn Sample.points(self) -> List<Point> {
 }
 
 fn Line.fit(points: [Point]) -> Line {
+  proved require points.size > 0
+
+  // If all the points are at one size, as an empty consumer's are, the center has to be exactly
+  // there. Otherwise the slope would be one rounding error divided by another.
+  origin = points[0].size
   weight = points.sum(point => point.weight)
-  center = points.sum(point => point.weight * point.size) / weight
+  center = origin + points.sum(point => point.weight * (point.size - origin)) / weight
   level = points.sum(point => point.weight * point.worth) / weight
   spread = points.sum(point => point.weight * (point.size - center).powi(2))
   trend = points.sum(point => point.weight * (point.size - center) * (point.worth - level))

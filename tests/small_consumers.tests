@@ -143,3 +143,24 @@ test "among twenty uneven, noisy consumers, each transfer pays by their own repo
 
   expect proposed > 0
 }
+
+// All of its reports are about one size, so there's no slope to fit. One that's made of rounding
+// errors would say that only a probe's worth of pages is of use, which doesn't repay this cost.
+test "a newcomer that has waited with no pages gets the move that its reports call for" {
+  (probe, waited) = (each(5, 10, 20), each(0..12))
+  settings = Settings { max_step: 50, cost_per_transfer: 120ms }
+  var memory = with_consumers(1000, [("pool", 1000, 0), ("new", 0, 0)], settings)
+  report = Report { probe, saved: 110ms, lost: 0s }
+  for _ in 0..waited {
+    memory.report("new", report)
+    expect memory.propose() == []
+  }
+
+  memory.report("new", report)
+  report_worth(edit memory, "pool", 1)
+  expect_one_transfer(edit memory, "50 pool>new", Estimate {
+    gain: 110ms * 50 / probe,
+    loss: 50ms,
+    cost: 120ms,
+  })
+}
