@@ -1,0 +1,170 @@
+// Compares whole runs with a plain planner, which moves a page at a time. The proofs say that each
+// transfer is fair and that none is left out, but not who goes first.
+import random
+import tuner { Curve, Report, Settings, Tuner }
+import ./helpers { describe, report_worth, with_consumers }
+
+// A consumer that reported. `most` and `fewest` are the sizes that its open transfers may leave it.
+data Party {
+  name: Text,
+  curve: Curve,
+  most: Int,
+  fewest: Int,
+  minimum: Int,
+  step: Int,
+  may_give: Bool,
+  gave: Int = 0,
+  got: Int = 0,
+}
+
+fn parties_of(memory: Tuner, resting: Set<Text>) -> List<Party> {
+  open = memory.open_transfers()
+  memory.names().filter_map(name => {
+    pages = try memory.pages(name)
+    due = open.filter(each => each.receiver == name).sum(each => each.pages - each.released)
+    owed = open.filter(each => each.donor == name).sum(each => each.pages - each.released)
+    Party {
+      name,
+      curve: try memory.curve(name),
+      most: pages + due,
+      fewest: pages - owed,
+      minimum: try memory.minimum(name),
+      step: try memory.step(name),
+      may_give: owed == 0 and not resting.has(name),
+    }
+  })
+}
+
+// Returns how many pages move, out of `room`. A donor of none stands for the unassigned pages.
+fn plain_size(donor: Party?, receiver: Party, room: Int, settings: Settings) -> Int {
+  var pages = 0
+  while pages < room {
+    loss = if donor is some(from) {
+      from.curve.last_page_loss(from.fewest - from.gave - pages)
+    } else {
+      0.0
+    }
+
+    gain = receiver.curve.next_page_gain(receiver.most + receiver.got + pages)
+    if gain <= loss + F64(settings.cost_per_page.micros()) { break }
+    pages += 1
+  }
+
+  gain = receiver.curve.gain(receiver.most + receiver.got, pages)
+  loss = if donor is some(from) { from.curve.loss(from.fewest - from.gave, pages) } else { 0s }
+  if gain > loss + settings.cost_per_page * pages + settings.cost_per_transfer { pages } else { 0 }
+}
+
+// Describes the transfers that should be proposed. Those who tie go in the order of `names()`.
+fn plain_plan(memory: Tuner, resting: Set<Text>, settings: Settings) -> Text {
+  var parties = parties_of(memory, resting), available = memory.available(), moves = List<Text>()
+  all = List.filled_by(parties.size, at => at)
+  receivers = all.sorted_by(at => -parties[at].curve.next_page_gain(parties[at].most))
+  donors = all.sorted_by(at => parties[at].curve.last_page_loss(parties[at].fewest))
+  for to in receivers {
+    if parties[to].gave > 0 { continue }
+    free = plain_size(none, parties[to], min(parties[to].step, available), settings)
+    if free > 0 { moves.push("{free} unassigned>{parties[to].name}") }
+    available -= free
+    parties[to].got += free
+
+    for from in donors {
+      (donor, receiver) = (parties[from], parties[to])
+      if from == to or not donor.may_give or donor.got > 0 { continue }
+      spare = min(donor.step, donor.fewest - donor.minimum) - donor.gave
+      pages = plain_size(donor, receiver, min(spare, receiver.step - receiver.got), settings)
+      if pages > 0 { moves.push("{pages} {donor.name}>{receiver.name}") }
+      parties[from].gave += pages
+      parties[to].got += pages
+    }
+  }
+
+  moves.join(", ")
+}
+
+test "the neediest are served first, by the least needy, as a plain planner has it" (seed: u16) {
+  var rng = random.new(seed)
+  settings = Settings {
+    cost_per_transfer: rng.below(3) * 1ms,
+    cost_per_page: rng.below(3) * 40us,
+    max_step: 30,
+  }
+
+  var memory = with_consumers(
+    520,
+    [("a", 200, 150), ("b", 100, 0), ("c", 100, 90), ("d", 40, 0), ("e", 5, 0), ("f", 0, 0)],
+    settings,
+  )
+  var last_closed = Map<Text, Int>(), proposed = 0
+  for now in 0..30 {
+    for name in memory.names() {
+      if rng.below(6) == 0 { continue }
+      saved = rng.below(9000) * 1us
+      memory.report(name, Report {
+        probe: 5 + rng.below(20),
+        saved,
+        lost: saved + rng.below(2000) * 1us,
+      })
+    }
+
+    // Donors are quick, slow or unwilling, and answer between the reports and the proposals.
+    for transfer in memory.open_transfers() {
+      released = if rng.below(2) == 0 { transfer.pages } else { rng.below(transfer.pages) }
+      _ = memory.confirm(transfer.id, released)
+      if released < transfer.pages and rng.below(4) == 0 {
+        memory.close(transfer.id)
+        if transfer.donor is some(name) { last_closed[name] = now }
+      }
+    }
+
+    resting = Set.of(last_closed.keys().filter(name => now - last_closed[name] < 3))
+    expected = plain_plan(memory, resting, settings)
+    transfers = memory.propose()
+    expect describe(transfers) == expected
+    proposed += transfers.size
+  }
+
+  expect proposed > 0
+}
+
+type Pages = Int where 1 <= it <= 60
+data Noise { probe: Pages, saved: u16, lost: u16 }
+
+// The laws about a clear gain suppose that the fitted lines agree with the reports. This has the
+// fit get there by itself, for a donor of any size.
+test "whatever came before, a gain that is steady for eight intervals is proposed" (
+  pages: Pages,
+  probe: Pages,
+  worth: u8,
+  past: List<(Noise, Noise)>,
+) {
+  var memory = with_consumers(1000, [("sort", pages, 0), ("pool", 1000 - pages, 0)])
+
+  // Until the last interval they take turns to report, so nothing moves.
+  for (first, second) in past {
+    for (name, noise) in [("sort", first), ("pool", second)] {
+      memory.report(name, Report {
+        probe: noise.probe,
+        saved: noise.saved * 1ms,
+        lost: noise.lost * 1ms,
+      })
+
+      expect memory.propose() == []
+    }
+  }
+
+  steady = Report { probe, saved: probe * 1ms * worth, lost: min(pages, probe) * 1ms * worth }
+  for at in 0..7 {
+    if at % 2 == 0 {
+      memory.report("sort", steady)
+    } else {
+      report_worth(edit memory, "pool", Int(worth) + 1)
+    }
+
+    expect memory.propose() == []
+  }
+
+  memory.report("sort", steady)
+  report_worth(edit memory, "pool", Int(worth) + 1)
+  expect describe(memory.propose()) == "{min(pages, 50)} sort>pool"
+}
