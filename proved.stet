@@ -206,7 +206,6 @@ pub fn propose_clear_move(
     }
 
     others_leave_it_clear(old memory, transfers[..first], donor, receiver, _ask, _bid)
-    prove first < transfers.size
   }
 
   transfers
@@ -237,7 +236,6 @@ pub fn propose_between_two(
 
   transfers = propose_clear_move(edit memory, small, other, ask, bid)
   proof if are_alone and has_enough and transfers.first() is some(transfer) {
-    prove before.sizes(transfers[..0], transfer)
     first_transfer_is_to_the_other(before, transfer, small, other)
   }
 

@@ -128,7 +128,6 @@ pub proof fn a_clear_choice_moves_every_page(
   }
 
   cost = settings.cost_per_page
-  prove bid > ask + cost.micros()
   curve.a_bid_is_the_least_gain(choice.receiver.curve, bid, choice.receiver.size, choice.limit)
   if choice.donor is some(side) {
     curve.an_ask_is_the_most_loss(side.curve, ask, side.size, choice.limit)

@@ -58,6 +58,8 @@ pub fn propose(edit ledger: Ledger, consumers: Map<Text, Consumer>, settings: Se
   for served, receiver in receivers {
     // The plan so far is always one that could be returned, but for those who are still waiting.
     invariant interval.has_led_to(ledger, plan.transfers) and interval.allows_all(plan.transfers)
+
+    // A move that was made or ruled out stays so, whatever is proposed after it.
     invariant every at in 0..served { interval.has_served(plan.transfers, donors, receivers[at]) }
 
     for asked, donor in donors {

@@ -276,8 +276,6 @@ pub proof fn nothing_worthwhile_is_left_out(interval: Interval, transfers: [Tran
     }
   }
 
-  prove transfers[..transfers.size] == transfers
-
   if transfers.size > 0 {
     nothing_worthwhile_is_left_out(interval, transfers[..transfers.size - 1])
   }
