@@ -13,6 +13,7 @@ None.
 6. A consumer whose transfers keep reversing moves in smaller and smaller steps.
 7. A call that's refused changes nothing.
 8. A small consumer still gives up pages that are worth more to another.
+9. A move that's clearly worth making is proposed, unless one of its two sides is in another transfer.
 
 ## Other rules
 - The gain has to exceed the sum of the loss and the cost in one interval. An application that can wait
@@ -27,7 +28,7 @@ None.
   that it had when it reported if those were fewer. If it had none, it's the probe. That price holds for
   a transfer's estimate and size, for the order of the donors, and for `curve(name)`.
 - A report's weight in the fit is multiplied by 0.6 in each interval. Reports that rise with the size
-  are fitted by a flat line.
+  are fitted by a flat line, and so are those of a consumer that has had no pages and the same probe.
 - Estimates are whole microseconds, and stop at the longest Duration.
 - A tie moves nothing, so unassigned pages stay unassigned until somebody would gain from them.
 - In one interval, a consumer either gives or receives.

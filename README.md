@@ -72,24 +72,55 @@ only begins beyond the probe. Proposing takes time in the square of the number o
 60 ms for a thousand.
 
 ## What's proved
+The claims are in tuner.stet, and the laws that follow from them in proved.stet.
+
+**The books**
 - The allocations and the unassigned pages always add up to the total, which never changes.
 - Nobody is below their minimum, or would be if every open transfer were carried out.
 - Apart from adding or removing a consumer, only `confirm` changes an allocation. It moves just the
   newly released pages, from that donor to that receiver, so repeated or reordered confirmations move
-  no page twice.
+  no page twice. The id of a transfer that has ended is never used again.
+- Valid calls to `add`, `remove`, `report`, `confirm` and `close` are never refused, and a refused one
+  changes nothing.
+
+**What may be proposed**
 - Each proposal's estimated gain exceeds its estimated loss plus the cost of moving. Page for page,
   that gain is no more than the receiver reported in this interval, and that loss is no less than the
   donor did. The donor's report counts for its probe, or for the pages that it had when it reported if
   it had some, but fewer than that.
-- Valid calls to `add`, `remove`, `report`, `confirm` and `close` are never refused, and a refused one
-  changes nothing.
-- No lookup or arithmetic can panic, with three exceptions that are checked at run time and that no
-  real run should reach: the count of transfers, a report's age, and the pages due to one receiver.
+- The gain and the loss are exactly what the two consumers' curves give, counting the pages that are
+  still due to the receiver, and the transfers earlier in the list.
+- In an interval, a consumer only gives or only receives, and no more than its step in all.
+- A donor isn't asked while a transfer of its pages from an earlier interval is open, or in the three
+  intervals after one is closed.
+- A reversal in the proposals halves a consumer's step, down to one page. The step holds for four
+  intervals, and then grows by half in each, up to `max_step`. No other call changes it. So for one
+  that gives and receives in alternate intervals, the most that it can move is halved each time.
+
+**What has to be proposed**
+- A move is proposed if there's room for it, its donor may be asked, and the curves say that both its
+  first page and the whole move pay. The exception is a move that the interval's other transfers leave
+  without room, or without a reason.
+- A transfer's last page pays for itself, and the next one wouldn't, or there's no room for it.
+- Say that every page that there's room for is worth more to the receiver than to the donor, by enough
+  to repay the cost, according to both their latest reports and their fitted lines. Then all of those
+  pages are proposed, unless one of the two is in another transfer first. That holds however small the
+  donor is. It covers prices in whole microseconds, up to an hour for a page, and gains that fit in a
+  Duration.
+
+No lookup or arithmetic can panic, but for the three checks below.
+
+## What's checked at run time
+The count of transfers, a report's age, and the pages due to one receiver are checked for overflow. No
+real run should reach those limits.
 
 ## What's only tested
-- That worthwhile transfers are proposed at all, even from a small consumer, and in order of need.
-  Simulated consumers come within 0.1% of the least possible time in 20 intervals, and stay within 1%
-  when reports are off by up to 30%.
-- The fit of the curve, and the size of each transfer.
-- That a reversal in the proposals halves the step, and that an interval's transfers keep within it.
+- **The fit.** The proofs take each consumer's line as given, along with the area under it. A bad line
+  could hold back a good move or change its size, but couldn't cause one that the latest reports are
+  against. The curves are compared with a plain least-squares fit of the last eight intervals, and a
+  gain that has been steady for that long is tested to get its move, from a donor of any size.
+- **The order.** That the neediest is served first, from the unassigned pages and then by the least
+  needy, is compared with a plain planner. So is stopping at the very first page that doesn't pay.
+- **Where it ends up.** Simulated consumers come within 0.1% of the least possible time in 20
+  intervals, and stay within 1% when reports are off by up to 30%.
 - That slow or unwilling donors don't starve a receiver, and that tasks can share a tuner.
