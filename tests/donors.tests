@@ -1,6 +1,6 @@
 // Donors that release their pages slowly, or only in part.
-import tuner { Report, TransferId, Tuner }
-import ./helpers { confirm_all, interval, with_consumers }
+import tuner { Report, Settings, TransferId, Tuner }
+import ./helpers { confirm_all, describe, interval, with_consumers }
 
 const worths: List<(Str, Int)> = [("a", 1), ("b", 2), ("c", 9)]
 
@@ -51,4 +51,28 @@ test "a consumer that's waiting for pages can still give up its own" {
   var memory = three_consumers()
   expect interval(edit memory, worths) == "50 a>c"
   expect interval(edit memory, [("b", 100), ("c", 0)]) == "50 c>b"
+}
+
+// What a consumer reports if each page saves it `worth` microseconds up to its working set, and
+// none beyond that.
+fn up_to(working_set: Int, worth: Int, pages: Int) -> Report {
+  Report {
+    probe: 2,
+    saved: (working_set - pages).clamp(0, 2) * worth * 1us,
+    lost: (working_set - pages + 2).clamp(0, 2) * worth * 1us,
+  }
+}
+
+test "a steady workload settles, however many intervals each donor takes to release" {
+  (wait, working_set) = (each(1..=20), each(205, 221, 235))
+  var memory = with_consumers(600, [("a", 300, 0), ("b", 300, 0)], Settings {})
+  for now in 0..800 {
+    memory.report("a", up_to(working_set, 3000, memory.pages("a") else panic("it was added")))
+    memory.report("b", up_to(600, 10, memory.pages("b") else panic("it was added")))
+    transfers = memory.propose()
+    if now >= 700 { expect describe(transfers) == "" }
+    if now % wait == wait - 1 { confirm_all(edit memory) }
+  }
+
+  expect memory.pages("a") is some(pages) and (pages - working_set).abs() <= 2
 }
