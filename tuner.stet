@@ -160,6 +160,11 @@ pub fn Tuner.propose(edit self) -> List<Transfer> {
   // A reversal in these transfers halves that consumer's step. Otherwise it holds or grows.
   claim every name: Text { @has_next_step(old self, name, result) }
 
+  // Waiting for a slow donor never wins back a step that a reversal took away.
+  claim every name: Text {
+    if (old self).only_waits(name, result) { @step(name) == (old self).step(name) }
+  }
+
   // The transfers that it returns are the ones that it opens, and earlier ones are left alone.
   claim @has_opened(result, old self)
 
@@ -374,6 +379,11 @@ pub spec fn Tuner.keeps_steps_of(self, other: Tuner) -> Bool {
 // one.
 pub spec fn Tuner.last_received(self, name: Text) -> Bool? {
   (try @consumers.get(name)?.step.direction) == :growing
+}
+
+// Whether a consumer is in an open transfer, and in none of these new ones.
+pub spec fn Tuner.only_waits(self, name: Text, transfers: [Transfer]) -> Bool {
+  @is_in_transfer(name) and pages_from(transfers, name) + pages_to(transfers, name) == 0
 }
 
 pub spec fn Tuner.has_next_step(self, before: Tuner, name: Text, transfers: [Transfer]) -> Bool {

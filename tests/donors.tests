@@ -76,3 +76,26 @@ test "a steady workload settles, however many intervals each donor takes to rele
 
   expect memory.pages("a") is some(pages) and (pages - working_set).abs() <= 2
 }
+
+type Wait = Int where 0 <= it <= 30
+
+test "two that keep trading places halve their steps, however long each transfer takes" (
+  waits: [Wait; 8],
+) {
+  var memory = with_consumers(200, [("a", 100, 0), ("b", 100, 0)])
+  for round, step in [50, 50, 25, 12, 6, 3, 1, 1] {
+    expect memory.step("a") == step and memory.step("b") == step
+    (donor, receiver) = if round % 2 == 0 { ("a", "b") } else { ("b", "a") }
+    _ = interval(edit memory, [(donor, 0), (receiver, 100)])
+    [transfer] = memory.open_transfers() else panic("expected one transfer")
+    expect transfer.receiver == receiver and transfer.pages <= step
+
+    // The donor releases a page in each interval, and then the rest.
+    for waited in 0..waits[round] {
+      _ = memory.confirm(transfer.id, min(waited, transfer.pages - 1))
+      _ = memory.propose()
+    }
+
+    confirm_all(edit memory)
+  }
+}
