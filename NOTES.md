@@ -34,6 +34,7 @@ None.
 - In one interval, a consumer either gives or receives.
 - A reversal is counted when it's proposed, and halves the step for the next interval, down to one
   page. After four intervals without one, the step grows by half in each interval, up to `max_step`.
+  An interval doesn't count if the consumer spends it waiting: in an open transfer, with no new one.
 - A donor with an open transfer isn't asked for more. Its receiver may still get pages from others.
 - A gain is estimated as if the receiver's open transfers had all arrived, and a loss as if the donor's
   had not.

@@ -64,7 +64,7 @@ tests/sharing.tests does.
 - **The transfers.** The neediest consumer takes unassigned pages first, and then those of the least
   needy, until the next page wouldn't pay for itself, or a step or a minimum stops it.
 - **The step.** It's halved when a consumer turns from giving to receiving or back, and grows again
-  when things are calm.
+  when things are calm. Time spent waiting for a slow transfer doesn't count as calm.
 
 Give all consumers the same interval, and keep each probe small, since the tuner settles anywhere
 within about a probe of the best size. It assumes diminishing returns, so it won't find a gain that
@@ -94,8 +94,9 @@ The claims are in tuner.stet, and the laws that follow from them in proved.stet.
 - A donor isn't asked while a transfer of its pages from an earlier interval is open, or in the three
   intervals after one is closed.
 - A reversal in the proposals halves a consumer's step, down to one page. The step holds for four
-  intervals, and then grows by half in each, up to `max_step`. No other call changes it. So for one
-  that gives and receives in alternate intervals, the most that it can move is halved each time.
+  intervals, and then grows by half in each, up to `max_step`. Intervals in which the consumer only
+  waits on an open transfer don't count, and no other call changes the step. So for one that gives and
+  receives in alternate intervals, the most that it can move is halved each time.
 
 **What has to be proposed**
 - A move is proposed if there's room for it, its donor may be asked, and the curves say that both its

@@ -178,7 +178,16 @@ pub fn Tuner.propose(edit self) -> List<Transfer> {
   }
 
   proof rules.nothing_worthwhile_is_left_out((old self).interval(), plan.transfers)
-  for name, edit consumer in @consumers { consumer.end_interval(plan.direction(name)) }
+  proof an_open_transfer_shows_in_its_accounts(old self)
+  prove every name, account in @ledger.accounts {
+    (plan.direction(name) is none and account.has_open_transfer())
+      == (old self).only_waits(name, plan.transfers)
+  }
+
+  for name, edit consumer in @consumers {
+    consumer.end_interval(plan.direction(name), @ledger.accounts[name].has_open_transfer())
+  }
+
   plan.transfers
 }
 
@@ -389,7 +398,11 @@ pub spec fn Tuner.only_waits(self, name: Text, transfers: [Transfer]) -> Bool {
 pub spec fn Tuner.has_next_step(self, before: Tuner, name: Text, transfers: [Transfer]) -> Bool {
   if before.consumers.get(name) is some(was) {
     @consumers.get(name) is some(now)
-      and now.step.follows(was.step, rules.direction_in(transfers, name))
+      and if before.only_waits(name, transfers) {
+        now.step == was.step
+      } else {
+        now.step.follows(was.step, rules.direction_in(transfers, name))
+      }
   }
 }
 
@@ -417,4 +430,10 @@ proof fn allowed_transfer_is_priced(tuner: Tuner, earlier: [Transfer], transfer:
   claim tuner.prices(earlier, transfer) and tuner.sizes(earlier, transfer)
 
   prove if transfer.donor is some(name) { ledger.owed_by(tuner.ledger.transfers, name) == 0 }
+}
+
+proof fn an_open_transfer_shows_in_its_accounts(tuner: Tuner) {
+  claim every name, account in tuner.ledger.accounts {
+    account.has_open_transfer() == tuner.is_in_transfer(name)
+  }
 }

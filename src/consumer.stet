@@ -31,11 +31,17 @@ pub fn Consumer.stopped_short(edit self) { @rest = rest_intervals }
 
 pub fn Consumer.is_resting(self) -> Bool { @rest > 0 }
 
-pub fn Consumer.end_interval(edit self, direction: Direction?) {
-  claim @curve is none and @step.follows(old @step, direction)
-  claim @rest == max(old @rest - 1, 0)
+// Takes the direction of the consumer's new transfers, and whether it's in any that are open.
+pub fn Consumer.end_interval(edit self, direction: Direction?, has_open_transfer: Bool) {
+  claim @curve is none and @rest == max(old @rest - 1, 0)
+  claim if direction is none and has_open_transfer {
+    @step == old @step
+  } else {
+    @step.follows(old @step, direction)
+  }
 
-  @step.end_interval(direction)
+  // Waiting isn't calm, since nobody knows whether a move went too far until its pages have moved.
+  if direction is not none or not has_open_transfer { @step.end_interval(direction) }
   if @rest > 0 { @rest -= 1 }
   if @latest.take() is some(sample) { @earlier.push(sample) }
   @curve = none

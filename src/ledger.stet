@@ -25,6 +25,8 @@ pub data Account { pages: Size, minimum: Size, outgoing: Size = 0, incoming: Siz
 // Returns how many more pages this account can be asked for.
 pub fn Account.spare(self) -> Int { @pages - @outgoing - @minimum }
 
+pub fn Account.has_open_transfer(self) -> Bool { @outgoing > 0 or @incoming > 0 }
+
 pub type Ledger {
   pub readonly total: Size,
   pub readonly unassigned: Account,
@@ -78,7 +80,7 @@ pub fn Ledger.add(edit self, name: Str, pages: Int, minimum: Int) fails Refusal 
 
 pub fn Ledger.remove(edit self, name: Str) fails Refusal {
   account = @accounts.get(name) else fail :no_such_consumer(name)
-  if account.outgoing > 0 or account.incoming > 0 { fail :has_open_transfer(name) }
+  if account.has_open_transfer() { fail :has_open_transfer(name) }
 
   @unassigned.pages += account.pages
   @accounts.swap_remove(name)

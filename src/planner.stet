@@ -47,6 +47,7 @@ pub fn propose(edit ledger: Ledger, consumers: Map<Text, Consumer>, settings: Se
 
   claim ledger.has_allocations_of(old ledger)
   claim ledger.has_opened(result.transfers, old ledger)
+  claim interval.has_led_to(ledger, result.transfers)
   claim interval.allows_all(result.transfers)
   claim every donor: Text? {
     every receiver: Text { interval.has_settled(result.transfers, donor, receiver) }
