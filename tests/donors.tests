@@ -1,6 +1,6 @@
 // Donors that release their pages slowly, or only in part.
 import tuner { Report, Settings, TransferId, Tuner }
-import ./helpers { confirm_all, describe, interval, with_consumers }
+import ./helpers { confirm_all, describe, interval, report_worth, with_consumers }
 
 const worths: List<(Str, Int)> = [("a", 1), ("b", 2), ("c", 9)]
 
@@ -98,4 +98,27 @@ test "two that keep trading places halve their steps, however long each transfer
 
     confirm_all(edit memory)
   }
+}
+
+// A donor that has no use for more pages, and would lose this many milliseconds for each fewer.
+fn report_idle(edit memory: Tuner, name: Str, worth: Int) {
+  memory.report(name, Report { probe: 10, saved: 0s, lost: worth * 10ms })
+}
+
+test "four donors that never release don't keep a receiver from a fifth that does" {
+  unwilling: List<Text> = ["a", "b", "c", "d"]
+  var memory = with_consumers(1000, [("willing", 400, 0), ("needy", 400, 0)])
+  for name in unwilling { memory.add(name, 50) }
+  for _ in 0..100 {
+    for name in unwilling { report_idle(edit memory, name, 0) }
+    report_idle(edit memory, "willing", 1)
+    report_worth(edit memory, "needy", 100)
+    for transfer in memory.propose() {
+      if transfer.donor != "willing" { memory.close(transfer.id) }
+    }
+
+    confirm_all(edit memory)
+  }
+
+  expect memory.pages("needy") == 800
 }
