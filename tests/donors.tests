@@ -122,3 +122,41 @@ test "four donors that never release don't keep a receiver from a fifth that doe
 
   expect memory.pages("needy") == 800
 }
+
+// A donor that never releases a page. Its transfers are closed after `patience` intervals.
+data Unwilling { worth: Worth, patience: Patience }
+
+type Worth = Int where 0 <= it <= 5
+type Patience = Int where 0 <= it <= 5
+type Crowd = Int where 0 <= it <= 12
+
+test "a donor that becomes willing is reached, whoever else refuses and for however long" (
+  others: [Unwilling; 12],
+  crowd: Crowd,
+  worth: Worth,
+  willing_from: u8,
+) {
+  var memory = with_consumers(400 + 50 * crowd, [("late", 200, 0), ("needy", 200, 0)])
+  donors = Map.of(List.filled_by(crowd, n => n), n => ("{n}", others[n]))
+  for name, _ in donors { memory.add(name, 50) }
+
+  // After a rest, and two refusals by each of the others, four steps move all that it has.
+  var asked_at = Map<TransferId, Int>()
+  for now in 0..Int(willing_from) + 3 + 2 * crowd + 4 {
+    for name, donor in donors { report_idle(edit memory, name, donor.worth) }
+    report_idle(edit memory, "late", worth)
+    report_worth(edit memory, "needy", 1000)
+    for transfer in memory.propose() { asked_at[transfer.id] = now }
+
+    for transfer in memory.open_transfers() {
+      patience = donors.get(transfer.donor else panic("no page is unassigned"))?.patience else 0
+      if transfer.donor == "late" and now >= willing_from {
+        _ = memory.confirm(transfer.id, transfer.pages)
+      } else if now - asked_at[transfer.id] >= patience {
+        memory.close(transfer.id)
+      }
+    }
+  }
+
+  expect memory.pages("needy") == 400
+}
