@@ -39,6 +39,9 @@ None.
 - A gain is estimated as if the receiver's open transfers had all arrived, and a loss as if the donor's
   had not.
 - A donor whose transfer is closed early isn't asked again for three intervals.
+- A donor refuses a transfer if it's closed with nothing released. After two refusals in a row, it's
+  asked after all the others, until it releases a page. Among such donors, the one whose last refused
+  transfer is the oldest is asked first.
 - A confirmation is refused if it's for more than was asked, or if its transfer has ended, even when
   it repeats the one that ended it.
 - A new consumer's pages have to be available already. One that joins a full tuner starts with no

@@ -62,7 +62,8 @@ tests/sharing.tests does.
 - **The latest report.** No estimate favors a move more than that does. A consumer that's smaller than
   its probe reports the loss of all that it has, so each of its pages is priced at that share or more.
 - **The transfers.** The neediest consumer takes unassigned pages first, and then those of the least
-  needy, until the next page wouldn't pay for itself, or a step or a minimum stops it.
+  needy, until the next page wouldn't pay for itself, or a step or a minimum stops it. A donor
+  that has released nothing twice in a row is asked last, until it releases some.
 - **The step.** It's halved when a consumer turns from giving to receiving or back, and grows again
   when things are calm. Time spent waiting for a slow transfer doesn't count as calm.
 

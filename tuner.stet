@@ -232,11 +232,15 @@ pub fn Tuner.confirm(edit self, id: TransferId, released: Int) -> Size fails Ref
     other == id or @transfer(other) == (old self).transfer(other)
   }
 
-  @ledger.confirm(id, released)
+  donor = @transfer(id)?.donor
+  moved = @ledger.confirm(id, released)
+  if moved > 0 and donor is some(name) { @consumers[name].released_pages() }
+  moved
 }
 
 // Ends a transfer whose donor won't release any more. The donor keeps the rest, and isn't asked
-// again for three intervals.
+// again for three intervals. One that releases nothing twice in a row is then asked after the
+// others, until it does release some.
 pub fn Tuner.close(edit self, id: TransferId) fails Refusal {
   claim succeeds == ((old self).transfer(id) is not none)
   claim if succeeds { @has_ended(id) } else { identical(self, old self) }
@@ -246,14 +250,15 @@ pub fn Tuner.close(edit self, id: TransferId) fails Refusal {
 
   claim every name: Text {
     @rest(name)
-      == if (old self).transfer(id) is some(closed) and closed.donor == name {
+      == if (old self).transfer(id) is some(asked) and asked.donor == name {
         some(3)
       } else {
         (old self).rest(name)
       }
   }
 
-  if @ledger.close(id).donor is some(name) { @consumers[name].stopped_short() }
+  closed = @ledger.close(id)
+  if closed.donor is some(name) { @consumers[name].stopped_short(closed) }
 }
 
 pub fn Tuner.total(self) -> Size { @ledger.total }

@@ -1,5 +1,6 @@
 // What the tuner remembers about one consumer from one interval to the next.
 import ./curve { Curve, Report, Sample }
+import ./ledger { Transfer, TransferId }
 import ./settings { StepSize }
 import ./step { Direction, Step }
 
@@ -8,6 +9,9 @@ import ./step { Direction, Step }
 // passed over for this many intervals.
 const rest_intervals = 3
 
+// How many of a donor's transfers were closed with nothing released, since it last released a page.
+type Refusals = zero | once | repeatedly(TransferId)  // The id is that of the latest.
+
 pub type Consumer {
   earlier: List<Sample> = [],
   // These two are none until the consumer reports in this interval.
@@ -15,6 +19,7 @@ pub type Consumer {
   pub readonly curve: Curve? = none,
   pub readonly step: Step,
   pub readonly rest: Size = 0,  // The intervals that it still won't be asked for pages in.
+  refusals: Refusals = :zero,
 }
 
 pub fn Consumer.new(largest_step: StepSize) -> Consumer {
@@ -27,7 +32,20 @@ pub fn Consumer.report(edit self, sample: Sample) {
   @curve = curve.fit(sample, @earlier)
 }
 
-pub fn Consumer.stopped_short(edit self) { @rest = rest_intervals }
+pub fn Consumer.released_pages(edit self) { @refusals = :zero }
+
+pub fn Consumer.stopped_short(edit self, closed: Transfer) {
+  @rest = rest_intervals
+  if closed.released == 0 {
+    @refusals = if @refusals is :zero { :once } else { :repeatedly(closed.id) }
+  }
+}
+
+// A rest isn't enough against several donors that keep refusing, since they can take turns. So
+// those go behind all the others, whose place is 0, and the one that refused last is asked last.
+pub fn Consumer.place_in_line(self) -> Int {
+  if @refusals is :repeatedly(id) { Int(id) } else { 0 }
+}
 
 pub fn Consumer.is_resting(self) -> Bool { @rest > 0 }
 

@@ -96,7 +96,8 @@ fn neediest_first(ledger: Ledger, consumers: Map<Text, Consumer>) -> List<Text> 
 }
 
 // Lists those who may be asked for pages. The unassigned pages, which are listed as none, go before
-// anybody's own. A donor that's still working on an earlier request isn't given another.
+// anybody's own, and donors that keep refusing go last. A donor that's still working on an earlier
+// request isn't given another.
 fn least_needy_first(ledger: Ledger, consumers: Map<Text, Consumer>) -> List<Text?> {
   claim result.has(none)
   claim every donor in result {
@@ -111,7 +112,7 @@ fn least_needy_first(ledger: Ledger, consumers: Map<Text, Consumer>) -> List<Tex
     consumer = try consumers.get(name)
     if account.outgoing > 0 or consumer.is_resting() { return none }
     side = try as_donor(account, consumer)
-    (side.curve.last_page_loss(side.size), name)
+    ((consumer.place_in_line(), side.curve.last_page_loss(side.size)), name)
   })
 
   names = ranked.sorted_by(entry => entry.0).map(entry => entry.1)

@@ -160,3 +160,18 @@ test "a donor that becomes willing is reached, whoever else refuses and for howe
 
   expect memory.pages("needy") == 400
 }
+
+test "a donor that refuses twice in a row is asked last, until it releases a page" {
+  var memory = three_consumers()
+  for _ in 0..2 {
+    expect interval(edit memory, worths) == "50 a>c"
+    memory.close(oldest(memory))
+    for _ in 0..3 { _ = memory.propose() }
+  }
+
+  // It's asked once b is busy.
+  expect interval(edit memory, worths) == "50 b>c"
+  expect interval(edit memory, worths) == "50 a>c"
+  confirm_all(edit memory)
+  expect interval(edit memory, worths) == "50 a>c"
+}

@@ -1,7 +1,7 @@
 // Compares whole runs with a plain planner, which moves a page at a time. The proofs say that each
 // transfer is fair and that none is left out, but not who goes first.
 import random
-import tuner { Curve, Report, Settings, Tuner }
+import tuner { Curve, Report, Settings, TransferId, Tuner }
 import ./helpers { describe, report_worth, with_consumers }
 
 // A consumer that reported. `most` and `fewest` are the sizes that its open transfers may leave it.
@@ -13,11 +13,16 @@ data Party {
   minimum: Int,
   step: Int,
   may_give: Bool,
+  refused: List<TransferId>,  // Its transfers that were closed untouched since it last gave a page.
   gave: Int = 0,
   got: Int = 0,
 }
 
-fn parties_of(memory: Tuner, resting: Set<Text>) -> List<Party> {
+fn parties_of(
+  memory: Tuner,
+  resting: Set<Text>,
+  refused: Map<Text, List<TransferId>>,
+) -> List<Party> {
   open = memory.open_transfers()
   memory.names().filter_map(name => {
     pages = try memory.pages(name)
@@ -31,6 +36,7 @@ fn parties_of(memory: Tuner, resting: Set<Text>) -> List<Party> {
       minimum: try memory.minimum(name),
       step: try memory.step(name),
       may_give: owed == 0 and not resting.has(name),
+      refused: refused.get(name) else [],
     }
   })
 }
@@ -56,11 +62,21 @@ fn plain_size(donor: Party?, receiver: Party, room: Int, settings: Settings) -> 
 }
 
 // Describes the transfers that should be proposed. Those who tie go in the order of `names()`.
-fn plain_plan(memory: Tuner, resting: Set<Text>, settings: Settings) -> Text {
-  var parties = parties_of(memory, resting), available = memory.available(), moves = List<Text>()
+fn plain_plan(
+  memory: Tuner,
+  resting: Set<Text>,
+  refused: Map<Text, List<TransferId>>,
+  settings: Settings,
+) -> Text {
+  var parties = parties_of(memory, resting, refused)
+  var available = memory.available()
+  var moves = List<Text>()
   all = List.filled_by(parties.size, at => at)
   receivers = all.sorted_by(at => -parties[at].curve.next_page_gain(parties[at].most))
-  donors = all.sorted_by(at => parties[at].curve.last_page_loss(parties[at].fewest))
+  willing = all.filter(at => parties[at].refused.size < 2)
+  unwilling = all.filter(at => parties[at].refused.size >= 2)
+  donors = willing.sorted_by(at => parties[at].curve.last_page_loss(parties[at].fewest))
+    + unwilling.sorted_by(at => Int(parties[at].refused.last() else panic("it has two")))
   for to in receivers {
     if parties[to].gave > 0 { continue }
     free = plain_size(none, parties[to], min(parties[to].step, available), settings)
@@ -95,7 +111,7 @@ test "the neediest are served first, by the least needy, as a plain planner has 
     [("a", 200, 150), ("b", 100, 0), ("c", 100, 90), ("d", 40, 0), ("e", 5, 0), ("f", 0, 0)],
     settings,
   )
-  var last_closed = Map<Text, Int>(), proposed = 0
+  var last_closed = Map<Text, Int>(), refused = Map<Text, List<TransferId>>(), proposed = 0
   for now in 0..30 {
     for name in memory.names() {
       if rng.below(6) == 0 { continue }
@@ -109,16 +125,21 @@ test "the neediest are served first, by the least needy, as a plain planner has 
 
     // Donors are quick, slow or unwilling, and answer between the reports and the proposals.
     for transfer in memory.open_transfers() {
-      released = if rng.below(2) == 0 { transfer.pages } else { rng.below(transfer.pages) }
-      _ = memory.confirm(transfer.id, released)
-      if released < transfer.pages and rng.below(4) == 0 {
-        memory.close(transfer.id)
-        if transfer.donor is some(name) { last_closed[name] = now }
+      released = [0, rng.below(transfer.pages), transfer.pages][rng.below(3)]
+      moved = memory.confirm(transfer.id, released)
+      is_closed = released < transfer.pages and rng.below(2) == 0
+      if is_closed { memory.close(transfer.id) }
+
+      name = transfer.donor else continue
+      if moved > 0 { refused[name] = [] }
+      if is_closed { last_closed[name] = now }
+      if is_closed and transfer.released + moved == 0 {
+        refused.get_or_insert(name, []).push(transfer.id)
       }
     }
 
     resting = Set.of(last_closed.keys().filter(name => now - last_closed[name] < 3))
-    expected = plain_plan(memory, resting, settings)
+    expected = plain_plan(memory, resting, refused, settings)
     transfers = memory.propose()
     expect describe(transfers) == expected
     proposed += transfers.size
