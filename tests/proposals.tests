@@ -109,3 +109,11 @@ test "a donor's second transfer in an interval is priced after its first" {
   expect interval(edit memory, [("b", 1), ("c", 2)]) == "30 unassigned>c, 20 a>c, 30 a>b"
   expect memory.open_transfers().map(transfer => transfer.estimate.loss) == [0s, 4200us, 7050us]
 }
+
+test "a cache that's just past a bend in its curve gets the pages that it says would pay" {
+  var memory = with_consumers(1000, [("cache", 400, 0)], Settings { cost_per_transfer: 15ms })
+  memory.report("cache", Report { probe: 20, saved: 20ms, lost: 200ms })
+  expect memory.propose() is [transfer]
+    and transfer.pages == 20
+    and transfer.estimate == Estimate { gain: 20ms, loss: 0s, cost: 15ms }
+}

@@ -59,6 +59,19 @@ test "a small consumer's pages have to repay its whole loss and the cost of movi
   }
 }
 
+test "a small consumer that was never idle gives up its pages too, if that repays the cost" {
+  cost = each(2ms, 1999us)
+  var memory =
+    with_consumers(1000, [("sort", 10, 0), ("pool", 990, 0)], Settings { cost_per_transfer: cost })
+  memory.report("sort", Report { probe: 20, saved: 0s, lost: 10ms })
+  memory.report("pool", ten_pages_worth(12ms))
+  if cost == 2ms {
+    expect describe(memory.propose()) == ""
+  } else {
+    expect_one_transfer(edit memory, "10 sort>pool", Estimate { gain: 12ms, loss: 10ms, cost })
+  }
+}
+
 test "a donor whose pages are worth less is asked before a small consumer" {
   var memory = sort_wakes_up([("sort", 10, 0), ("pool", 500, 0), ("plans", 490, 0)])
   memory.report("pool", ten_pages_worth(12ms))
