@@ -83,14 +83,25 @@ pub spec fn Choice.stops_at(self, pages: Size, cost_per_page: Duration) -> Bool 
     and (pages == @limit or not @page_pays(pages, cost_per_page))
 }
 
-// Whether the first page pays for itself, and so does the whole move, at the size where it stops.
+pub spec fn Choice.repays(self, pages: Size, settings: Settings) -> Bool {
+  estimate = @estimate(pages, settings)
+  estimate.gain > estimate.loss + estimate.cost
+}
+
+// Returns the most pages, within the limit, that both of the latest reports are about.
+pub spec fn Choice.measured(self) -> Int {
+  wanted = min(@limit, @receiver.curve.latest.probe)
+  if @donor is some(side) { min(wanted, side.curve.pages_reported_lost()) } else { wanted }
+}
+
+// Whether the first page pays for itself, and so does the whole move, either at the size that the
+// reports measured or at the size where it stops.
 pub spec fn Choice.is_worth_making(self, settings: Settings) -> Bool {
-  @limit > 0 and @page_pays(0, settings.cost_per_page) and every pages: Size {
-    if @stops_at(pages, settings.cost_per_page) {
-      estimate = @estimate(pages, settings)
-      estimate.gain > estimate.loss + estimate.cost
-    }
-  }
+  @limit > 0
+    and @page_pays(0, settings.cost_per_page)
+    and (@repays(@measured(), settings) or every pages: Size {
+      if @stops_at(pages, settings.cost_per_page) { @repays(pages, settings) }
+    })
 }
 
 pub spec fn Choice.is_met_by(self, offer: Offer, settings: Settings) -> Bool {
