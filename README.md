@@ -62,8 +62,10 @@ tests/sharing.tests does.
 - **The latest report.** No estimate favors a move more than that does. A consumer that's smaller than
   its probe reports the loss of all that it has, so each of its pages is priced at that share or more.
 - **The transfers.** The neediest consumer takes unassigned pages first, and then those of the least
-  needy, until the next page wouldn't pay for itself, or a step or a minimum stops it. A donor
-  that has released nothing twice in a row is asked last, until it releases some.
+  needy, until the next page wouldn't pay for itself, or a step or a minimum stops it. If that's
+  too few pages to repay the cost, it tries the *measured size*: the most pages that both reports are
+  about, and that there's room for. A donor that has released nothing twice in a row is asked last,
+  until it releases some.
 - **The step.** It's halved when a consumer turns from giving to receiving or back, and grows again
   when things are calm. Time spent waiting for a slow transfer doesn't count as calm.
 
@@ -101,9 +103,11 @@ The claims are in tuner.stet, and the laws that follow from them in proved.stet.
 
 **What has to be proposed**
 - A move is proposed if there's room for it, its donor may be asked, and the curves say that both its
-  first page and the whole move pay. The exception is a move that the interval's other transfers leave
-  without room, or without a reason.
-- A transfer's last page pays for itself, and the next one wouldn't, or there's no room for it.
+  first page and the whole move pay. The whole move is either the pages that each pay for themselves,
+  or the measured size. The exception is a move that the interval's other transfers leave without room,
+  or without a reason.
+- A transfer's last page pays for itself, and the next one wouldn't, or there's no room for it. It has
+  the measured size instead only if those pages wouldn't repay the cost.
 - Say that every page that there's room for is worth more to the receiver than to the donor, by enough
   to repay the cost, according to both their latest reports and their fitted lines. Then all of those
   pages are proposed, unless one of the two is in another transfer first. That holds however small the

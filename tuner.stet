@@ -121,7 +121,8 @@ pub fn Tuner.propose(edit self) -> List<Transfer> {
   // Each estimate is what the two curves give, from the sizes that the transfers before it leave.
   claim every at, transfer in result { (old self).prices(result[..at], transfer) }
 
-  // Each transfer goes on until the next page wouldn't pay, or a step or a minimum stops it.
+  // Each transfer goes on until the next page wouldn't pay, or a step or a minimum stops it. If
+  // that wouldn't repay the cost, it has the size that the two reports measured.
   claim every at, transfer in result { (old self).sizes(result[..at], transfer) }
 
   // A move that's worth making is proposed, unless other transfers take its room or its reason.
@@ -369,7 +370,7 @@ pub spec fn Tuner.sizes(self, earlier: [Transfer], transfer: Transfer) -> Bool {
   opaque
 
   @choice(earlier, transfer.donor, transfer.receiver) is some(choice)
-    and choice.stops_at(transfer.pages, @settings.cost_per_page)
+    and choice.is_sized(transfer.pages, @settings)
 }
 
 pub spec fn Tuner.is_worth_moving(self, earlier: [Transfer], donor: Text?, receiver: Text) -> Bool {

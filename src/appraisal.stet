@@ -22,10 +22,23 @@ pub fn appraise(donor: Side?, receiver: Side, limit: Size, settings: Settings) -
   pages = paying_pages(donor, receiver, limit, settings.cost_per_page)
   if pages == 0 { return none }
 
+  // A steep line stops a transfer short of the pages that the reports measured. If that leaves too
+  // little to repay the cost, all of those pages may still do so.
+  offer_of(pages, donor, receiver, settings)
+    else offer_of(measured_pages(donor, receiver, limit), donor, receiver, settings)
+}
+
+// Returns a transfer of this many pages, or none if it wouldn't repay its loss and its cost.
+fn offer_of(pages: Size, donor: Side?, receiver: Side, settings: Settings) -> Offer? {
   gain = receiver.curve.gain(receiver.size, pages)
   loss = if donor is some(side) { side.curve.loss(side.size, pages) } else { 0s }
   cost = settings.cost(pages)
   if gain > loss + cost { Offer { pages, estimate: Estimate { gain, loss, cost } } } else { none }
+}
+
+fn measured_pages(donor: Side?, receiver: Side, limit: Size) -> Size {
+  wanted = min(limit, receiver.curve.latest.probe)
+  if donor is some(side) { min(wanted, side.curve.lost_pages()) } else { wanted }
 }
 
 // Returns how many pages can move before one doesn't pay for itself. Each page gains no more than
@@ -104,8 +117,16 @@ pub spec fn Choice.is_worth_making(self, settings: Settings) -> Bool {
     })
 }
 
+// Whether a move goes up to where it stops. It has the measured size only if that wouldn't repay.
+pub spec fn Choice.is_sized(self, pages: Size, settings: Settings) -> Bool {
+  @stops_at(pages, settings.cost_per_page)
+    or (pages == @measured() and any stop: Size {
+      @stops_at(stop, settings.cost_per_page) and not @repays(stop, settings)
+    })
+}
+
 pub spec fn Choice.is_met_by(self, offer: Offer, settings: Settings) -> Bool {
-  @stops_at(offer.pages, settings.cost_per_page)
+  @is_sized(offer.pages, settings)
     and offer.estimate == @estimate(offer.pages, settings)
     and offer.estimate.gain > offer.estimate.loss + offer.estimate.cost
 }
@@ -135,7 +156,7 @@ pub proof fn a_clear_choice_moves_every_page(
 
   claim choice.is_worth_making(settings)
   claim every pages: Size {
-    if choice.stops_at(pages, settings.cost_per_page) { pages == choice.limit }
+    if choice.is_sized(pages, settings) { pages == choice.limit }
   }
 
   cost = settings.cost_per_page

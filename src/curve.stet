@@ -76,7 +76,7 @@ pub fn Curve.loss(self, size: Int, pages: Size) -> Duration {
     or (result.micros() - 1) * @pages_reported_lost() < @latest.lost.micros() * pages
 
   fitted = @line.area(F64(size) - F64(pages), F64(pages)).round().to_int_clamped(low: 0)
-  below = @latest.lost_pages(@reported_size)
+  below = @lost_pages()
   reported = (i128(@latest.lost.micros()) * pages + below - 1) / below
   saturated(max(i128(fitted), reported))
 }
@@ -90,8 +90,11 @@ pub fn Curve.next_page_gain(self, size: Int) -> F64 {
 // Returns the microseconds that one page fewer would lose at this size. It never rises with the
 // size.
 pub fn Curve.last_page_loss(self, size: Int) -> F64 {
-  max(@line.worth(F64(size) - 0.5), per_page(@latest.lost, @latest.lost_pages(@reported_size)))
+  max(@line.worth(F64(size) - 0.5), per_page(@latest.lost, @lost_pages()))
 }
+
+// Returns how many pages the latest report's loss is for.
+internal fn Curve.lost_pages(self) -> Int { @latest.lost_pages(@reported_size) }
 
 // One measurement of what a page is worth.
 data Point { size: F64, worth: F64, weight: F64 }
@@ -201,7 +204,7 @@ pub proof fn an_ask_is_the_most_loss(curve: Curve, price: Int, size: Size, pages
   claim every moved in 0..pages { curve.last_page_loss(size - moved) <= F64(price) + 0.25 }
   claim curve.loss(size, pages).micros() <= price * pages
 
-  dividing_keeps_a_limit(curve.latest.lost, curve.latest.lost_pages(curve.reported_size), price)
+  dividing_keeps_a_limit(curve.latest.lost, curve.lost_pages(), price)
 }
 
 proof fn dividing_keeps_a_limit(time: Duration, pages: Int, price: Int) {

@@ -56,9 +56,21 @@ fn plain_size(donor: Party?, receiver: Party, room: Int, settings: Settings) -> 
     pages += 1
   }
 
-  gain = receiver.curve.gain(receiver.most + receiver.got, pages)
-  loss = if donor is some(from) { from.curve.loss(from.fewest - from.gave, pages) } else { 0s }
-  if gain > loss + settings.cost_per_page * pages + settings.cost_per_transfer { pages } else { 0 }
+  if pages == 0 { return 0 }
+
+  var measured = min(room, receiver.curve.latest.probe)
+  if donor is some(from) {
+    measured = min(measured, from.curve.latest.probe)
+    if from.curve.reported_size > 0 { measured = min(measured, from.curve.reported_size) }
+  }
+
+  for size in [pages, measured] {
+    gain = receiver.curve.gain(receiver.most + receiver.got, size)
+    loss = if donor is some(from) { from.curve.loss(from.fewest - from.gave, size) } else { 0s }
+    if gain > loss + settings.cost_per_page * size + settings.cost_per_transfer { return size }
+  }
+
+  0
 }
 
 // Describes the transfers that should be proposed. Those who tie go in the order of `names()`.
