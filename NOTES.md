@@ -1,7 +1,24 @@
 # Notes
 
 ## Open questions about the spec
-None.
+- **Should a step grow back while the workload hasn't changed?** It does, so rule 6 fails for a consumer
+  that reverses only every seven intervals or more. A cost per transfer can bring that about: a halved
+  step is too small to repay it, and the regrown one overshoots again. Take two consumers of 300 pages, a
+  probe of 2 and a cost of 25 ms. If one's pages are worth 2 ms each up to 225 and nothing beyond, and the
+  other's are all worth 1 ms, they trade 30 pages every eight intervals for ever. Holding the step for
+  eight intervals, not four, ends most simulated swings, but only slows this one. Never growing it would
+  end them all, but could leave a step too small to follow a new workload.
+- **Should a receiver count on pages from a donor that has gone quiet?** It does. If an open transfer
+  covers all that it needs, no other donor is asked until that one is closed, and a step that was halved
+  doesn't grow while it waits. Discounting old transfers instead could give a receiver too many pages.
+- **Should a report be believed when more pages would save more than fewer would lose?** It's averaged,
+  since returns are taken to diminish. A sort that always reports (10 pages, 100 ms saved, nothing lost)
+  bids 5 ms a page, so it never gets pages that are worth 6 ms to another. Believing it would serve a
+  consumer that's just short of a threshold, but would follow noise further.
+- **Should every early close count against the donor?** Each starts its rest, even one that's made only
+  to remove the receiver. Yet a donor that releases a single page of each transfer keeps its place in
+  line, so four of those can slow a receiver to a page an interval. `close` could take a reason, and a
+  donor could have to release some share.
 
 ## Rules that must always hold
 1. No page is lost or made up: the allocations and the unassigned pages add up to the total.
@@ -13,7 +30,10 @@ None.
 6. A consumer whose transfers keep reversing moves in smaller and smaller steps.
 7. A call that's refused changes nothing.
 8. A small consumer still gives up pages that are worth more to another.
-9. A move that's clearly worth making is proposed, unless one of its two sides is in another transfer.
+9. A move that's clearly worth making is proposed, unless one of its two sides is in another transfer, or
+   its donor is resting after a close.
+10. Donors that never release a page don't keep a receiver from one that does, however many they are,
+    so long as their transfers are closed.
 
 ## Other rules
 - The gain has to exceed the sum of the loss and the cost in one interval. An application that can wait

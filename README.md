@@ -72,7 +72,12 @@ tests/sharing.tests does.
 Give all consumers the same interval, and keep each probe small, since the tuner settles anywhere
 within about a probe of the best size. It assumes diminishing returns, so it won't find a gain that
 only begins beyond the probe. Proposing takes time in the square of the number of consumers: about
-60 ms for a thousand.
+60 ms for a thousand, or 250 ms if the cost rules out most moves.
+
+A transfer that's larger than the probe supposes that the reported worth of a page carries on, so it can
+overshoot. With a cost per transfer, or with slow donors, two consumers can then go on trading the same
+pages, even in a steady workload. If you see that, bring `max_step` closer to the probe. And close a
+transfer whose donor has gone quiet, since its receiver counts on those pages until you do.
 
 ## What's proved
 The claims are in tuner.stet, and the laws that follow from them in proved.stet.
@@ -99,7 +104,8 @@ The claims are in tuner.stet, and the laws that follow from them in proved.stet.
 - A reversal in the proposals halves a consumer's step, down to one page. The step holds for four
   intervals, and then grows by half in each, up to `max_step`. Intervals in which the consumer only
   waits on an open transfer don't count, and no other call changes the step. So for one that gives and
-  receives in alternate intervals, the most that it can move is halved each time.
+  receives in alternate intervals, the most that it can move is halved each time. One that reverses
+  only every seven intervals or more can get its whole step back in between.
 
 **What has to be proposed**
 - A move is proposed if there's room for it, its donor may be asked, and the curves say that both its
@@ -121,12 +127,15 @@ The count of transfers, a report's age, and the pages due to one receiver are ch
 real run should reach those limits.
 
 ## What's only tested
-- **The fit.** The proofs take each consumer's line as given, along with the area under it. A bad line
-  could hold back a good move or change its size, but couldn't cause one that the latest reports are
-  against. The curves are compared with a plain least-squares fit of the last eight intervals, and a
-  gain that has been steady for that long is tested to get its move, from a donor of any size.
+- **The fit.** The proofs take each consumer's line as given, along with the area under it and the price
+  of a single page. A bad one could hold back a good move or change its size, but couldn't cause one that
+  the latest reports are against, page for page. The curves are compared with a plain least-squares fit
+  of the last eight intervals. A flat gain that has been steady for that long is tested to get its move,
+  from a donor of any size, and so are first reports of diminishing returns, however steep.
 - **The order.** That the neediest is served first, from the unassigned pages and then by the least
-  needy, is compared with a plain planner. So is stopping at the very first page that doesn't pay.
-- **Where it ends up.** Simulated consumers come within 0.1% of the least possible time in 20
-  intervals, and stay within 1% when reports are off by up to 30%.
-- That slow or unwilling donors don't starve a receiver, and that tasks can share a tuner.
+  needy, with donors that keep refusing last, is compared with a plain planner. So is stopping at the
+  very first page that doesn't pay.
+- **Where it ends up.** With prompt donors and no cost of moving, three simulated consumers come within
+  0.1% of the least possible time in 20 intervals, and stay within 1% when reports are off by up to 30%.
+  Two others settle though each transfer takes up to 20 intervals.
+- That a willing donor is reached past up to twelve that refuse, and that tasks can share a tuner.
