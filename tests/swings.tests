@@ -1,6 +1,6 @@
 // A halved step stays halved in a steady workload, and comes back when the workload changes.
 import tuner { Report, Settings, Tuner }
-import ./helpers { confirm_all, describe, with_consumers }
+import ./helpers { confirm_all, describe, interval, with_consumers }
 
 const costly = Settings { cost_per_transfer: 25ms, max_step: 30 }
 
@@ -34,4 +34,60 @@ test "pages aren't traded for ever when a halved step can't repay the cost" {
   }
 
   expect memory.pages("sort") == 240 and has_steps(memory, 15)
+}
+
+type Gap = Int where 0 <= it <= 40
+
+// Each makes just one report for as long as it has one size, so the workload never changes.
+test "two that give and receive by turns halve their steps, however far apart the turns are" (
+  gaps: [List<Bool>; 8],
+  silences: [Gap; 8],
+) {
+  var memory = with_consumers(200, [("sort", 100, 0), ("pool", 100, 0)])
+  for turn, step in [50, 50, 25, 12, 6, 3, 1, 1] {
+    (donor, receiver) = if turn % 2 == 0 { ("sort", "pool") } else { ("pool", "sort") }
+    worths = [(donor, 0), (receiver, 100)]
+
+    // Nothing can move while one of them is silent.
+    for _ in 0..silences[turn] { expect interval(edit memory, []) == "" }
+    for is_donor in gaps[turn] {
+      expect interval(edit memory, [worths[if is_donor { 0 } else { 1 }]]) == ""
+    }
+
+    expect has_steps(memory, step)
+    _ = interval(edit memory, worths)
+    expect memory.open_transfers() is [transfer]
+      and transfer.receiver == receiver
+      and transfer.pages <= step
+    confirm_all(edit memory)
+  }
+}
+
+type WorkingSet = Int where 100 <= it <= 500
+type Probe = Int where 1 <= it <= 20
+type Cost = Int where 0 <= it <= 50
+type Pace = Int where 1 <= it <= 10
+
+// Sort's pages are worth twice what pool's are up to its working set, and nothing beyond.
+test "a steady workload settles, whatever a transfer costs and however long it takes" (
+  working_set: WorkingSet,
+  probe: Probe,
+  cost: Cost,
+  pace: Pace,
+) {
+  settings = Settings { cost_per_transfer: cost * 1ms, max_step: 30 }
+  var memory = with_consumers(600, [("sort", 300, 0), ("pool", 300, 0)], settings)
+  for now in 0..600 {
+    short = working_set - pages_of(memory, "sort")
+    memory.report("sort", Report {
+      probe,
+      saved: short.clamp(0, probe) * 2ms,
+      lost: (short + probe).clamp(0, probe) * 2ms,
+    })
+
+    memory.report("pool", Report { probe, saved: probe * 1ms, lost: probe * 1ms })
+    transfers = memory.propose()
+    if now >= 500 { expect describe(transfers) == "" }
+    if now % pace == 0 { confirm_all(edit memory) }
+  }
 }
