@@ -1,13 +1,6 @@
 # Notes
 
 ## Open questions about the spec
-- **Should a step grow back while the workload hasn't changed?** It does, so rule 6 fails for a consumer
-  that reverses only every seven intervals or more. A cost per transfer can bring that about: a halved
-  step is too small to repay it, and the regrown one overshoots again. Take two consumers of 300 pages, a
-  probe of 2 and a cost of 25 ms. If one's pages are worth 2 ms each up to 225 and nothing beyond, and the
-  other's are all worth 1 ms, they trade 30 pages every eight intervals for ever. Holding the step for
-  eight intervals, not four, ends most simulated swings, but only slows this one. Never growing it would
-  end them all, but could leave a step too small to follow a new workload.
 - **Should a receiver count on pages from a donor that has gone quiet?** It does. If an open transfer
   covers all that it needs, no other donor is asked until that one is closed, and a step that was halved
   doesn't grow while it waits. Discounting old transfers instead could give a receiver too many pages.
@@ -27,11 +20,13 @@
 4. No transfer is proposed unless its estimated gain exceeds its estimated loss plus the cost of moving.
 5. No transfer is proposed that the two consumers' own latest reports say isn't worth it, however
    small either of them is.
-6. A consumer whose transfers keep reversing moves in smaller and smaller steps.
+6. A consumer whose transfers keep reversing moves in smaller and smaller steps. While the workload
+   doesn't change, one that gives and receives by turns has its step halved each time, down to one
+   page, however far apart its transfers are.
 7. A call that's refused changes nothing.
 8. A small consumer still gives up pages that are worth more to another.
-9. A move that's clearly worth making is proposed, unless one of its two sides is in another transfer, or
-   its donor is resting after a close.
+9. A move that's clearly worth making, at a size that both steps allow, is proposed, unless one of its
+   two sides is in another transfer, or its donor is resting after a close.
 10. Donors that never release a page don't keep a receiver from one that does, however many they are,
     so long as their transfers are closed.
 
@@ -53,8 +48,18 @@
 - A tie moves nothing, so unassigned pages stay unassigned until somebody would gain from them.
 - In one interval, a consumer either gives or receives.
 - A reversal is counted when it's proposed, and halves the step for the next interval, down to one
-  page. After four intervals without one, the step grows by half in each interval, up to `max_step`.
-  An interval doesn't count if the consumer spends it waiting: in an open transfer, with no new one.
+  page. The step then holds for four intervals. From the fifth on, it goes straight back to `max_step`
+  if the workload has changed in the interval of that consumer's last reversal or since. Otherwise it
+  grows by half, up to `max_step`, but only in an interval in which the consumer is in a new transfer.
+- An interval that a consumer spends waiting, in an open transfer with no new one, doesn't count and
+  never changes its step. A change of workload in that interval is still remembered.
+- The workload changes in an interval if any consumer's `saved` or `lost`, page for page, is more than
+  twice its baseline's, or less than half. That report becomes its baseline. Pages count as they do for
+  pricing, and any time is more than twice none.
+- A report at another size than the consumer's previous one becomes its baseline, and is never a change.
+- A consumer's very first report is a change, and is its first baseline. Removing a consumer is a change
+  too, but adding one isn't until it reports. A baseline never expires.
+- Only the report that stands when an interval ends can be a change, a baseline or the previous report.
 - A donor with an open transfer isn't asked for more. Its receiver may still get pages from others.
 - A gain is estimated as if the receiver's open transfers had all arrived, and a loss as if the donor's
   had not.

@@ -66,8 +66,14 @@ tests/sharing.tests does.
   too few pages to repay the cost, it tries the *measured size*: the most pages that both reports are
   about, and that there's room for. A donor that has released nothing twice in a row is asked last,
   until it releases some.
-- **The step.** It's halved when a consumer turns from giving to receiving or back, and grows again
-  when things are calm. Time spent waiting for a slow transfer doesn't count as calm.
+- **The step.** It's halved when a consumer turns from giving to receiving or back, and then holds for
+  four intervals. After those it goes straight back to `max_step` if the workload has changed, in the
+  interval of that reversal or since. Otherwise it grows by half in each interval that brings the
+  consumer a new transfer. Time spent waiting for a slow transfer doesn't count.
+- **A change of workload.** Each consumer's first report at its present size is its *baseline*. The
+  workload changes when anybody's `saved` or `lost`, page for page, is more than twice its baseline's
+  or less than half, and that report is then the baseline. A consumer's very first report is a change
+  too, and so is removing a consumer.
 
 Give all consumers the same interval, and keep each probe small, since the tuner settles anywhere
 within about a probe of the best size. It assumes diminishing returns, so it won't find a gain that
@@ -75,9 +81,13 @@ only begins beyond the probe. Proposing takes time in the square of the number o
 60 ms for a thousand, or 250 ms if the cost rules out most moves.
 
 A transfer that's larger than the probe supposes that the reported worth of a page carries on, so it can
-overshoot. With a cost per transfer, or with slow donors, two consumers can then go on trading the same
-pages, even in a steady workload. If you see that, bring `max_step` closer to the probe. And close a
-transfer whose donor has gone quiet, since its receiver counts on those pages until you do.
+overshoot. If you see that often, bring `max_step` closer to the probe. And close a transfer whose donor
+has gone quiet, since its receiver counts on those pages until you do.
+
+No rule can always tell a swing from a new workload, and this one has its limits:
+- Very noisy reports look like changes. One such consumer keeps bringing everybody's step back.
+- After a smaller change, a step can stay too small to repay the cost of moving. So it can after a
+  change of any size that's first reported just as the consumer's own size changes.
 
 ## What's proved
 The claims are in tuner.stet, and the laws that follow from them in proved.stet.
@@ -102,10 +112,10 @@ The claims are in tuner.stet, and the laws that follow from them in proved.stet.
 - A donor isn't asked while a transfer of its pages from an earlier interval is open, or in the three
   intervals after one is closed.
 - A reversal in the proposals halves a consumer's step, down to one page. The step holds for four
-  intervals, and then grows by half in each, up to `max_step`. Intervals in which the consumer only
-  waits on an open transfer don't count, and no other call changes the step. So for one that gives and
-  receives in alternate intervals, the most that it can move is halved each time. One that reverses
-  only every seven intervals or more can get its whole step back in between.
+  intervals. Then it's `max_step` if the workload has changed, and otherwise grows by half in each
+  interval with a new transfer. Intervals in which the consumer only waits on an open transfer don't
+  count, and no other call changes the step. So for one that gives and receives in alternate intervals,
+  the most that it can move is halved each time.
 
 **What has to be proposed**
 - A move is proposed if there's room for it, its donor may be asked, and the curves say that both its

@@ -26,7 +26,12 @@ pub type Settings = settings.Settings
 pub type Transfer = ledger.Transfer
 pub type TransferId = ledger.TransferId
 
-pub type Tuner { settings: Settings, ledger: Ledger, consumers: Map<Text, Consumer> = Map() }
+pub type Tuner {
+  settings: Settings,
+  ledger: Ledger,
+  consumers: Map<Text, Consumer> = Map(),
+  has_removal: Bool = false,  // Whether a consumer has been removed in this interval.
+}
   claim every name: Text { @consumers.has(name) == @ledger.accounts.has(name) }
   // No step is larger than the settings allow.
   claim every _, consumer in @consumers { consumer.step.largest == @largest_step() }
@@ -94,6 +99,7 @@ pub fn Tuner.remove(edit self, name: Str) fails Refusal {
 
   @ledger.remove(name)
   @consumers.swap_remove(name)
+  @has_removal = true
 }
 
 // Takes what a consumer measured in this interval, at the size that it has now. A second report in
@@ -158,7 +164,8 @@ pub fn Tuner.propose(edit self) -> List<Transfer> {
     }
   }
 
-  // A reversal in these transfers halves that consumer's step. Otherwise it holds or grows.
+  // A reversal in these transfers halves that consumer's step. Otherwise it holds, unless the
+  // consumer is in a new transfer or the workload has changed.
   claim every name: Text { @has_next_step(old self, name, result) }
 
   // Waiting for a slow donor never wins back a step that a reversal took away.
@@ -169,6 +176,7 @@ pub fn Tuner.propose(edit self) -> List<Transfer> {
   // The transfers that it returns are the ones that it opens, and earlier ones are left alone.
   claim @has_opened(result, old self)
 
+  workload_changed = @workload_changes()
   plan = planner.propose(edit @ledger, @consumers, @settings)
   proof rules.allowed_transfers_keep_the_rules((old self).interval(), plan.transfers)
   prove every at, transfer in plan.transfers {
@@ -185,11 +193,18 @@ pub fn Tuner.propose(edit self) -> List<Transfer> {
       == (old self).only_waits(name, plan.transfers)
   }
 
+  @has_removal = false
   for name, edit consumer in @consumers {
-    consumer.end_interval(plan.direction(name), @ledger.accounts[name].has_open_transfer())
+    has_open_transfer = @ledger.accounts[name].has_open_transfer()
+    consumer.end_interval(plan.direction(name), has_open_transfer, workload_changed)
   }
 
   plan.transfers
+}
+
+// Whether the workload would count as changed in this interval, if that ended now.
+internal fn Tuner.workload_changes(self) -> Bool {
+  @has_removal or @consumers.any((_, consumer) => consumer.reports_a_change())
 }
 
 // Records that the donor has released `released` of a transfer's pages, and hands them to the
@@ -405,9 +420,9 @@ pub spec fn Tuner.has_next_step(self, before: Tuner, name: Text, transfers: [Tra
   if before.consumers.get(name) is some(was) {
     @consumers.get(name) is some(now)
       and if before.only_waits(name, transfers) {
-        now.step == was.step
+        now.step.has_waited(was.step, before.workload_changes())
       } else {
-        now.step.follows(was.step, rules.direction_in(transfers, name))
+        now.step.follows(was.step, rules.direction_in(transfers, name), before.workload_changes())
       }
   }
 }

@@ -1,4 +1,5 @@
 // What the tuner remembers about one consumer from one interval to the next.
+import ./baseline { Baseline }
 import ./curve { Curve, Report, Sample }
 import ./ledger { Transfer, TransferId }
 import ./settings { StepSize }
@@ -17,6 +18,7 @@ pub type Consumer {
   // These two are none until the consumer reports in this interval.
   latest: Sample? = none,
   pub readonly curve: Curve? = none,
+  baseline: Baseline = Baseline.new(),
   pub readonly step: Step,
   pub readonly rest: Size = 0,  // The intervals that it still won't be asked for pages in.
   refusals: Refusals = :zero,
@@ -49,19 +51,38 @@ pub fn Consumer.place_in_line(self) -> Int {
 
 pub fn Consumer.is_resting(self) -> Bool { @rest > 0 }
 
-// Takes the direction of the consumer's new transfers, and whether it's in any that are open.
-pub fn Consumer.end_interval(edit self, direction: Direction?, has_open_transfer: Bool) {
+// Whether this interval's report, as it stands, shows that the workload has changed.
+pub fn Consumer.reports_a_change(self) -> Bool {
+  @latest is some(sample) and @baseline.is_changed_by(sample)
+}
+
+// Takes the direction of the consumer's new transfers, whether it's in any that are open, and
+// whether anybody's workload changed in this interval.
+pub fn Consumer.end_interval(
+  edit self,
+  direction: Direction?,
+  has_open_transfer: Bool,
+  workload_changed: Bool,
+) {
   claim @curve is none and @rest == max(old @rest - 1, 0)
   claim if direction is none and has_open_transfer {
-    @step == old @step
+    @step.has_waited(old @step, workload_changed)
   } else {
-    @step.follows(old @step, direction)
+    @step.follows(old @step, direction, workload_changed)
   }
 
-  // Waiting isn't calm, since nobody knows whether a move went too far until its pages have moved.
-  if direction is not none or not has_open_transfer { @step.end_interval(direction) }
+  if direction is none and has_open_transfer {
+    @step.wait(workload_changed)
+  } else {
+    @step.end_interval(direction, workload_changed)
+  }
+
   if @rest > 0 { @rest -= 1 }
-  if @latest.take() is some(sample) { @earlier.push(sample) }
+  if @latest.take() is some(sample) {
+    @baseline.end_interval(sample)
+    @earlier.push(sample)
+  }
+
   @curve = none
   @earlier.retain(sample => sample.age + 1 < curve.window)
   for edit sample in @earlier { sample.age += 1 }

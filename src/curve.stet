@@ -17,7 +17,7 @@ pub fn Report.is_valid(self) -> Bool { @probe > 0 and @saved >= 0s and @lost >= 
 
 // Returns how many pages `lost` is spread over, if the consumer had `size` when it reported. One
 // that had none may have some by the time that it's asked, and those are priced by the probe.
-fn Report.lost_pages(self, size: Size) -> Int {
+internal fn Report.lost_pages(self, size: Size) -> Int {
   if 0 < size < @probe { size } else { @probe }
 }
 

@@ -1,6 +1,6 @@
 // How many pages a consumer may give or receive in one interval. A reversal means that the last
-// move went too far, or followed noise, so it halves the step. The step grows back once things are
-// calm, so that the tuner can still follow a change of workload.
+// move went too far, or followed noise, so it halves the step. Time alone never undoes that, or a
+// swing could go on for ever. It takes a change of workload, or more transfers in one direction.
 import ./settings { StepSize }
 
 pub type Direction = growing | shrinking
@@ -15,25 +15,39 @@ pub type Step {
   // That of the consumer's last transfer, however long ago it was.
   pub readonly direction: Direction? = none,
   pub readonly calm: Size = 0,  // The intervals since the last reversal, up to `calm_intervals`.
+  // Whether the workload has changed in the interval of the last reversal, or since.
+  pub readonly has_new_workload: Bool = false,
 } where pages <= largest
 
 pub fn Step.new(largest: StepSize) -> Step { Step { pages: largest, largest } }
 
+// Ends an interval in which the consumer was in an open transfer, and in no new one. That isn't
+// calm, since nobody knows whether a move went too far until its pages have moved.
+pub fn Step.wait(edit self, workload_changed: Bool) {
+  claim @has_waited(old self, workload_changed)
+
+  if workload_changed { @has_new_workload = true }
+}
+
 // Takes the direction of the consumer's transfers in an interval, or none if it had none.
-pub fn Step.end_interval(edit self, direction: Direction?) {
+pub fn Step.end_interval(edit self, direction: Direction?, workload_changed: Bool) {
   spec reversed = direction is some(now) and old @direction is some(before) and now != before
 
   claim if reversed { @pages == max(old @pages / 2, 1) } else { @pages >= old @pages }
   claim if reversed and old @pages > 1 { @pages < old @pages }
   claim @largest == old @largest and @direction == (direction else old @direction)
-  claim @follows(old self, direction)
+  claim @follows(old self, direction, workload_changed)
 
+  if workload_changed { @has_new_workload = true }
   if direction is not none and @direction is not none and direction != @direction {
     @pages = max(@pages / 2, 1)
     @calm = 0
+    @has_new_workload = workload_changed
   } else if @calm < calm_intervals {
     @calm += 1
-  } else {
+  } else if @has_new_workload {
+    @pages = @largest
+  } else if direction is not none {
     @pages = min(@pages + @pages.ceil_div(2), @largest)
   }
 
@@ -41,18 +55,36 @@ pub fn Step.end_interval(edit self, direction: Direction?) {
 }
 
 // Whether this is the step after an interval that began with `before`. A reversal halves it. It
-// then holds for four intervals, and grows by half in each one after that.
-pub spec fn Step.follows(self, before: Step, direction: Direction?) -> Bool {
-  (pages, calm) = if direction is some(now) and before.direction is some(last) and now != last {
+// then holds for four intervals. After those it's the largest if the workload has changed, in the
+// reversal's interval or since, and otherwise grows by half in each one that has a transfer.
+pub spec fn Step.follows(
+  self,
+  before: Step,
+  direction: Direction?,
+  workload_changed: Bool,
+) -> Bool {
+  reversed = direction is some(now) and before.direction is some(last) and now != last
+  has_new_workload = workload_changed or (before.has_new_workload and not reversed)
+  (pages, calm) = if reversed {
     (max(before.pages / 2, 1), 0)
   } else if before.calm < 4 {
     (before.pages, before.calm + 1)
+  } else if has_new_workload {
+    (before.largest, before.calm)
+  } else if direction is none {
+    (before.pages, before.calm)
   } else {
     (min(before.pages + (before.pages + 1) / 2, before.largest), before.calm)
   }
 
   @pages == pages
     and @calm == calm
+    and @has_new_workload == has_new_workload
     and @largest == before.largest
     and @direction == (direction else before.direction)
+}
+
+// Whether this is `before` after an interval of waiting, which only remembers a change of workload.
+pub spec fn Step.has_waited(self, before: Step, workload_changed: Bool) -> Bool {
+  self == Step { ..before, has_new_workload: before.has_new_workload or workload_changed }
 }

@@ -84,7 +84,7 @@ test "two consumers that keep trading places move less each time, and others are
   }
 }
 
-test "a step that's too small to pay for a transfer grows until it does" {
+test "a step that's too small to pay for a transfer comes back when the workload changes" {
   settings = Settings { max_step: 50, cost_per_transfer: 400ms }
   var memory = with_consumers(200, [("a", 100, 0), ("b", 100, 0)], settings)
   expect interval(edit memory, [("a", 0), ("b", 10)]) == "50 a>b"
@@ -96,8 +96,9 @@ test "a step that's too small to pay for a transfer grows until it does" {
   expect interval(edit memory, [("a", 10), ("b", 0)]) == "50 b>a"
   confirm_all(edit memory)
 
-  // Steps of 25 and then 38 pages save only 250 and 380 ms.
-  for _ in 0..6 { expect interval(edit memory, [("a", 10), ("b", 0)]) == "" }
+  // A step of 25 pages saves only 250 ms. Then b's pages turn out to be worth something, once.
+  for _ in 0..20 { expect interval(edit memory, [("a", 10), ("b", 0)]) == "" }
+  expect interval(edit memory, [("a", 10), ("b", 1)]) == ""
   expect interval(edit memory, [("a", 10), ("b", 0)]) == "50 b>a"
 }
 

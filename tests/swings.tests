@@ -36,6 +36,59 @@ test "pages aren't traded for ever when a halved step can't repay the cost" {
   expect memory.pages("sort") == 240 and has_steps(memory, 15)
 }
 
+// Plays the same two up to interval `last`, beside a log that always reports a loss of 10 ms.
+fn with_log(last: Int) -> Tuner {
+  var memory = with_consumers(700, [("sort", 300, 0), ("pool", 300, 0), ("log", 100, 100)], costly)
+  for _ in 1..=last { log_loses(edit memory, 10ms) }
+  memory
+}
+
+fn log_loses(edit memory: Tuner, lost: Duration) {
+  memory.report("log", Report { probe: 2, saved: 0s, lost })
+  _ = sort_and_pool(edit memory)
+}
+
+test "a loss that drifts to more than twice its baseline brings everybody's step back" {
+  var memory = with_log(100)
+  log_loses(edit memory, 20ms)
+  expect has_steps(memory, 15)
+  log_loses(edit memory, 21ms)
+  expect has_steps(memory, 30)
+}
+
+test "so does one of less than half" {
+  var memory = with_log(100)
+  (lost, step) = each((5ms, 15), (4ms, 30))
+  log_loses(edit memory, lost)
+  expect has_steps(memory, step)
+}
+
+test "so does removing a consumer" {
+  var memory = with_log(100)
+  memory.remove("log")
+  _ = sort_and_pool(edit memory)
+  expect has_steps(memory, 30)
+}
+
+test "a change doesn't cut short the four intervals after a reversal" {
+  var memory = with_log(11)
+  for _ in 12..=16 {
+    expect has_steps(memory, 15)
+    log_loses(edit memory, 30ms)
+  }
+
+  expect has_steps(memory, 30)
+}
+
+test "a report at another size is no change, so the step only grows by half with each transfer" {
+  var memory = with_consumers(1000, [("sort", 500, 0), ("pool", 500, 0)], Settings {})
+  expect interval(edit memory, [("sort", 0), ("pool", 1)]) == "50 sort>pool"
+  for pages in [50, 25, 25, 25, 25, 25, 38, 50] {
+    confirm_all(edit memory)
+    expect interval(edit memory, [("sort", 90), ("pool", 1)]) == "{pages} pool>sort"
+  }
+}
+
 type Gap = Int where 0 <= it <= 40
 
 // Each makes just one report for as long as it has one size, so the workload never changes.
@@ -54,8 +107,12 @@ test "two that give and receive by turns halve their steps, however far apart th
       expect interval(edit memory, [worths[if is_donor { 0 } else { 1 }]]) == ""
     }
 
-    expect has_steps(memory, step)
-    _ = interval(edit memory, worths)
+    // The fitted lines can lag, for as long as they remember the reports of the last turn.
+    for _ in 0..8 {
+      expect has_steps(memory, step)
+      if interval(edit memory, worths) != "" { break }
+    }
+
     expect memory.open_transfers() is [transfer]
       and transfer.receiver == receiver
       and transfer.pages <= step

@@ -1,0 +1,38 @@
+// Tells a change of workload from the tuner's own moves, by comparing a consumer's reports with an
+// earlier one that it made at the same size.
+import ./curve { Sample }
+
+pub type Baseline { sample: Sample? = none }  // It's none until an interval ends with a report.
+
+pub fn Baseline.new() -> Baseline { Baseline {} }
+
+// Whether a report shows that the workload has changed. One at another size never does, since the
+// move could explain any difference.
+pub fn Baseline.is_changed_by(self, latest: Sample) -> Bool {
+  before = @sample else return true
+  (now, was) = (latest.report, before.report)
+  latest.size == before.size
+    and (are_far_apart(now.saved, now.probe, was.saved, was.probe)
+      or are_far_apart(
+        now.lost,
+        now.lost_pages(latest.size),
+        was.lost,
+        was.lost_pages(before.size),
+      ))
+}
+
+// Takes the report that stood when an interval ended. A small difference leaves the baseline where
+// it is, so that a slow drift adds up to a change.
+pub fn Baseline.end_interval(edit self, latest: Sample) {
+  // A consumer that goes on making the same report is never taken for a new workload.
+  claim not @is_changed_by(latest)
+
+  if @sample?.size != latest.size or @is_changed_by(latest) { @sample = latest }
+}
+
+// Whether one time is more than twice the other, page for page.
+fn are_far_apart(time: Duration, pages: Int, other_time: Duration, other_pages: Int) -> Bool {
+  one = i128(time.micros()) * other_pages
+  other = i128(other_time.micros()) * pages
+  one > 2 * other or other > 2 * one
+}
