@@ -116,6 +116,10 @@ The claims are in tuner.stet, and the laws that follow from them in proved.stet.
   interval with a new transfer. Intervals in which the consumer only waits on an open transfer don't
   count, and no other call changes the step. So for one that gives and receives in alternate intervals,
   the most that it can move is halved each time.
+- While the workload doesn't change, that also holds for one that gives and receives by turns, however
+  far apart the turns are.
+- A report is a change, or becomes the baseline, exactly as described above, and the same report again
+  isn't a change. Removing a consumer is one.
 
 **What has to be proposed**
 - A move is proposed if there's room for it, its donor may be asked, and the curves say that both its
@@ -145,7 +149,10 @@ real run should reach those limits.
 - **The order.** That the neediest is served first, from the unassigned pages and then by the least
   needy, with donors that keep refusing last, is compared with a plain planner. So is stopping at the
   very first page that doesn't pay.
+- **Which reports count.** That each consumer's last report of an interval is the one compared with its
+  baseline, and that anybody's change counts for everybody, is compared with a plain model of the steps.
 - **Where it ends up.** With prompt donors and no cost of moving, three simulated consumers come within
   0.1% of the least possible time in 20 intervals, and stay within 1% when reports are off by up to 30%.
-  Two others settle though each transfer takes up to 20 intervals.
+  Two others settle though each transfer takes up to 20 intervals, and so do two whose transfers
+  have a cost.
 - That a willing donor is reached past up to twelve that refuse, and that tasks can share a tuner.

@@ -149,6 +149,66 @@ pub spec fn halved(pages: Int, times: Int) -> Int {
   if times <= 0 { pages } else { max(halved(pages, times - 1) / 2, 1) }
 }
 
+// While the workload doesn't change, a consumer that gives and receives by turns has its step
+// halved at each turn after its first, down to a page, however many intervals lie between them.
+// This stops at the first interval in which the workload does change.
+pub fn play_steady_intervals(
+  edit memory: Tuner,
+  name: Text,
+  intervals: [List<Event>],
+) -> List<List<Transfer>> {
+  proved require memory.step(name) is not none
+  claim result.size == intervals.size or memory.workload_changes()
+  claim if takes_turns(result, name) {
+    memory.step(name) is some(step)
+      and step <= halved(memory.largest_step(), turns(result, name) - 1)
+  }
+
+  var proposed = List<List<Transfer>>()
+  for at, events in intervals {
+    invariant proposed.size == at and memory.step(name) is not none
+    invariant if last_turn(proposed, name) is some(received) {
+      memory.last_received(name) == received
+    }
+
+    invariant if takes_turns(proposed, name) {
+      (memory.step(name) else 0) <= halved(memory.largest_step(), turns(proposed, name) - 1)
+        and if turns(proposed, name) > 1 { not memory.has_new_workload(name) }
+    }
+
+    play(edit memory, events)
+    if memory.workload_changes() { break }
+    proposed.push(memory.propose())
+  }
+
+  proposed
+}
+
+// Returns how many of the intervals have a transfer to or from the consumer.
+pub spec fn turns(intervals: [List<Transfer>], name: Text) -> Int {
+  intervals.count(transfers => moved(transfers, name) > 0)
+}
+
+// Whether the consumer received in the last of those, or none if there's none.
+pub spec fn last_turn(intervals: [List<Transfer>], name: Text) -> Bool? {
+  claim (result is none) == (turns(intervals, name) == 0)
+
+  last = try intervals.last()
+  if moved(last, name) > 0 {
+    pages_to(last, name) > 0
+  } else {
+    last_turn(intervals[..intervals.size - 1], name)
+  }
+}
+
+// Whether each of them goes the other way from the one before it.
+pub spec fn takes_turns(intervals: [List<Transfer>], name: Text) -> Bool {
+  last = intervals.last() else return true
+  earlier = intervals[..intervals.size - 1]
+  takes_turns(earlier, name)
+    and if moved(last, name) > 0 { last_turn(earlier, name) != (pages_to(last, name) > 0) }
+}
+
 // A donor whose transfer is closed isn't asked in the next three intervals, whatever it reports.
 pub fn close_and_play(
   edit memory: Tuner,

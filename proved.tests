@@ -29,3 +29,23 @@ test "unassigned pages are clearly worth moving to a consumer whose gains fall o
   expect propose_clear_move(edit memory, none, "cache", 0, 550) is [transfer]
     and transfer.pages == 50
 }
+
+test "a consumer can take turns that are far apart, in a workload that doesn't change" {
+  var memory = Tuner.new(200, Settings { max_step: 40 })
+  memory.add("sort", 100)
+  memory.add("pool", 100)
+  (idle, needy) =
+    (Report { probe: 10, saved: 0s, lost: 0s }, Report { probe: 10, saved: 1s, lost: 1s })
+  memory.report("sort", idle)
+  memory.report("pool", needy)
+  [first] = memory.propose() else panic("expected one transfer")
+  _ = memory.confirm(first.id, 40)
+
+  var intervals = List.filled(22, List<Event>())
+  intervals[10] = [:report("sort", needy), :report("pool", idle)]
+  intervals[11] = [:confirm(TransferId(Int(first.id) + 1), 40)]
+  intervals[21] = [:report("sort", idle), :report("pool", needy)]
+  proposed = play_steady_intervals(edit memory, "sort", intervals)
+  claim takes_turns(proposed, "sort") and turns(proposed, "sort") == 2
+  expect proposed.size == 22 and memory.step("sort") == 10
+}

@@ -95,6 +95,7 @@ pub fn Tuner.add(edit self, name: Str, pages: Int, minimum: Int = 0) fails Refus
 pub fn Tuner.remove(edit self, name: Str) fails Refusal {
   claim succeeds == ((old self).pages(name) is not none and not (old self).is_in_transfer(name))
   claim if succeeds { @pages(name) is none } else { identical(self, old self) }
+  claim if succeeds { @workload_changes() }
   claim every other: Text { other == name or @pages(other) == (old self).pages(other) }
 
   @ledger.remove(name)
@@ -142,6 +143,9 @@ pub fn Tuner.propose(edit self) -> List<Transfer> {
   }
 
   claim every name: Text { @latest_report(name) is none }
+
+  // A change of workload counts in one interval only.
+  claim not @workload_changes()
 
   // A consumer only gives or only receives, and no more than its step in all.
   claim every name: Text {
@@ -425,6 +429,11 @@ pub spec fn Tuner.has_next_step(self, before: Tuner, name: Text, transfers: [Tra
         now.step.follows(was.step, rules.direction_in(transfers, name), before.workload_changes())
       }
   }
+}
+
+// Whether the workload has changed in the interval of a consumer's last reversal, or since.
+pub spec fn Tuner.has_new_workload(self, name: Text) -> Bool {
+  @consumers.get(name)?.step.has_new_workload == true
 }
 
 pub spec fn Tuner.latest_report(self, name: Str) -> Report? { @curve(name)?.latest }

@@ -2,13 +2,21 @@
 // earlier one that it made at the same size.
 import ./curve { Sample }
 
-pub type Baseline { sample: Sample? = none }  // It's none until an interval ends with a report.
+// The sample is none until an interval ends with a report.
+pub type Baseline { pub readonly sample: Sample? = none }
 
 pub fn Baseline.new() -> Baseline { Baseline {} }
 
 // Whether a report shows that the workload has changed. One at another size never does, since the
 // move could explain any difference.
 pub fn Baseline.is_changed_by(self, latest: Sample) -> Bool {
+  claim if @sample is none { result }
+  claim if @sample is some(before) {
+    result
+      == (latest.size == before.size
+        and (latest.is_over_twice(before) or before.is_over_twice(latest)))
+  }
+
   before = @sample else return true
   (now, was) = (latest.report, before.report)
   latest.size == before.size
@@ -24,6 +32,12 @@ pub fn Baseline.is_changed_by(self, latest: Sample) -> Bool {
 // Takes the report that stood when an interval ended. A small difference leaves the baseline where
 // it is, so that a slow drift adds up to a change.
 pub fn Baseline.end_interval(edit self, latest: Sample) {
+  claim if (old self).is_changed_by(latest) or (old @sample)?.size != latest.size {
+    @sample == latest
+  } else {
+    @sample == old @sample
+  }
+
   // A consumer that goes on making the same report is never taken for a new workload.
   claim not @is_changed_by(latest)
 

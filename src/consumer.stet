@@ -64,6 +64,7 @@ pub fn Consumer.end_interval(
   has_open_transfer: Bool,
   workload_changed: Bool,
 ) {
+  claim not @reports_a_change()
   claim @curve is none and @rest == max(old @rest - 1, 0)
   claim if direction is none and has_open_transfer {
     @step.has_waited(old @step, workload_changed)

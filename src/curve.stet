@@ -169,6 +169,15 @@ pub spec fn Curve.pages_reported_lost(self) -> Int {
   if @reported_size == 0 { @latest.probe } else { min(@reported_size, @latest.probe) }
 }
 
+// Whether this sample's `saved` or `lost` is more than twice another's, page for page. A loss is
+// for the probe, or for the pages that the consumer had if it had some, but fewer.
+pub spec fn Sample.is_over_twice(self, other: Sample) -> Bool {
+  had = if @size == 0 { @report.probe } else { min(@size, @report.probe) }
+  other_had = if other.size == 0 { other.report.probe } else { min(other.size, other.report.probe) }
+  @report.saved.micros() * other.report.probe > 2 * other.report.saved.micros() * @report.probe
+    or @report.lost.micros() * other_had > 2 * other.report.lost.micros() * had
+}
+
 // A price is a page's worth in whole microseconds. The limit keeps floats' errors well below one.
 spec fn is_price(micros: Int) -> Bool { 0 <= micros <= 1h.micros() }
 
