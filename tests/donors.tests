@@ -1,5 +1,5 @@
 // Donors that release their pages slowly, or only in part.
-import tuner { Report, Settings, TransferId, Tuner }
+import tuner { Report, Settings, Transfer, TransferId, Tuner }
 import ./helpers { confirm_all, describe, interval, report_worth, with_consumers }
 
 const worths: List<(Str, Int)> = [("a", 1), ("b", 2), ("c", 9)]
@@ -9,6 +9,12 @@ fn three_consumers() -> Tuner {
 }
 
 fn oldest(memory: Tuner) -> TransferId { memory.open_transfers()[0].id }
+
+// Confirms some of a transfer's pages, and closes it if that leaves any.
+fn stop_at(edit memory: Tuner, transfer: Transfer, released: Int) {
+  _ = memory.confirm(transfer.id, released)
+  if released < transfer.pages { memory.close(transfer.id) }
+}
 
 test "a slow donor isn't asked for more until it's done, and doesn't hold up the receiver" {
   var memory = three_consumers()
@@ -174,4 +180,21 @@ test "a donor that refuses twice in a row is asked last, until it releases a pag
   expect interval(edit memory, worths) == "50 a>c"
   confirm_all(edit memory)
   expect interval(edit memory, worths) == "50 a>c"
+}
+
+test "four donors that release one page each time don't keep a receiver from a willing one" {
+  grudging: List<Text> = ["a", "b", "c", "d"]
+  var memory = with_consumers(1000, [("cache", 100, 0), ("willing", 400, 0)], Settings {})
+  for name in grudging { memory.add(name, 125) }
+  for _ in 0..20 {
+    for name in grudging { report_idle(edit memory, name, 0) }
+    _ = interval(edit memory, [("cache", 10), ("willing", 1)])
+    for transfer in memory.open_transfers() {
+      if transfer.donor != "willing" { stop_at(edit memory, transfer, 1) }
+    }
+
+    confirm_all(edit memory)
+  }
+
+  expect memory.pages("cache") is some(pages) and pages >= 450
 }
