@@ -198,3 +198,45 @@ test "four donors that release one page each time don't keep a receiver from a w
 
   expect memory.pages("cache") is some(pages) and pages >= 450
 }
+
+// A donor that releases `percent` of each transfer, rounded down, over `patience` more intervals.
+data Grudging { worth: Worth, patience: Patience, percent: UnderHalf }
+
+type UnderHalf = Int where 0 <= it < 50
+type LargeCrowd = Int where 0 <= it <= 30
+type Receivers = Int where 1 <= it <= 3
+
+test "a donor that releases it all is reached, past any crowd that releases less than half" (
+  others: [Grudging; 30],
+  crowd: LargeCrowd,
+  worth: Worth,
+  receivers: Receivers,
+) {
+  var memory = with_consumers(200 + 2000 * crowd + 100 * receivers, [("willing", 200, 0)])
+  donors = Map.of(List.filled_by(crowd, n => n), n => ("{n}", others[n]))
+  for name, _ in donors { memory.add(name, 2000) }
+  for n in 0..receivers { memory.add("needy {n}", 100) }
+
+  // After two transfers from each of the others, four steps move all that it has.
+  var asked_at = Map<TransferId, Int>()
+  for now in 0..2 * crowd + 4 {
+    for name, donor in donors { report_idle(edit memory, name, donor.worth) }
+    report_idle(edit memory, "willing", worth)
+    for n in 0..receivers { report_worth(edit memory, "needy {n}", 1000) }
+    for transfer in memory.propose() { asked_at[transfer.id] = now }
+
+    for transfer in memory.open_transfers() {
+      donor = donors.get(transfer.donor else panic("no page is unassigned")) else {
+        _ = memory.confirm(transfer.id, transfer.pages)
+        continue
+      }
+
+      waited = now - asked_at[transfer.id]
+      part = transfer.pages * donor.percent / 100
+      _ = memory.confirm(transfer.id, part * (waited + 1) / (donor.patience + 1))
+      if waited == donor.patience { memory.close(transfer.id) }
+    }
+  }
+
+  expect memory.pages("willing") == 0
+}
