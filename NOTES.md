@@ -1,17 +1,7 @@
 # Notes
 
 ## Open questions about the spec
-- **Should a receiver count on pages from a donor that has gone quiet?** It does. If an open transfer
-  covers all that it needs, no other donor is asked until that one is closed, and a step that was halved
-  doesn't grow while it waits. Discounting old transfers instead could give a receiver too many pages.
-- **Should a report be believed when more pages would save more than fewer would lose?** It's averaged,
-  since returns are taken to diminish. A sort that always reports (10 pages, 100 ms saved, nothing lost)
-  bids 5 ms a page, so it never gets pages that are worth 6 ms to another. Believing it would serve a
-  consumer that's just short of a threshold, but would follow noise further.
-- **Should every early close count against the donor?** Each starts its rest, even one that's made only
-  to remove the receiver. Yet a donor that releases a single page of each transfer keeps its place in
-  line, so four of those can slow a receiver to a page an interval. `close` could take a reason, and a
-  donor could have to release some share.
+None.
 
 ## Rules that must always hold
 1. No page is lost or made up: the allocations and the unassigned pages add up to the total.
@@ -27,8 +17,8 @@
 8. A small consumer still gives up pages that are worth more to another.
 9. A move that's clearly worth making, at a size that both steps allow, is proposed, unless one of its
    two sides is in another transfer, or its donor is resting after a close.
-10. Donors that never release a page don't keep a receiver from one that does, however many they are,
-    so long as their transfers are closed.
+10. Donors that release less than half of what they're asked for don't keep a receiver from one that
+    releases it all, however many they are, so long as their transfers are closed.
 
 ## Other rules
 - The gain has to exceed the sum of the loss and the cost in one interval. An application that can wait
@@ -44,6 +34,7 @@
   a transfer's estimate and size, for the order of the donors, and for `curve(name)`.
 - A report's weight in the fit is multiplied by 0.6 in each interval. Reports that rise with the size
   are fitted by a flat line, and so are those of a consumer that has had no pages and the same probe.
+- A report in which more pages would save more than fewer would lose is averaged.
 - Estimates are whole microseconds, and stop at the longest Duration.
 - A tie moves nothing, so unassigned pages stay unassigned until somebody would gain from them.
 - In one interval, a consumer either gives or receives.
@@ -63,10 +54,14 @@
 - A donor with an open transfer isn't asked for more. Its receiver may still get pages from others.
 - A gain is estimated as if the receiver's open transfers had all arrived, and a loss as if the donor's
   had not.
+- A receiver counts on a silent donor's pages until the application closes that transfer.
 - A donor whose transfer is closed early isn't asked again for three intervals.
-- A donor refuses a transfer if it's closed with nothing released. After two refusals in a row, it's
-  asked after all the others, until it releases a page. Among such donors, the one whose last refused
-  transfer is the oldest is asked first.
+- A donor refuses a transfer if it's closed with less than half of its pages released. Exactly half
+  isn't a refusal. After two refusals in a row, it's asked after all the others. Among such donors, the
+  one whose last refused transfer is the oldest is asked first.
+- A donor's count of refusals starts again only when a confirmation moves a page, and leaves a transfer
+  of its pages at half or more. Each transfer is judged by itself, however small, in rule 10 too.
+- Every early close counts against the donor, whatever its reason.
 - A confirmation is refused if it's for more than was asked, or if its transfer has ended, even when
   it repeats the one that ended it.
 - A new consumer's pages have to be available already. One that joins a full tuner starts with no

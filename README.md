@@ -64,8 +64,9 @@ tests/sharing.tests does.
 - **The transfers.** The neediest consumer takes unassigned pages first, and then those of the least
   needy, until the next page wouldn't pay for itself, or a step or a minimum stops it. If that's
   too few pages to repay the cost, it tries the *measured size*: the most pages that both reports are
-  about, and that there's room for. A donor that has released nothing twice in a row is asked last,
-  until it releases some.
+  about, and that there's room for. A donor whose transfers are closed with less than half released,
+  twice in a row, is asked last until it releases half of one. Every early close counts, whatever its
+  reason.
 - **The step.** It's halved when a consumer turns from giving to receiving or back, and then holds for
   four intervals. After those it goes straight back to `max_step` if the workload has changed, in the
   interval of that reversal or since. Otherwise it grows by half in each interval that brings the
@@ -77,8 +78,11 @@ tests/sharing.tests does.
 
 Give all consumers the same interval, and keep each probe small, since the tuner settles anywhere
 within about a probe of the best size. It assumes diminishing returns, so it won't find a gain that
-only begins beyond the probe. Proposing takes time in the square of the number of consumers: about
-60 ms for a thousand, or 250 ms if the cost rules out most moves.
+only begins beyond the probe. And a report in which more pages would save more than fewer would lose is
+averaged: one of 100 ms saved and nothing lost, with a probe of 10, bids 5 ms a page and not 10.
+
+Proposing takes time in the square of the number of consumers: about 60 ms for a thousand, or 250 ms if
+the cost rules out most moves.
 
 A transfer that's larger than the probe supposes that the reported worth of a page carries on, so it can
 overshoot. If you see that often, bring `max_step` closer to the probe. And close a transfer whose donor
@@ -111,6 +115,8 @@ The claims are in tuner.stet, and the laws that follow from them in proved.stet.
 - In an interval, a consumer only gives or only receives, and no more than its step in all.
 - A donor isn't asked while a transfer of its pages from an earlier interval is open, or in the three
   intervals after one is closed.
+- A close counts as a refusal just when less than half was released. A confirmation clears a donor's
+  refusals just when it moves a page, and leaves half or more released.
 - A reversal in the proposals halves a consumer's step, down to one page. The step holds for four
   intervals. Then it's `max_step` if the workload has changed, and otherwise grows by half in each
   interval with a new transfer. Intervals in which the consumer only waits on an open transfer don't
@@ -155,4 +161,5 @@ real run should reach those limits.
   0.1% of the least possible time in 20 intervals, and stay within 1% when reports are off by up to 30%.
   Two others settle though each transfer takes up to 20 intervals, and so do two whose transfers
   have a cost.
-- That a willing donor is reached past up to twelve that refuse, and that tasks can share a tuner.
+- That a willing donor is reached past up to thirty that release less than half, and that tasks can
+  share a tuner.

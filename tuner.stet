@@ -252,15 +252,26 @@ pub fn Tuner.confirm(edit self, id: TransferId, released: Int) -> Size fails Ref
     other == id or @transfer(other) == (old self).transfer(other)
   }
 
-  donor = @transfer(id)?.donor
+  // A donor's refusals start again only if this moves a page, and leaves half or more released.
+  claim if succeeds and (old self).transfer(id) is some(asked) {
+    every name: Text {
+      is_cleared = asked.donor == name and result > 0 and 2 * released >= asked.pages
+      @refusals(name) == if is_cleared { 0 } else { (old self).refusals(name) }
+    }
+  }
+
+  transfer = @transfer(id)
   moved = @ledger.confirm(id, released)
-  if moved > 0 and donor is some(name) { @consumers[name].released_pages() }
+  if moved > 0 and transfer is some(asked) and asked.donor is some(name) {
+    @consumers[name].released_pages(released, asked.pages)
+  }
+
   moved
 }
 
 // Ends a transfer whose donor won't release any more. The donor keeps the rest, and isn't asked
-// again for three intervals. One that releases nothing twice in a row is then asked after the
-// others, until it does release some.
+// again for three intervals. One that releases less than half twice in a row is then asked after
+// the others, until it does release half of a transfer.
 pub fn Tuner.close(edit self, id: TransferId) fails Refusal {
   claim succeeds == ((old self).transfer(id) is not none)
   claim if succeeds { @has_ended(id) } else { identical(self, old self) }
@@ -275,6 +286,14 @@ pub fn Tuner.close(edit self, id: TransferId) fails Refusal {
       } else {
         (old self).rest(name)
       }
+  }
+
+  claim if (old self).transfer(id) is some(asked) {
+    every name: Text {
+      before = (old self).refusals(name)
+      is_refusal = asked.donor == name and 2 * asked.released < asked.pages
+      @refusals(name) == if is_refusal { min(before + 1, 2) } else { before }
+    }
   }
 
   closed = @ledger.close(id)
@@ -444,6 +463,9 @@ pub spec fn Tuner.has_report_of(self, other: Tuner, name: Str) -> Bool {
 
 // Returns how many more intervals a consumer won't be asked for pages in.
 pub spec fn Tuner.rest(self, name: Text) -> Size? { @consumers.get(name)?.rest }
+
+// Returns how many transfers in a row a donor has refused, up to two.
+pub spec fn Tuner.refusals(self, name: Text) -> Int { @consumers.get(name)?.refusal_count() else 0 }
 
 pub spec fn Tuner.is_giving(self, name: Text) -> Bool { @ledger.is_giving(name) }
 

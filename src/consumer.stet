@@ -10,7 +10,7 @@ import ./step { Direction, Step }
 // passed over for this many intervals.
 const rest_intervals = 3
 
-// How many of a donor's transfers were closed with nothing released, since it last released a page.
+// How many transfers a donor has refused, since it last released enough of one.
 type Refusals = zero | once | repeatedly(TransferId)  // The id is that of the latest.
 
 pub type Consumer {
@@ -34,11 +34,17 @@ pub fn Consumer.report(edit self, sample: Sample) {
   @curve = curve.fit(sample, @earlier)
 }
 
-pub fn Consumer.released_pages(edit self) { @refusals = :zero }
+// A token release doesn't count, or a few donors could hold up a receiver for a page each.
+fn is_enough(released: Size, asked: Size) -> Bool { 2 * released >= asked }
+
+// Takes a confirmation that moved a page, and brought a transfer of `asked` pages to `released`.
+pub fn Consumer.released_pages(edit self, released: Size, asked: Size) {
+  if is_enough(released, asked) { @refusals = :zero }
+}
 
 pub fn Consumer.stopped_short(edit self, closed: Transfer) {
   @rest = rest_intervals
-  if closed.released == 0 {
+  if not is_enough(closed.released, closed.pages) {
     @refusals = if @refusals is :zero { :once } else { :repeatedly(closed.id) }
   }
 }
@@ -92,3 +98,11 @@ pub fn Consumer.end_interval(
 pub spec fn Consumer.latest_report(self) -> Report? { @curve?.latest }
 
 pub spec fn Consumer.reported_size(self) -> Size? { @curve?.reported_size }
+
+pub spec fn Consumer.refusal_count(self) -> Int {
+  match @refusals {
+    :zero => 0
+    :once => 1
+    :repeatedly(_) => 2
+  }
+}

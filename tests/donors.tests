@@ -167,7 +167,7 @@ test "a donor that becomes willing is reached, whoever else refuses and for howe
   expect memory.pages("needy") == 400
 }
 
-test "a donor that refuses twice in a row is asked last, until it releases a page" {
+test "a donor that refuses twice in a row is asked last, until it releases enough" {
   var memory = three_consumers()
   for _ in 0..2 {
     expect interval(edit memory, worths) == "50 a>c"
@@ -239,4 +239,31 @@ test "a donor that releases it all is reached, past any crowd that releases less
   }
 
   expect memory.pages("willing") == 0
+}
+
+// Idle is asked for 50 pages every four intervals, and releases these parts of them. Then plans
+// reports for the first time, and this describes what's proposed.
+fn after_idle_releases(parts: [Int]) -> Text {
+  var memory =
+    with_consumers(1000, [("cache", 100, 0), ("idle", 500, 0), ("plans", 400, 0)], Settings {})
+  usual = [("cache", 10), ("idle", 0)]
+  for part in parts {
+    expect interval(edit memory, usual) == "50 idle>cache"
+    stop_at(edit memory, memory.open_transfers()[0], part)
+    for _ in 0..3 { expect interval(edit memory, usual) == "" }
+  }
+
+  report_idle(edit memory, "plans", 1)
+  interval(edit memory, usual)
+}
+
+test "releasing less than half is a refusal, and exactly half isn't" {
+  expect after_idle_releases([24, 24]) == "50 plans>cache"
+  expect after_idle_releases([24, 25]) == "50 idle>cache"
+  expect after_idle_releases([25, 24]) == "50 idle>cache"
+}
+
+test "a donor at the back of the line has to release half to leave it" {
+  expect after_idle_releases([0, 0, 24]) == "50 plans>cache"
+  expect after_idle_releases([0, 0, 25]) == "50 idle>cache"
 }

@@ -13,7 +13,7 @@ data Party {
   minimum: Int,
   step: Int,
   may_give: Bool,
-  refused: List<TransferId>,  // Its transfers that were closed untouched since it last gave a page.
+  refused: List<TransferId>,  // Those closed below half, since it last gave half of a transfer.
   gave: Int = 0,
   got: Int = 0,
 }
@@ -143,11 +143,11 @@ test "the neediest are served first, by the least needy, as a plain planner has 
       if is_closed { memory.close(transfer.id) }
 
       name = transfer.donor else continue
-      if moved > 0 { refused[name] = [] }
+      given = transfer.released + moved
+      kept = transfer.pages - given
+      if moved > 0 and given >= kept { refused[name] = [] }
       if is_closed { last_closed[name] = now }
-      if is_closed and transfer.released + moved == 0 {
-        refused.get_or_insert(name, []).push(transfer.id)
-      }
+      if is_closed and given < kept { refused.get_or_insert(name, []).push(transfer.id) }
     }
 
     resting = Set.of(last_closed.keys().filter(name => now - last_closed[name] < 3))
