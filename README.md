@@ -65,8 +65,8 @@ tests/sharing.tests does.
   needy, until the next page wouldn't pay for itself, or a step or a minimum stops it. If that's
   too few pages to repay the cost, it tries the *measured size*: the most pages that both reports are
   about, and that there's room for. A donor whose transfers are closed with less than half released,
-  twice in a row, is asked last until it releases half of one. Every early close counts, whatever its
-  reason.
+  twice in a row, is asked last until it releases half of one, however small. Every early close counts,
+  whatever its reason.
 - **The step.** It's halved when a consumer turns from giving to receiving or back, and then holds for
   four intervals. After those it goes straight back to `max_step` if the workload has changed, in the
   interval of that reversal or since. Otherwise it grows by half in each interval that brings the
@@ -122,8 +122,8 @@ The claims are in tuner.stet, and the laws that follow from them in proved.stet.
   interval with a new transfer. Intervals in which the consumer only waits on an open transfer don't
   count, and no other call changes the step. So for one that gives and receives in alternate intervals,
   the most that it can move is halved each time.
-- While the workload doesn't change, that also holds for one that gives and receives by turns, however
-  far apart the turns are.
+- While the workload doesn't change, a consumer that gives and receives by turns has the most that it
+  can move halved each time, however far apart the turns are.
 - A report is a change, or becomes the baseline, exactly as described above, and the same report again
   isn't a change. Removing a consumer is one.
 
@@ -155,8 +155,9 @@ real run should reach those limits.
 - **The order.** That the neediest is served first, from the unassigned pages and then by the least
   needy, with donors that keep refusing last, is compared with a plain planner. So is stopping at the
   very first page that doesn't pay.
-- **Which reports count.** That each consumer's last report of an interval is the one compared with its
-  baseline, and that anybody's change counts for everybody, is compared with a plain model of the steps.
+- **Which reports count.** The proofs take it as given that a consumer's last report of an interval is
+  the one that's held against its baseline, and that any one change or removal counts for everybody when
+  the interval ends. The steps of whole runs are compared with a plain model for that.
 - **Where it ends up.** With prompt donors and no cost of moving, three simulated consumers come within
   0.1% of the least possible time in 20 intervals, and stay within 1% when reports are off by up to 30%.
   Two others settle though each transfer takes up to 20 intervals, and so do two whose transfers
