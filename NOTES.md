@@ -1,7 +1,12 @@
 # Notes
 
 ## Open questions about the spec
-None.
+1. Should a climb that's stalled make way for the next bid? Reach ignores refusals and the cost per
+   transfer, so the highest bid can count for ever and never move a page, while a lower one that could
+   be met doesn't count. For now it does, as the ticket says, and rule 9 knows only the bid that counts.
+2. Should a donor go to the back of the line as soon as a transfer brings it down to a cliff? For now
+   the order is fixed before an interval's first transfer, as it always was. So a second receiver may
+   cross that cliff, if it repays it, before a donor with dearer pages is asked.
 
 ## Rules that must always hold
 1. No page is lost or made up: the allocations and the unassigned pages add up to the total.
@@ -19,6 +24,12 @@ None.
    two sides is in another transfer, or its donor is resting after a close.
 10. Donors that release less than half of what they're asked for don't keep a receiver from one that
     releases it all, however many they are, so long as their transfers are closed.
+11. No transfer crosses a cliff unless its gain exceeds that cliff's whole time, on top of the rest of
+    its loss and its cost.
+12. A bid that's out of reach never counts, and an interval's gains never count a climber's cliffs for
+    more than their times in all.
+
+In all of these, cliffs are part of what a report says.
 
 ## Other rules
 - The gain has to exceed the sum of the loss and the cost in one interval. An application that can wait
@@ -28,7 +39,8 @@ None.
 - A transfer never expires by itself. If its donor never answers, it stays open until it's closed.
 - A consumer that doesn't report in an interval neither gives nor receives in it.
 - A second report in one interval replaces the first.
-- A report needs a probe of at least one page, and times that aren't negative.
+- A report needs a probe of at least one page, and times that aren't negative. Each of its cliffs needs
+  a positive size and time, and a size of its own. A cliff may be larger than the total.
 - A page that a consumer gives up is priced at no less than `lost` divided by the probe, or by the pages
   that it had when it reported if those were fewer. If it had none, it's the probe. That price holds for
   a transfer's estimate and size, for the order of the donors, and for `curve(name)`.
@@ -46,7 +58,8 @@ None.
   never changes its step. A change of workload in that interval is still remembered.
 - The workload changes in an interval if any consumer's `saved` or `lost`, page for page, is more than
   twice its baseline's, or less than half. That report becomes its baseline. Pages count as they do for
-  pricing, and any time is more than twice none.
+  pricing, and any time is more than twice none. The sum of a report's cliff times, held or not, is
+  compared in the same way, but not per page.
 - A report at another size than the consumer's previous one becomes its baseline, and is never a change.
 - A consumer's very first report is a change, and is its first baseline. Removing a consumer is a change
   too, but adding one isn't until it reports. A baseline never expires.
@@ -66,3 +79,16 @@ None.
   it repeats the one that ended it.
 - A new consumer's pages have to be available already. One that joins a full tuner starts with no
   pages and no minimum, and earns pages by its reports.
+- A consumer holds a cliff if its pages, with those due to it, reach that size when the interval ends.
+  Pages that it has been asked for and hasn't released are still its own, for that and for its bids.
+- The interval's first transfer that would leave a donor below a held cliff, not counting pages due,
+  crosses it. So any first transfer crosses one that's held only by pages due.
+- A bid is in reach if there are as many pages as it lacks whose price, plus the cost per page, is less
+  than the bid plus what the bidder's curve gives for its next page. Steps are ignored. The available
+  unassigned pages are priced at nothing. Those of each other consumer that reported, even a busy,
+  resting or refusing one, are priced by its curve alone, leaving out those promised in open transfers.
+  They stop at its minimum, and at a held cliff whose time is at least the bid times the bidder's step,
+  or times the pages lacking if those are fewer.
+- Bids are compared exactly. A tie goes to the name whose bytes sort first, and then to the nearer cliff.
+- A transfer's share of the bid is rounded down in a gain, and up in a loss.
+- `curve(name)` leaves out cliffs and bids.
