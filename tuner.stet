@@ -6,6 +6,7 @@ pub module
 must only panic explicitly
 
 import ./src/appraisal
+import ./src/cliffs { Cliffs, are_valid }
 import ./src/consumer { Consumer }
 import ./src/curve { Sample }
 import ./src/ledger { Ledger }
@@ -18,6 +19,7 @@ pub type StepSize = settings.StepSize
 
 pub type Cost = settings.Cost
 
+pub type Cliff = cliffs.Cliff
 pub type Curve = curve.Curve
 pub type Estimate = appraisal.Estimate
 pub type Report = curve.Report
@@ -104,20 +106,24 @@ pub fn Tuner.remove(edit self, name: Str) fails Refusal {
 }
 
 // Takes what a consumer measured in this interval, at the size that it has now. A second report in
-// the same interval replaces the first.
-pub fn Tuner.report(edit self, name: Str, report: Report) fails Refusal {
+// the same interval replaces the first, with its cliffs. Those may be in any order, and `saved` and
+// `lost` have to leave their times out.
+pub fn Tuner.report(edit self, name: Str, report: Report, cliffs: [Cliff] = []) fails Refusal {
   claim succeeds
     == ((old self).pages(name) is not none
       and report.probe > 0
       and report.saved >= 0s
-      and report.lost >= 0s)
+      and report.lost >= 0s
+      and are_valid(cliffs))
   claim if succeeds { @latest_report(name) == report } else { identical(self, old self) }
   claim if succeeds { @curve(name)?.reported_size == @pages(name) }
+  claim if succeeds { is_permutation(@cliffs(name), cliffs) }
   claim every other: Text { other == name or @has_report_of(old self, other) }
 
   size = @pages(name) else fail :no_such_consumer(name)
   if not report.is_valid() { fail :invalid_report }
-  @consumers[name].report(Sample { report, size })
+  checked = Cliffs.of(cliffs) else fail :invalid_report
+  @consumers[name].report(Sample { report, size }, checked)
 }
 
 // Ends the interval, and returns the transfers that its reports call for. No page moves until it's
@@ -142,7 +148,7 @@ pub fn Tuner.propose(edit self) -> List<Transfer> {
     }
   }
 
-  claim every name: Text { @latest_report(name) is none }
+  claim every name: Text { @latest_report(name) is none and @cliffs(name) == [] }
 
   // A change of workload counts in one interval only.
   claim not @workload_changes()
@@ -457,8 +463,11 @@ pub spec fn Tuner.has_new_workload(self, name: Text) -> Bool {
 
 pub spec fn Tuner.latest_report(self, name: Str) -> Report? { @curve(name)?.latest }
 
+// Returns the cliffs that a consumer has reported in this interval, smallest first.
+pub spec fn Tuner.cliffs(self, name: Str) -> [Cliff] { @consumers.get(name)?.cliffs.rising else [] }
+
 pub spec fn Tuner.has_report_of(self, other: Tuner, name: Str) -> Bool {
-  identical(@curve(name), other.curve(name))
+  identical(@curve(name), other.curve(name)) and @cliffs(name) == other.cliffs(name)
 }
 
 // Returns how many more intervals a consumer won't be asked for pages in.

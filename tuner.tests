@@ -45,3 +45,28 @@ test "a report that makes no sense is refused" {
   expect tuner.report("sort", good) fails :no_such_consumer("sort")
   expect tuner.curve("cache") is none
 }
+
+test "a report's cliffs may be in any order, and last as long as it does" {
+  var tuner = Tuner.new(100)
+  tuner.add("scan", 60)
+  idle = Report { probe: 10, saved: 0s, lost: 0s }
+  (low, high) = (Cliff { size: 30, time: 2s }, Cliff { size: 300, time: 1s })
+  tuner.report("scan", idle, [high, low])
+  expect tuner.consumers["scan"].cliffs.rising == [low, high]
+
+  if each(true, false) { tuner.report("scan", idle) } else { _ = tuner.propose() }
+  expect tuner.consumers["scan"].cliffs.rising == []
+}
+
+test "a report with a cliff that makes no sense is refused" {
+  var tuner = Tuner.new(100)
+  tuner.add("scan", 60)
+  (size, time) = each((0, 1s), (-1, 1s), (50, 0s), (50, -1us), (30, 1s), (30, 2s))
+  listed = [Cliff { size: 30, time: 1s }, Cliff { size: 40, time: 1s }, Cliff { size, time }]
+  expect tuner.report(
+    "scan",
+    Report { probe: 10, saved: 0s, lost: 0s },
+    listed,
+  ) fails :invalid_report
+  expect tuner.curve("scan") is none
+}

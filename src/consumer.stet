@@ -1,5 +1,6 @@
 // What the tuner remembers about one consumer from one interval to the next.
 import ./baseline { Baseline }
+import ./cliffs { Cliffs }
 import ./curve { Curve, Report, Sample }
 import ./ledger { Transfer, TransferId }
 import ./settings { StepSize }
@@ -18,6 +19,7 @@ pub type Consumer {
   // These two are none until the consumer reports in this interval.
   latest: Sample? = none,
   pub readonly curve: Curve? = none,
+  pub readonly cliffs: Cliffs = Cliffs.new(),  // Those of that report.
   baseline: Baseline = Baseline.new(),
   pub readonly step: Step,
   pub readonly rest: Size = 0,  // The intervals that it still won't be asked for pages in.
@@ -29,8 +31,9 @@ pub fn Consumer.new(largest_step: StepSize) -> Consumer {
 }
 
 // Takes this interval's report, in place of any that it already had.
-pub fn Consumer.report(edit self, sample: Sample) {
+pub fn Consumer.report(edit self, sample: Sample, take cliffs: Cliffs) {
   @latest = sample
+  @cliffs = cliffs
   @curve = curve.fit(sample, @earlier)
 }
 
@@ -71,7 +74,7 @@ pub fn Consumer.end_interval(
   workload_changed: Bool,
 ) {
   claim not @reports_a_change()
-  claim @curve is none and @rest == max(old @rest - 1, 0)
+  claim @curve is none and @cliffs.rising == [] and @rest == max(old @rest - 1, 0)
   claim if direction is none and has_open_transfer {
     @step.has_waited(old @step, workload_changed)
   } else {
@@ -91,6 +94,7 @@ pub fn Consumer.end_interval(
   }
 
   @curve = none
+  @cliffs = Cliffs.new()
   @earlier.retain(sample => sample.age + 1 < curve.window)
   for edit sample in @earlier { sample.age += 1 }
 }

@@ -23,6 +23,7 @@ pub Refusal is Shown {
       :more_than_asked => "that's more pages than the transfer asked for"
       :invalid_report =>
         "a report needs a probe of at least one page, and times that aren't negative"
+          + ", and any cliffs need positive times and different, positive sizes"
     }
   }
 }
