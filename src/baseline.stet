@@ -21,12 +21,9 @@ pub fn Baseline.is_changed_by(self, latest: Sample) -> Bool {
   (now, was) = (latest.report, before.report)
   latest.size == before.size
     and (are_far_apart(now.saved, now.probe, was.saved, was.probe)
-      or are_far_apart(
-        now.lost,
-        now.lost_pages(latest.size),
-        was.lost,
-        was.lost_pages(before.size),
-      ))
+      or are_far_apart(now.lost, now.lost_pages(latest.size), was.lost, was.lost_pages(before.size))
+      or latest.cliff_time > 2 * before.cliff_time
+      or before.cliff_time > 2 * latest.cliff_time)
 }
 
 // Takes the report that stood when an interval ended. A small difference leaves the baseline where

@@ -3,12 +3,20 @@
 // With at least `size` pages, a consumer saves `time` in each interval.
 pub data Cliff { size: Int, time: Duration }
 
+// A sum of cliffs' times, which may be longer than any Duration. A list has room for 2^48 of them.
+pub type Micros = i128 where 0 <= it <= 1 << 108
+
 // The cliffs of one report.
-pub type Cliffs { pub readonly rising: List<Cliff> = [] }
+pub type Cliffs {
+  pub readonly rising: List<Cliff> = [],
+  totals: List<Micros> = [],  // Each cliff's time, plus those of the ones below it.
+}
   claim every cliff in @rising { cliff.size > 0 and cliff.time > 0s }
   claim every j in 0..@rising.size {
     every i in 0..j { @rising[i].size < @rising[j].size }
   }
+  claim @totals.size == @rising.size
+    and every at, total in @totals { total == @rising[..at + 1].sum(cliff => cliff.time.micros()) }
 
 pub fn Cliffs.new() -> Cliffs { Cliffs {} }
 
@@ -19,11 +27,19 @@ pub fn Cliffs.of(listed: [Cliff]) -> Cliffs? {
 
   if listed.any(cliff => cliff.size <= 0 or cliff.time <= 0s) { return none }
   rising = listed.sorted_by(cliff => cliff.size)
-  for at in 1..rising.size {
-    if rising[at - 1].size == rising[at].size { return none }
+  var totals = List<Micros>()
+  for at, cliff in rising {
+    if at > 0 and rising[at - 1].size == cliff.size { return none }
+    totals.push((totals.last() else 0) + cliff.time.micros())
   }
 
-  Cliffs { rising }
+  Cliffs { rising, totals }
+}
+
+pub fn Cliffs.total_time(self) -> Micros {
+  claim result == @rising.sum(cliff => cliff.time.micros())
+
+  @totals.last() else 0
 }
 
 pub spec fn are_valid(listed: [Cliff]) -> Bool {
