@@ -1,5 +1,6 @@
 // Decides whether moving pages from one consumer to another is worth it, and how many to move.
-import ./curve { Curve }
+import ./cliffs { Cliffs, no_cliffs }
+import ./curve { Curve, saturated }
 import ./settings { Settings }
 
 // The time that a transfer should save its receiver and lose its donor in each interval, and the
@@ -7,13 +8,41 @@ import ./settings { Settings }
 pub data Estimate { gain: Duration, loss: Duration, cost: Duration }
 
 // One side of a transfer: its benefit curve, and the size that it starts from.
-pub data Side { curve: Curve, size: Int } where 0 <= size <= 1 << 57
+pub data Side {
+  curve: Curve,
+  size: Int,
+  // A donor's cliffs. It still holds those that `size` reaches with `due` more pages.
+  cliffs: read Cliffs = no_cliffs,
+  due: Size = 0,
+} where 0 <= size <= 1 << 57
+
+// Returns the whole time of each cliff that a donor would cross by giving this many pages.
+pub fn Side.crossed_time(self, pages: Size) -> Duration {
+  saturated(@cliffs.time_between(@size - pages, @size + @due))
+}
+
+fn Side.loss(self, pages: Size) -> Duration { @curve.loss(@size, pages) + @crossed_time(pages) }
 
 pub data Offer { pages: Size, estimate: Estimate }
 
 // Returns the best transfer of up to `limit` pages, or none if that isn't worth making. A donor of
-// none stands for the unassigned pages, which nobody misses.
+// none stands for the unassigned pages, which nobody misses. A cliff is crossed only if nothing is
+// worth moving above it.
 pub fn appraise(donor: Side?, receiver: Side, limit: Size, settings: Settings) -> Offer? {
+  if donor is some(side) {
+    for cliff in reverse side.cliffs.rising {
+      above = side.size - cliff.size
+      if 0 < above < limit and best_offer(donor, receiver, above, settings) is some(offer) {
+        return offer
+      }
+    }
+  }
+
+  best_offer(donor, receiver, limit, settings)
+}
+
+// Returns the best transfer that doesn't stop for a cliff, or none if that isn't worth making.
+fn best_offer(donor: Side?, receiver: Side, limit: Size, settings: Settings) -> Offer? {
   spec choice = Choice { donor, receiver, limit }
 
   claim if result is some(offer) { choice.is_met_by(offer, settings) }
@@ -31,7 +60,7 @@ pub fn appraise(donor: Side?, receiver: Side, limit: Size, settings: Settings) -
 // Returns a transfer of this many pages, or none if it wouldn't repay its loss and its cost.
 fn offer_of(pages: Size, donor: Side?, receiver: Side, settings: Settings) -> Offer? {
   gain = receiver.curve.gain(receiver.size, pages)
-  loss = if donor is some(side) { side.curve.loss(side.size, pages) } else { 0s }
+  loss = if donor is some(side) { side.loss(pages) } else { 0s }
   cost = settings.cost(pages)
   if gain > loss + cost { Offer { pages, estimate: Estimate { gain, loss, cost } } } else { none }
 }
@@ -78,7 +107,7 @@ pub spec data Choice { donor: Side?, receiver: Side, limit: Size }
 pub spec fn Choice.estimate(self, pages: Size, settings: Settings) -> Estimate {
   Estimate {
     gain: @receiver.curve.gain(@receiver.size, pages),
-    loss: if @donor is some(side) { side.curve.loss(side.size, pages) } else { 0s },
+    loss: if @donor is some(side) { side.loss(pages) } else { 0s },
     cost: settings.cost_per_transfer + settings.cost_per_page * pages,
   }
 }

@@ -18,7 +18,7 @@ pub type Cliffs {
   claim @totals.size == @rising.size
     and every at, total in @totals { total == @rising[..at + 1].sum(cliff => cliff.time.micros()) }
 
-pub fn Cliffs.new() -> Cliffs { Cliffs {} }
+pub const no_cliffs = Cliffs {}
 
 // Returns none if a size or a time isn't positive, or a size is repeated.
 pub fn Cliffs.of(listed: [Cliff]) -> Cliffs? {
@@ -40,6 +40,23 @@ pub fn Cliffs.total_time(self) -> Micros {
   claim result == @rising.sum(cliff => cliff.time.micros())
 
   @totals.last() else 0
+}
+
+// Returns the time that a consumer would lose to its cliffs, by going from `high` pages to `low`.
+pub fn Cliffs.time_between(self, low: Int, high: Int) -> Micros {
+  proved require low <= high
+
+  claim result
+    == @rising.sum(cliff => if low < cliff.size <= high { cliff.time.micros() } else { 0 })
+
+  @time_saved(high) - @time_saved(low)
+}
+
+fn Cliffs.time_saved(self, pages: Int) -> Micros {
+  claim result == @rising.sum(cliff => if cliff.size <= pages { cliff.time.micros() } else { 0 })
+
+  reached = @rising.partition_point(cliff => cliff.size <= pages)
+  if reached == 0 { 0 } else { @totals[reached - 1] }
 }
 
 pub spec fn are_valid(listed: [Cliff]) -> Bool {

@@ -1,6 +1,6 @@
 // What the tuner remembers about one consumer from one interval to the next.
 import ./baseline { Baseline }
-import ./cliffs { Cliffs }
+import ./cliffs { Cliffs, no_cliffs }
 import ./curve { Curve, Report, Sample }
 import ./ledger { Transfer, TransferId }
 import ./settings { StepSize }
@@ -19,7 +19,7 @@ pub type Consumer {
   // These two are none until the consumer reports in this interval.
   latest: Sample? = none,
   pub readonly curve: Curve? = none,
-  pub readonly cliffs: Cliffs = Cliffs.new(),  // Those of that report.
+  pub readonly cliffs: Cliffs = no_cliffs,  // Those of that report.
   baseline: Baseline = Baseline.new(),
   pub readonly step: Step,
   pub readonly rest: Size = 0,  // The intervals that it still won't be asked for pages in.
@@ -94,7 +94,7 @@ pub fn Consumer.end_interval(
   }
 
   @curve = none
-  @cliffs = Cliffs.new()
+  @cliffs = no_cliffs
   @earlier.retain(sample => sample.age + 1 < curve.window)
   for edit sample in @earlier { sample.age += 1 }
 }

@@ -154,7 +154,7 @@ fn per_page(time: Duration, pages: Int) -> F64 { F64(time.micros()) / F64(pages)
 // No gain can exceed a loss that has reached it.
 pub const longest = Duration.from_seconds(Int.max_value())
 
-fn saturated(micros: i128) -> Duration {
+pub fn saturated(micros: i128) -> Duration {
   proved require micros >= 0
 
   if micros < longest.micros() { Int(micros) * 1us } else { longest }

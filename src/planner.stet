@@ -96,8 +96,8 @@ fn neediest_first(ledger: Ledger, consumers: Map<Text, Consumer>) -> List<Text> 
 }
 
 // Lists those who may be asked for pages. The unassigned pages, which are listed as none, go before
-// anybody's own, and donors that keep refusing go last. A donor that's still working on an earlier
-// request isn't given another.
+// anybody's own. Donors whose first page would cross a cliff go after the others, and those that
+// keep refusing go last. A donor that's still working on an earlier request isn't given another.
 fn least_needy_first(ledger: Ledger, consumers: Map<Text, Consumer>) -> List<Text?> {
   claim result.has(none)
   claim every donor in result {
@@ -112,7 +112,8 @@ fn least_needy_first(ledger: Ledger, consumers: Map<Text, Consumer>) -> List<Tex
     consumer = try consumers.get(name)
     if account.outgoing > 0 or consumer.is_resting() { return none }
     side = try as_donor(account, consumer)
-    ((consumer.place_in_line(), side.curve.last_page_loss(side.size)), name)
+    is_on_edge = side.crossed_time(1) > 0s
+    ((consumer.place_in_line(), is_on_edge, side.curve.last_page_loss(side.size)), name)
   })
 
   names = ranked.sorted_by(entry => entry.0).map(entry => entry.1)
@@ -140,7 +141,13 @@ fn as_receiver(account: Account, consumer: Consumer) -> Side? {
 }
 
 fn as_donor(account: Account, consumer: Consumer) -> Side? {
-  Side { curve: try consumer.curve, size: account.pages - account.outgoing }
+  Side {
+    curve: try consumer.curve,
+    size: account.pages - account.outgoing,
+    cliffs: consumer.cliffs,
+    // Its first transfer crosses every cliff that's held only by pages due.
+    due: if account.outgoing == 0 { account.incoming } else { 0 },
+  }
 }
 
 // Returns the best transfer that the plan still has room for, if that's worth making. A consumer

@@ -10,6 +10,99 @@ fn report_cliffs(edit memory: Tuner, name: Str, cliffs: [(Int, Duration)]) {
   memory.report(name, Report { probe: 10, saved: 0s, lost: 0s }, listed)
 }
 
+// Scan has this many of 1,000 pages, and pool has the rest.
+fn with_scan(pages: Int, settings: Settings = Settings {}) -> Tuner {
+  with_consumers(1000, [("pool", 1000 - pages, 0), ("scan", pages, 0)], settings)
+}
+
+// Ends the interval, and describes each transfer with its gain and its loss.
+fn proposals(edit memory: Tuner) -> Text {
+  memory.propose()
+    .map(each => "{describe([each])} +{each.estimate.gain} -{each.estimate.loss}")
+    .join(", ")
+}
+
+fn scan_and_pool(edit memory: Tuner, cliffs: [(Int, Duration)]) -> Text {
+  report_worth(edit memory, "pool", 1)
+  report_cliffs(edit memory, "scan", cliffs)
+  proposals(edit memory)
+}
+
+test "a scan gives up the pages above its cliff, and no more" {
+  var memory = with_scan(325)
+  for now in 1..=20 {
+    expected = if now == 1 { "25 scan>pool +25ms -0s" } else { "" }
+    expect scan_and_pool(edit memory, [(300, 3s)]) == expected
+    confirm_all(edit memory)
+  }
+}
+
+test "a second report with a bad cliff changes nothing" {
+  bad: List<List<(Int, Duration)>> = [[(0, 1s)], [(300, 0s)], [(300, -1ms)], [(300, 1s), (300, 2s)]]
+  var memory = with_scan(325)
+  report_cliffs(edit memory, "scan", [(300, 3s)])
+  expect report_cliffs(edit memory, "scan", bad[each(0..4)]) fails :invalid_report
+  expect interval(edit memory, [("pool", 1)]) == "25 scan>pool"
+}
+
+test "a second report with no cliffs takes away those of the first" {
+  var memory = with_scan(325)
+  report_cliffs(edit memory, "scan", [(300, 3s)])
+  expect scan_and_pool(edit memory, []) == "50 scan>pool +50ms -0s"
+}
+
+fn first_interval(pages: Int, cliffs: [(Int, Duration)], settings: Settings = Settings {}) -> Text {
+  var memory = with_scan(pages, settings)
+  scan_and_pool(edit memory, cliffs)
+}
+
+test "a cliff is crossed only by a transfer that repays its whole time" {
+  expect first_interval(300, [(300, 50ms)]) == ""
+  expect first_interval(300, [(300, 49ms)]) == "50 scan>pool +50ms -49ms"
+  expect first_interval(300, [(300, longest), (299, longest)]) == ""
+}
+
+test "a transfer stops at a cliff, unless that leaves nothing worth proposing" {
+  expect first_interval(325, [(300, 1ms)]) == "25 scan>pool +25ms -0s"
+  expect first_interval(305, [(300, 30ms)], Settings { cost_per_transfer: 10ms })
+    == "50 scan>pool +50ms -30ms"
+  expect first_interval(300, [(280, 3s), (300, 5ms)]) == "20 scan>pool +20ms -5ms"
+  expect first_interval(300, [(295, 7ms), (300, 5ms)]) == "50 scan>pool +50ms -12ms"
+}
+
+test "a donor on the edge of a cliff is asked after the others" {
+  var memory = with_consumers(1000, [("cache", 400, 0), ("pool", 300, 0), ("scan", 300, 0)])
+  (pool_reports, expected) =
+    each((true, "50 pool>cache +500ms -50ms"), (false, "50 scan>cache +500ms -100ms"))
+  report_worth(edit memory, "cache", 10)
+  if pool_reports { report_worth(edit memory, "pool", 1) }
+  report_cliffs(edit memory, "scan", [(300, 100ms)])
+  expect proposals(edit memory) == expected
+}
+
+test "but before one that keeps refusing" {
+  var memory = with_consumers(1000, [("cache", 400, 0), ("pool", 300, 0), ("scan", 300, 0)])
+  for now in 0..8 {
+    expected = if now % 4 == 0 { "50 pool>cache" } else { "" }
+    expect interval(edit memory, [("cache", 10), ("pool", 1)]) == expected
+    for transfer in memory.open_transfers() { memory.close(transfer.id) }
+  }
+
+  report_worth(edit memory, "cache", 10)
+  expect scan_and_pool(edit memory, [(300, 100ms)]) == "50 scan>cache +500ms -100ms"
+}
+
+test "a cliff that's held by pages due is crossed by the interval's first transfer alone" {
+  var memory = with_consumers(600, [("scan", 250, 0), ("cache", 100, 0), ("pool", 200, 200)])
+  expect interval(edit memory, [("scan", 1)]) == "50 unassigned>scan"
+  for _ in 0..8 { _ = memory.propose() }
+
+  // Each page is worth 1 ms less than the last to cache, down to nothing at 120.
+  memory.report("cache", Report { probe: 10, saved: 150ms, lost: 250ms })
+  expect scan_and_pool(edit memory, [(300, 100ms)])
+    == "20 scan>cache +200ms -100ms, 30 scan>pool +30ms -0s"
+}
+
 // Plays ten intervals, which leave sort and pool with halved steps beside a scan that never moves.
 fn after_a_reversal(cliffs: [(Int, Duration)]) -> Tuner {
   var memory = with_consumers(1000, [("sort", 450, 0), ("pool", 450, 0), ("scan", 100, 100)])
