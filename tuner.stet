@@ -7,6 +7,7 @@ must only panic explicitly
 
 import ./src/appraisal
 import ./src/cliffs { Cliffs, are_valid }
+import ./src/climb { Climb }
 import ./src/consumer { Consumer }
 import ./src/curve { Sample }
 import ./src/ledger { Ledger }
@@ -187,7 +188,8 @@ pub fn Tuner.propose(edit self) -> List<Transfer> {
   claim @has_opened(result, old self)
 
   workload_changed = @workload_changes()
-  plan = planner.propose(edit @ledger, @consumers, @settings)
+  chosen = @climb()
+  plan = planner.propose(edit @ledger, @consumers, chosen, @settings)
   proof rules.allowed_transfers_keep_the_rules((old self).interval(), plan.transfers)
   prove every at, transfer in plan.transfers {
     (old self).prices(plan.transfers[..at], transfer)
@@ -216,6 +218,9 @@ pub fn Tuner.propose(edit self) -> List<Transfer> {
 internal fn Tuner.workload_changes(self) -> Bool {
   @has_removal or @consumers.any((_, consumer) => consumer.reports_a_change())
 }
+
+// Returns the bid that would count in this interval, if that ended now.
+internal fn Tuner.climb(self) -> Climb? { climb.choose(@ledger, @consumers, @settings) }
 
 // Records that the donor has released `released` of a transfer's pages, and hands them to the
 // receiver. That's a running total, so a confirmation that's repeated or overtaken moves nothing.

@@ -1,4 +1,5 @@
 // Decides whether moving pages from one consumer to another is worth it, and how many to move.
+import ./bid { Bid }
 import ./cliffs { Cliffs, no_cliffs }
 import ./curve { Curve, saturated }
 import ./settings { Settings }
@@ -14,6 +15,9 @@ pub data Side {
   // A donor's cliffs. It still holds those that `size` reaches with `due` more pages.
   cliffs: read Cliffs = no_cliffs,
   due: Size = 0,
+  // The climber's bid, and how many of its pages it still lacks.
+  bid: Bid? = none,
+  lacking: Size = 0,
 } where 0 <= size <= 1 << 57
 
 // Returns the whole time of each cliff that a donor would cross by giving this many pages.
@@ -21,7 +25,25 @@ pub fn Side.crossed_time(self, pages: Size) -> Duration {
   saturated(@cliffs.time_between(@size - pages, @size + @due))
 }
 
-fn Side.loss(self, pages: Size) -> Duration { @curve.loss(@size, pages) + @crossed_time(pages) }
+fn Side.gain(self, pages: Size) -> Duration {
+  @curve.gain(@size, pages) + (@bid?.gain(min(pages, @lacking)) else 0s)
+}
+
+fn Side.loss(self, pages: Size) -> Duration {
+  @curve.loss(@size, pages) + (@bid?.loss(pages) else 0s) + @crossed_time(pages)
+}
+
+// Returns the microseconds that one more page would save a receiver, once `moved` have moved.
+pub fn Side.page_gain(self, moved: Size) -> F64 {
+  gain = @curve.next_page_gain(@size + moved)
+  if @bid is some(bid) and moved < @lacking { gain + bid.per_page() } else { gain }
+}
+
+// Returns the microseconds that it would lose a donor, but for any cliff that it crosses.
+pub fn Side.page_loss(self, moved: Size) -> F64 {
+  loss = @curve.last_page_loss(@size - moved)
+  if @bid is some(bid) { loss + bid.per_page() } else { loss }
+}
 
 pub data Offer { pages: Size, estimate: Estimate }
 
@@ -59,7 +81,7 @@ fn best_offer(donor: Side?, receiver: Side, limit: Size, settings: Settings) -> 
 
 // Returns a transfer of this many pages, or none if it wouldn't repay its loss and its cost.
 fn offer_of(pages: Size, donor: Side?, receiver: Side, settings: Settings) -> Offer? {
-  gain = receiver.curve.gain(receiver.size, pages)
+  gain = receiver.gain(pages)
   loss = if donor is some(side) { side.loss(pages) } else { 0s }
   cost = settings.cost(pages)
   if gain > loss + cost { Offer { pages, estimate: Estimate { gain, loss, cost } } } else { none }
@@ -92,8 +114,8 @@ fn paying_pages(donor: Side?, receiver: Side, limit: Size, cost_per_page: Durati
 
     // The first page is tried first, since for most pairs even that one doesn't pay.
     moved = if low == 0 { 0 } else { low + (high - low) / 2 }
-    gain = receiver.curve.next_page_gain(receiver.size + moved)
-    loss = if donor is some(side) { side.curve.last_page_loss(side.size - moved) } else { 0.0 }
+    gain = receiver.page_gain(moved)
+    loss = if donor is some(side) { side.page_loss(moved) } else { 0.0 }
     if gain > loss + F64(cost_per_page.micros()) { low = moved + 1 } else { high = moved }
   }
 
@@ -106,7 +128,7 @@ pub spec data Choice { donor: Side?, receiver: Side, limit: Size }
 // Returns what the two curves say of moving this many pages.
 pub spec fn Choice.estimate(self, pages: Size, settings: Settings) -> Estimate {
   Estimate {
-    gain: @receiver.curve.gain(@receiver.size, pages),
+    gain: @receiver.gain(pages),
     loss: if @donor is some(side) { side.loss(pages) } else { 0s },
     cost: settings.cost_per_transfer + settings.cost_per_page * pages,
   }
@@ -114,8 +136,8 @@ pub spec fn Choice.estimate(self, pages: Size, settings: Settings) -> Estimate {
 
 // Whether one more page would pay for itself, once `moved` have moved.
 pub spec fn Choice.page_pays(self, moved: Size, cost_per_page: Duration) -> Bool {
-  loss = if @donor is some(side) { side.curve.last_page_loss(side.size - moved) } else { 0.0 }
-  @receiver.curve.next_page_gain(@receiver.size + moved) > loss + F64(cost_per_page.micros())
+  loss = if @donor is some(side) { side.page_loss(moved) } else { 0.0 }
+  @receiver.page_gain(moved) > loss + F64(cost_per_page.micros())
 }
 
 // Whether the last of this many pages pays for itself, and the next doesn't or is over the limit.

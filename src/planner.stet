@@ -1,5 +1,7 @@
 // Decides on an interval's transfers, by matching the neediest consumers with the least needy.
 import ./appraisal { Offer, Side, appraise }
+import ./bid { Bid }
+import ./climb { Climb }
 import ./consumer { Consumer }
 import ./ledger { Account, Ledger, Transfer }
 import ./rules { Interval, direction_in, is_ready_to_give, pages_from, pages_to }
@@ -42,7 +44,12 @@ pub fn Plan.direction(self, name: Str) -> Direction? {
 }
 
 // Opens the transfers that are worth making among the consumers that have reported.
-pub fn propose(edit ledger: Ledger, consumers: Map<Text, Consumer>, settings: Settings) -> Plan {
+pub fn propose(
+  edit ledger: Ledger,
+  consumers: Map<Text, Consumer>,
+  climb: Climb?,
+  settings: Settings,
+) -> Plan {
   spec interval = Interval { ledger: old ledger, consumers, settings }
 
   claim ledger.has_allocations_of(old ledger)
@@ -53,8 +60,8 @@ pub fn propose(edit ledger: Ledger, consumers: Map<Text, Consumer>, settings: Se
     every receiver: Text { interval.has_settled(result.transfers, donor, receiver) }
   }
 
-  donors = least_needy_first(ledger, consumers)
-  receivers = neediest_first(ledger, consumers)
+  donors = least_needy_first(ledger, consumers, climb)
+  receivers = neediest_first(ledger, consumers, climb)
   var plan = Plan { interval: proof_only(interval) }
   for served, receiver in receivers {
     // The plan so far is always one that could be returned, but for those who are still waiting.
@@ -69,7 +76,7 @@ pub fn propose(edit ledger: Ledger, consumers: Map<Text, Consumer>, settings: Se
       invariant every at in 0..served { interval.has_served(plan.transfers, donors, receivers[at]) }
       invariant every at in 0..asked { interval.has_settled(plan.transfers, donors[at], receiver) }
 
-      offer = offer_between(donor, receiver, ledger, consumers, plan, settings) else continue
+      offer = offer_between(donor, receiver, ledger, consumers, climb, plan, settings) else continue
       spec before = ledger
       transfer = ledger.open(donor, receiver, offer.pages, offer.estimate)
       proof rules.opening_leads_on(interval, before, plan.transfers, ledger, transfer)
@@ -82,14 +89,14 @@ pub fn propose(edit ledger: Ledger, consumers: Map<Text, Consumer>, settings: Se
   plan
 }
 
-fn neediest_first(ledger: Ledger, consumers: Map<Text, Consumer>) -> List<Text> {
+fn neediest_first(ledger: Ledger, consumers: Map<Text, Consumer>, climb: Climb?) -> List<Text> {
   claim every name, _ in ledger.accounts {
     if consumers.get(name)?.curve is not none { result.has(name) }
   }
 
   ranked = ledger.accounts.filter_map((name, account) => {
-    side = try as_receiver(account, try consumers.get(name))
-    (-side.curve.next_page_gain(side.size), name)
+    side = try as_receiver(account, try consumers.get(name), bid_of(name, climb), 0)
+    (-side.page_gain(0), name)
   })
 
   ranked.sorted_by(entry => entry.0).map(entry => entry.1)
@@ -98,7 +105,7 @@ fn neediest_first(ledger: Ledger, consumers: Map<Text, Consumer>) -> List<Text> 
 // Lists those who may be asked for pages. The unassigned pages, which are listed as none, go before
 // anybody's own. Donors whose first page would cross a cliff go after the others, and those that
 // keep refusing go last. A donor that's still working on an earlier request isn't given another.
-fn least_needy_first(ledger: Ledger, consumers: Map<Text, Consumer>) -> List<Text?> {
+fn least_needy_first(ledger: Ledger, consumers: Map<Text, Consumer>, climb: Climb?) -> List<Text?> {
   claim result.has(none)
   claim every donor in result {
     if donor is some(name) { is_ready_to_give(name, ledger, consumers) }
@@ -111,9 +118,9 @@ fn least_needy_first(ledger: Ledger, consumers: Map<Text, Consumer>) -> List<Tex
   ranked = ledger.accounts.filter_map((name, account) => {
     consumer = try consumers.get(name)
     if account.outgoing > 0 or consumer.is_resting() { return none }
-    side = try as_donor(account, consumer)
+    side = try as_donor(account, consumer, bid_of(name, climb))
     is_on_edge = side.crossed_time(1) > 0s
-    ((consumer.place_in_line(), is_on_edge, side.curve.last_page_loss(side.size)), name)
+    ((consumer.place_in_line(), is_on_edge, side.page_loss(0)), name)
   })
 
   names = ranked.sorted_by(entry => entry.0).map(entry => entry.1)
@@ -133,20 +140,26 @@ fn least_needy_first(ledger: Ledger, consumers: Map<Text, Consumer>) -> List<Tex
   donors
 }
 
+fn bid_of(name: Str, climb: Climb?) -> Bid? {
+  if climb is some(chosen) and chosen.name == name { chosen.bid } else { none }
+}
+
 // Nobody knows yet how much of the open transfers will be carried out. So a gain is estimated from
 // the most pages that the receiver could end up with, and a loss from the fewest that the donor
 // could.
-fn as_receiver(account: Account, consumer: Consumer) -> Side? {
-  Side { curve: try consumer.curve, size: account.pages + account.incoming }
+fn as_receiver(account: Account, consumer: Consumer, bid: Bid?, received: Size) -> Side? {
+  lacking = if bid is some(whole) { max(whole.lacking - received, 0) } else { 0 }
+  Side { curve: try consumer.curve, size: account.pages + account.incoming, bid, lacking }
 }
 
-fn as_donor(account: Account, consumer: Consumer) -> Side? {
+fn as_donor(account: Account, consumer: Consumer, bid: Bid?) -> Side? {
   Side {
     curve: try consumer.curve,
     size: account.pages - account.outgoing,
     cliffs: consumer.cliffs,
     // Its first transfer crosses every cliff that's held only by pages due.
     due: if account.outgoing == 0 { account.incoming } else { 0 },
+    bid,
   }
 }
 
@@ -157,6 +170,7 @@ fn offer_between(
   receiver: Text,
   ledger: Ledger,
   consumers: Map<Text, Consumer>,
+  climb: Climb?,
   plan: Plan,
   settings: Settings,
 ) -> Offer? {
@@ -178,8 +192,9 @@ fn offer_between(
 
   if donor == receiver or plan.given.has(receiver) { return none }
   taker = try consumers.get(receiver)
-  to = try as_receiver(try ledger.accounts.get(receiver), taker)
-  wanted = taker.step.pages - plan.received_by(receiver)
+  received = plan.received_by(receiver)
+  to = try as_receiver(try ledger.accounts.get(receiver), taker, bid_of(receiver, climb), received)
+  wanted = taker.step.pages - received
   prove identical(interval.receiving(plan.transfers, receiver), some(to))
   if wanted <= 0 { return none }
 
@@ -188,8 +203,11 @@ fn offer_between(
   giver = try consumers.get(name)
   account = try ledger.accounts.get(name)
   offered = min(giver.step.pages - plan.given_by(name), account.spare())
-  prove identical(interval.giving(plan.transfers, name), as_donor(account, giver))
+  prove identical(
+    interval.giving(plan.transfers, name),
+    as_donor(account, giver, bid_of(name, climb)),
+  )
   prove interval.room(plan.transfers, donor, receiver) == min(wanted, offered)
   if offered <= 0 { return none }
-  appraise(try as_donor(account, giver), to, min(wanted, offered), settings)
+  appraise(try as_donor(account, giver, bid_of(name, climb)), to, min(wanted, offered), settings)
 }

@@ -1,31 +1,8 @@
 // A scan needs a certain size and gains nothing short of it. A pool's pages are all worth 1 ms.
-import tuner { Cliff, Report, Settings, Tuner }
-import ./helpers { confirm_all, describe, interval, report_worth, with_consumers }
-
-const longest = Duration.from_seconds(Int.max_value())
-
-// Reports these cliffs, each a size and a time, and that no other page is worth anything.
-fn report_cliffs(edit memory: Tuner, name: Str, cliffs: [(Int, Duration)]) {
-  listed = cliffs.map(((size, time)) => Cliff { size, time })
-  memory.report(name, Report { probe: 10, saved: 0s, lost: 0s }, listed)
-}
-
-// Scan has this many of 1,000 pages, and pool has the rest.
-fn with_scan(pages: Int, settings: Settings = Settings {}) -> Tuner {
-  with_consumers(1000, [("pool", 1000 - pages, 0), ("scan", pages, 0)], settings)
-}
-
-// Ends the interval, and describes each transfer with its gain and its loss.
-fn proposals(edit memory: Tuner) -> Text {
-  memory.propose()
-    .map(each => "{describe([each])} +{each.estimate.gain} -{each.estimate.loss}")
-    .join(", ")
-}
-
-fn scan_and_pool(edit memory: Tuner, cliffs: [(Int, Duration)]) -> Text {
-  report_worth(edit memory, "pool", 1)
-  report_cliffs(edit memory, "scan", cliffs)
-  proposals(edit memory)
+import tuner { Report, Settings, Tuner }
+import ./helpers {
+  confirm_all, first_interval, interval, longest, proposals, report_cliffs, report_worth,
+  scan_and_pool, with_consumers, with_scan,
 }
 
 test "a scan gives up the pages above its cliff, and no more" {
@@ -49,11 +26,6 @@ test "a second report with no cliffs takes away those of the first" {
   var memory = with_scan(325)
   report_cliffs(edit memory, "scan", [(300, 3s)])
   expect scan_and_pool(edit memory, []) == "50 scan>pool +50ms -0s"
-}
-
-fn first_interval(pages: Int, cliffs: [(Int, Duration)], settings: Settings = Settings {}) -> Text {
-  var memory = with_scan(pages, settings)
-  scan_and_pool(edit memory, cliffs)
 }
 
 test "a cliff is crossed only by a transfer that repays its whole time" {

@@ -1,4 +1,4 @@
-import tuner { Report, Settings, Transfer, Tuner }
+import tuner { Cliff, Report, Settings, Transfer, Tuner }
 
 // Each consumer is a name, its pages and its minimum.
 pub fn with_consumers(
@@ -30,4 +30,40 @@ pub fn interval(edit memory: Tuner, worths: [(Str, Int)]) -> Text {
 
 pub fn confirm_all(edit memory: Tuner) {
   for transfer in memory.open_transfers() { _ = memory.confirm(transfer.id, transfer.pages) }
+}
+
+pub const longest = Duration.from_seconds(Int.max_value())
+
+// Reports these cliffs, each a size and a time, and what every page is worth apart from them.
+pub fn report_cliffs(edit memory: Tuner, name: Str, cliffs: [(Int, Duration)], worth: Int = 0) {
+  listed = cliffs.map(((size, time)) => Cliff { size, time })
+  memory.report(name, Report { probe: 10, saved: worth * 10ms, lost: worth * 10ms }, listed)
+}
+
+// Scan has this many of 1,000 pages, and pool has the rest.
+pub fn with_scan(pages: Int, settings: Settings = Settings {}) -> Tuner {
+  with_consumers(1000, [("pool", 1000 - pages, 0), ("scan", pages, 0)], settings)
+}
+
+// Ends the interval, and describes each transfer with its gain and its loss.
+pub fn proposals(edit memory: Tuner) -> Text {
+  memory.propose()
+    .map(each => "{describe([each])} +{each.estimate.gain} -{each.estimate.loss}")
+    .join(", ")
+}
+
+// Plays an interval in which scan reports these cliffs, and pool's pages are all worth 1 ms.
+pub fn scan_and_pool(edit memory: Tuner, cliffs: [(Int, Duration)]) -> Text {
+  report_worth(edit memory, "pool", 1)
+  report_cliffs(edit memory, "scan", cliffs)
+  proposals(edit memory)
+}
+
+pub fn first_interval(
+  pages: Int,
+  cliffs: [(Int, Duration)],
+  settings: Settings = Settings {},
+) -> Text {
+  var memory = with_scan(pages, settings)
+  scan_and_pool(edit memory, cliffs)
 }

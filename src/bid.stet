@@ -1,0 +1,35 @@
+// What a cliff that isn't held is worth, for each of the pages that its consumer lacks.
+import ./cliffs { Micros }
+import ./curve { longest, saturated }
+
+// The time is that of the cliff, and of the lower ones that aren't held. A bid is kept as a
+// fraction, so that ties and shares are exact.
+pub data Bid { time: Micros, lacking: Size } where lacking > 0
+
+pub fn Bid.per_page(self) -> F64 { F64(@time) / F64(@lacking) }
+
+pub fn Bid.exceeds(self, other: Bid) -> Bool {
+  claim result == (@time * other.lacking > other.time * @lacking)
+
+  // Those products may not fit in an i128, but the remainders' do.
+  (whole, other_whole) = (@time / @lacking, other.time / other.lacking)
+  if whole != other_whole { return whole > other_whole }
+  (@time % @lacking) * other.lacking > (other.time % other.lacking) * @lacking
+}
+
+// Returns the share of this many of the pages that are lacking, rounded down.
+pub fn Bid.gain(self, pages: Size) -> Duration {
+  duration_of(@time.mul_div(pages, @lacking, :floor))
+}
+
+// Returns the share of this many pages that are given up, rounded up.
+pub fn Bid.loss(self, pages: Size) -> Duration {
+  duration_of(@time.mul_div(pages, @lacking, :ceiling))
+}
+
+// A share is none if it's too long even for an i128.
+fn duration_of(share: i128?) -> Duration {
+  proved require if share is some(micros) { micros >= 0 }
+
+  if share is some(micros) { saturated(micros) } else { longest }
+}

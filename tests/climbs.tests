@@ -1,0 +1,104 @@
+// A scan that's short of a cliff bids for the pages that it lacks.
+import tuner { Settings, Tuner }
+import ./helpers {
+  confirm_all, first_interval, longest, proposals, report_cliffs, report_worth, scan_and_pool,
+  with_consumers, with_scan,
+}
+
+test "a scan climbs to its cliff a step at a time, and stays there" {
+  var memory = with_scan(180)
+  for now in 1..=20 {
+    expected = match now {
+      1 => "50 pool>scan +250ms -50ms"
+      2 => "50 pool>scan +428.571ms -50ms"
+      3 => "20 pool>scan +600ms -20ms"
+      else => ""
+    }
+
+    expect scan_and_pool(edit memory, [(300, 600ms)]) == expected
+    confirm_all(edit memory)
+  }
+}
+
+test "a bid includes the lower cliffs that aren't held" {
+  expect first_interval(180, [(200, 20ms), (300, 580ms)]) == "50 pool>scan +250ms -50ms"
+  expect first_interval(180, [(180, 9s), (300, 600ms)]) == "50 pool>scan +250ms -50ms"
+}
+
+const drained = "50 scan>pool +50ms -0s"
+
+test "a bid is out of reach if it only equals the price of the pages, with their cost" {
+  expect first_interval(180, [(300, 120ms)]) == drained
+  costly = Settings { cost_per_page: 500us }
+  expect first_interval(180, [(300, 180ms)], costly) == drained
+  expect first_interval(180, [(300, 192ms)], costly) == "50 pool>scan +80ms -50ms"
+}
+
+test "so it is if the donor's minimum leaves too few" {
+  (minimum, expected) = each((701, drained), (700, "50 pool>scan +250ms -50ms"))
+  var memory = with_consumers(1000, [("pool", 820, minimum), ("scan", 180, 0)])
+  expect scan_and_pool(edit memory, [(300, 600ms)]) == expected
+}
+
+test "so it is if the donor holds a cliff that one step wouldn't repay" {
+  (time, expected) = each((250ms, drained), (100ms, "50 pool>scan +250ms -150ms"))
+  var memory = with_scan(180)
+  report_cliffs(edit memory, "pool", [(820, time)], worth: 1)
+  report_cliffs(edit memory, "scan", [(300, 600ms)])
+  expect proposals(edit memory) == expected
+}
+
+test "a higher bid that's out of reach doesn't hide a lower one" {
+  size = each(1001, 1 << 56, Int.max_value())
+  expect first_interval(180, [(size, longest)]) == drained
+  expect first_interval(180, [(size, longest), (300, 600ms)]) == "50 pool>scan +250ms -50ms"
+}
+
+test "of two equal bids, that of the name that sorts first counts" {
+  var memory = with_consumers(1000, [("pool", 400, 0), ("b", 300, 0), ("a", 300, 0)])
+  for now in 1..=20 {
+    report_worth(edit memory, "pool", 1)
+    for name in ["b", "a"] { report_cliffs(edit memory, name, [(600, 3s)]) }
+    proposed = proposals(edit memory)
+    if now == 1 { expect proposed == "50 b>a +500ms -0s" }
+    confirm_all(edit memory)
+  }
+
+  expect memory.pages("a") == 600 and memory.pages("b") == 0 and memory.pages("pool") == 400
+}
+
+test "and then that of the nearer cliff" {
+  expect first_interval(180, [(300, 500ms), (200, 100ms)]) == "20 pool>scan +100ms -20ms"
+}
+
+test "pages that are due aren't lacking" {
+  var memory = with_consumers(1000, [("pool", 700, 0), ("scan", 250, 0)])
+  expect scan_and_pool(edit memory, [(300, 3s)]) == "50 unassigned>scan +3s -0s"
+  expect scan_and_pool(edit memory, [(300, 3s)]) == ""
+}
+
+test "a climber keeps its pages while its donor rests" {
+  var memory = with_scan(180)
+  for now in 1..=5 {
+    expected = if now is 2..=4 { "" } else { "50 pool>scan +250ms -50ms" }
+    expect scan_and_pool(edit memory, [(300, 600ms)]) == expected
+    for transfer in memory.open_transfers() { memory.close(transfer.id) }
+  }
+}
+
+test "but gives them to one that pays more than its bid" {
+  var memory = with_consumers(1000, [("cache", 100, 100), ("pool", 670, 0), ("scan", 230, 0)])
+  expect scan_and_pool(edit memory, [(300, 600ms)]) == "50 pool>scan +428.571ms -50ms"
+  memory.close(memory.open_transfers()[0].id)
+
+  (worth, expected) = each((8, ""), (9, "50 scan>cache +450ms -428.572ms"))
+  report_worth(edit memory, "cache", worth)
+  expect scan_and_pool(edit memory, [(300, 600ms)]) == expected
+}
+
+test "several transfers share a cliff's time, and pages past the cliff get none of it" {
+  var memory = with_consumers(1000, [("pool", 720, 0), ("scan", 270, 0)])
+  report_worth(edit memory, "pool", 1)
+  report_cliffs(edit memory, "scan", [(300, 100ms)], worth: 2)
+  expect proposals(edit memory) == "10 unassigned>scan +53.333ms -0s, 40 pool>scan +146.666ms -40ms"
+}
