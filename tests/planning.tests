@@ -1,25 +1,32 @@
 // Compares whole runs with a plain planner, which moves a page at a time. The proofs say that each
 // transfer is fair and that none is left out, but not who goes first.
 import random
-import tuner { Curve, Report, Settings, TransferId, Tuner }
-import ./helpers { describe, report_worth, with_consumers }
+import tuner { Cliff, Curve, Report, Settings, TransferId, Tuner }
+import ./helpers { describe, proposals, report_worth, with_consumers }
+
+data Bid { time: Duration, lacking: Int }
+
+fn Bid.per_page(self) -> F64 { F64(@time.micros()) / F64(@lacking) }
 
 // A consumer that reported. `most` and `fewest` are the sizes that its open transfers may leave it.
 data Party {
   name: Text,
   curve: Curve,
+  cliffs: List<Cliff>,
   most: Int,
   fewest: Int,
   minimum: Int,
   step: Int,
   may_give: Bool,
   refused: List<TransferId>,  // Those closed below half, since it last gave half of a transfer.
+  bid: Bid = Bid { time: 0s, lacking: 1 },  // All but the climber bid nothing.
   gave: Int = 0,
   got: Int = 0,
 }
 
 fn parties_of(
   memory: Tuner,
+  cliffs: Map<Text, List<Cliff>>,
   resting: Set<Text>,
   refused: Map<Text, List<TransferId>>,
 ) -> List<Party> {
@@ -31,6 +38,7 @@ fn parties_of(
     Party {
       name,
       curve: try memory.curve(name),
+      cliffs: cliffs[name],
       most: pages + due,
       fewest: pages - owed,
       minimum: try memory.minimum(name),
@@ -41,18 +49,77 @@ fn parties_of(
   })
 }
 
+fn Party.held(self) -> List<Cliff> { @cliffs.filter(cliff => cliff.size <= @most) }
+
+// Returns the time of the cliffs that giving this many more pages would cross.
+fn Party.crossed(self, pages: Int) -> Duration {
+  was_crossed = @held().filter(cliff => @gave > 0 and @fewest - @gave < cliff.size)
+  @held()
+    .filter(cliff => @fewest - @gave - pages < cliff.size and not was_crossed.has(cliff))
+    .sum(cliff => cliff.time)
+}
+
+fn Party.page_gain(self, moved: Int) -> F64 {
+  extra = if @got + moved < @bid.lacking { @bid.per_page() } else { 0.0 }
+  @curve.next_page_gain(@most + @got + moved) + extra
+}
+
+fn Party.page_loss(self, moved: Int) -> F64 {
+  @curve.last_page_loss(@fewest - @gave - moved) + @bid.per_page()
+}
+
+fn Party.gain(self, pages: Int) -> Duration {
+  lacked = min(pages, max(@bid.lacking - @got, 0))
+  @curve.gain(@most + @got, pages) + @bid.time * lacked / @bid.lacking
+}
+
+fn Party.loss(self, pages: Int) -> Duration {
+  share = (@bid.time * pages).micros().ceil_div(@bid.lacking) * 1us
+  @curve.loss(@fewest - @gave, pages) + share + @crossed(pages)
+}
+
+fn is_in_reach(
+  bidder: Party,
+  bid: Bid,
+  parties: [Party],
+  available: Int,
+  settings: Settings,
+) -> Bool {
+  var prices = List.filled(available, 0.0)
+  for other in parties {
+    if other.name == bidder.name { continue }
+    firm = other.held()
+      .filter(cliff => cliff.time * bid.lacking >= bid.time * min(bidder.step, bid.lacking))
+    for page in other.minimum + 1..=other.fewest {
+      if firm.all(cliff => page > cliff.size) { prices.push(other.curve.last_page_loss(page)) }
+    }
+  }
+
+  gain = bid.per_page() + bidder.curve.next_page_gain(bidder.most)
+  prices.count(price => price + F64(settings.cost_per_page.micros()) < gain) >= bid.lacking
+}
+
+// Returns the climber's position among the parties, and its bid.
+fn plain_climb(parties: [Party], available: Int, settings: Settings) -> (Int, Bid)? {
+  var bids = List<(Int, Bid)>()
+  for at, party in parties {
+    unheld = party.cliffs.filter(cliff => not party.held().has(cliff))
+    for cliff in unheld {
+      time = unheld.filter(lower => lower.size <= cliff.size).sum(lower => lower.time)
+      bid = Bid { time, lacking: cliff.size - party.most }
+      if is_in_reach(party, bid, parties, available, settings) { bids.push((at, bid)) }
+    }
+  }
+
+  bids.min_by(((at, bid)) => (-bid.per_page(), parties[at].name[..], bid.lacking))
+}
+
 // Returns how many pages move, out of `room`. A donor of none stands for the unassigned pages.
 fn plain_size(donor: Party?, receiver: Party, room: Int, settings: Settings) -> Int {
   var pages = 0
   while pages < room {
-    loss = if donor is some(from) {
-      from.curve.last_page_loss(from.fewest - from.gave - pages)
-    } else {
-      0.0
-    }
-
-    gain = receiver.curve.next_page_gain(receiver.most + receiver.got + pages)
-    if gain <= loss + F64(settings.cost_per_page.micros()) { break }
+    loss = donor?.page_loss(pages) else 0.0
+    if receiver.page_gain(pages) <= loss + F64(settings.cost_per_page.micros()) { break }
     pages += 1
   }
 
@@ -65,43 +132,55 @@ fn plain_size(donor: Party?, receiver: Party, room: Int, settings: Settings) -> 
   }
 
   for size in [pages, measured] {
-    gain = receiver.curve.gain(receiver.most + receiver.got, size)
-    loss = if donor is some(from) { from.curve.loss(from.fewest - from.gave, size) } else { 0s }
+    (gain, loss) = (receiver.gain(size), donor?.loss(size) else 0s)
     if gain > loss + settings.cost_per_page * size + settings.cost_per_transfer { return size }
   }
 
   0
 }
 
+// Tries each of the donor's held cliffs as a further minimum, and then the real one alone.
+fn size_between(donor: Party, receiver: Party, settings: Settings) -> Int {
+  steps = min(donor.step - donor.gave, receiver.step - receiver.got)
+  for floor in donor.held().map(cliff => cliff.size).sorted().reversed() + [0] {
+    spare = donor.fewest - donor.gave - max(floor, donor.minimum)
+    pages = plain_size(donor, receiver, min(spare, steps), settings)
+    if pages > 0 { return pages }
+  }
+
+  0
+}
+
+fn describe_move(donor: Party?, receiver: Party, pages: Int) -> Text {
+  (from, loss) = (donor?.name else "unassigned", donor?.loss(pages) else 0s)
+  "{pages} {from}>{receiver.name} +{receiver.gain(pages)} -{loss}"
+}
+
 // Describes the transfers that should be proposed. Those who tie go in the order of `names()`.
-fn plain_plan(
-  memory: Tuner,
-  resting: Set<Text>,
-  refused: Map<Text, List<TransferId>>,
-  settings: Settings,
-) -> Text {
-  var parties = parties_of(memory, resting, refused)
-  var available = memory.available()
+fn plain_plan(take parties: List<Party>, unassigned: Int, settings: Settings) -> Text {
+  var available = unassigned
   var moves = List<Text>()
+  if plain_climb(parties, available, settings) is some((at, bid)) { parties[at].bid = bid }
+
   all = List.filled_by(parties.size, at => at)
-  receivers = all.sorted_by(at => -parties[at].curve.next_page_gain(parties[at].most))
-  willing = all.filter(at => parties[at].refused.size < 2)
+  receivers = all.sorted_by(at => -parties[at].page_gain(0))
+  willing = all.filter(at => parties[at].refused.size < 2).sorted_by(at => parties[at].page_loss(0))
   unwilling = all.filter(at => parties[at].refused.size >= 2)
-  donors = willing.sorted_by(at => parties[at].curve.last_page_loss(parties[at].fewest))
+  donors = willing.filter(at => parties[at].crossed(1) == 0s)
+    + willing.filter(at => parties[at].crossed(1) > 0s)
     + unwilling.sorted_by(at => Int(parties[at].refused.last() else panic("it has two")))
   for to in receivers {
     if parties[to].gave > 0 { continue }
     free = plain_size(none, parties[to], min(parties[to].step, available), settings)
-    if free > 0 { moves.push("{free} unassigned>{parties[to].name}") }
+    if free > 0 { moves.push(describe_move(none, parties[to], free)) }
     available -= free
     parties[to].got += free
 
     for from in donors {
       (donor, receiver) = (parties[from], parties[to])
       if from == to or not donor.may_give or donor.got > 0 { continue }
-      spare = min(donor.step, donor.fewest - donor.minimum) - donor.gave
-      pages = plain_size(donor, receiver, min(spare, receiver.step - receiver.got), settings)
-      if pages > 0 { moves.push("{pages} {donor.name}>{receiver.name}") }
+      pages = size_between(donor, receiver, settings)
+      if pages > 0 { moves.push(describe_move(donor, receiver, pages)) }
       parties[from].gave += pages
       parties[to].got += pages
     }
@@ -110,8 +189,18 @@ fn plain_plan(
   moves.join(", ")
 }
 
+// Most are near the consumer's size, and their round numbers make ties likely.
+fn draw_cliffs(edit rng: random.Rng, pages: Int) -> List<Cliff> {
+  sizes = List.filled_by(rng.below(4), _ => pages + (rng.below(9) - 4) * [1, 10, 60][rng.below(3)])
+  Set.of(sizes)
+    .keys()
+    .filter(size => size > 0)
+    .map(size => Cliff { size, time: (1 + rng.below(4)) * [1ms, 10ms, 60ms][rng.below(3)] })
+}
+
 test "the neediest are served first, by the least needy, as a plain planner has it" (seed: u16) {
   var rng = random.new(seed)
+  has_cliffs = each(false, true)
   settings = Settings {
     cost_per_transfer: rng.below(3) * 1ms,
     cost_per_page: rng.below(3) * 40us,
@@ -125,14 +214,14 @@ test "the neediest are served first, by the least needy, as a plain planner has 
   )
   var last_closed = Map<Text, Int>(), refused = Map<Text, List<TransferId>>(), proposed = 0
   for now in 0..30 {
+    var cliffs = Map<Text, List<Cliff>>()
     for name in memory.names() {
       if rng.below(6) == 0 { continue }
       saved = rng.below(9000) * 1us
-      memory.report(name, Report {
-        probe: 5 + rng.below(20),
-        saved,
-        lost: saved + rng.below(2000) * 1us,
-      })
+      report = Report { probe: 5 + rng.below(20), saved, lost: saved + rng.below(2000) * 1us }
+      pages = memory.pages(name) else panic("it has a name")
+      cliffs[name] = if has_cliffs { draw_cliffs(edit rng, pages) } else { [] }
+      memory.report(name, report, cliffs[name])
     }
 
     // Donors are quick, slow or unwilling, and answer between the reports and the proposals.
@@ -151,10 +240,10 @@ test "the neediest are served first, by the least needy, as a plain planner has 
     }
 
     resting = Set.of(last_closed.keys().filter(name => now - last_closed[name] < 3))
-    expected = plain_plan(memory, resting, refused, settings)
-    transfers = memory.propose()
-    expect describe(transfers) == expected
-    proposed += transfers.size
+    expected =
+      plain_plan(parties_of(memory, cliffs, resting, refused), memory.available(), settings)
+    expect proposals(edit memory) == expected
+    if expected != "" { proposed += 1 }
   }
 
   expect proposed > 0
