@@ -105,21 +105,30 @@ fn paying_pages(donor: Side?, receiver: Side, limit: Size, cost_per_page: Durati
 
   claim result <= limit
 
-  var low: Size = 0, high = limit
+  // For most pairs, even the first page doesn't pay.
+  if limit == 0 or not next_page_pays(donor, receiver, 0, cost_per_page) { return 0 }
+
+  var low: Size = 1, high = limit
   while low < high {
     invariant low <= high <= limit
     invariant low == 0 or choice.page_pays(low - 1, cost_per_page)
     invariant high == limit or not choice.page_pays(high, cost_per_page)
     decreases high - low
 
-    // The first page is tried first, since for most pairs even that one doesn't pay.
-    moved = if low == 0 { 0 } else { low + (high - low) / 2 }
-    gain = receiver.page_gain(moved)
-    loss = if donor is some(side) { side.page_loss(moved) } else { 0.0 }
-    if gain > loss + F64(cost_per_page.micros()) { low = moved + 1 } else { high = moved }
+    moved = low + (high - low) / 2
+    if next_page_pays(donor, receiver, moved, cost_per_page) {
+      low = moved + 1
+    } else {
+      high = moved
+    }
   }
 
   low
+}
+
+inline fn next_page_pays(donor: Side?, receiver: Side, moved: Size, cost: Duration) -> Bool {
+  loss = if donor is some(side) { side.page_loss(moved) } else { 0.0 }
+  receiver.page_gain(moved) > loss + F64(cost.micros())
 }
 
 // What `appraise` has to decide, for claims to describe.

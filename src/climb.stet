@@ -14,6 +14,8 @@ data Party { name: Str, account: Account, curve: Curve, cliffs: read Cliffs, ste
 
 // Returns the highest bid that's in reach, and whose it is.
 pub fn choose(ledger: Ledger, consumers: Map<Text, Consumer>, settings: Settings) -> Climb? {
+  if consumers.all((_, consumer) => consumer.cliffs.rising.is_empty()) { return none }
+
   parties = consumers.filter_map((name, consumer) => Party {
     name,
     account: try ledger.accounts.get(name),

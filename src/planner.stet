@@ -70,18 +70,23 @@ pub fn propose(
     // A move that was made or ruled out stays so, whatever is proposed after it.
     invariant every at in 0..served { interval.has_served(plan.transfers, donors, receivers[at]) }
 
+    if plan.given.has(receiver) { continue }
+    taker = consumers.get(receiver) else continue
     for asked, donor in donors {
       // That holds after each transfer too.
       invariant interval.has_led_to(ledger, plan.transfers) and interval.allows_all(plan.transfers)
       invariant every at in 0..served { interval.has_served(plan.transfers, donors, receivers[at]) }
+      invariant not plan.given.has(receiver)
       invariant every at in 0..asked { interval.has_settled(plan.transfers, donors[at], receiver) }
 
-      offer = offer_between(donor, receiver, ledger, consumers, climb, plan, settings) else continue
+      offer = offer_between(donor, receiver, taker, ledger, consumers, climb, plan, settings)
+        else continue
       spec before = ledger
       transfer = ledger.open(donor, receiver, offer.pages, offer.estimate)
       proof rules.opening_leads_on(interval, before, plan.transfers, ledger, transfer)
       proof rules.settled_moves_stay_settled(interval, plan.transfers, transfer)
       plan.add(transfer)
+      if plan.received_by(receiver) == taker.step.pages { break }
     }
   }
 
@@ -168,6 +173,7 @@ fn as_donor(account: Account, consumer: Consumer, bid: Bid?) -> Side? {
 fn offer_between(
   donor: Text?,
   receiver: Text,
+  taker: Consumer,
   ledger: Ledger,
   consumers: Map<Text, Consumer>,
   climb: Climb?,
@@ -178,6 +184,7 @@ fn offer_between(
 
   proved require identical(interval.consumers, consumers) and interval.settings == settings
   proved require interval.has_led_to(ledger, plan.transfers) and interval.may_ask(donor)
+  proved require identical(consumers.get(receiver), some(taker)) and not plan.given.has(receiver)
 
   claim if result is some(offer) { interval.allows(plan.transfers, donor, receiver, offer) }
   claim if result is none {
@@ -190,8 +197,7 @@ fn offer_between(
       and if donor is some(name) { plan.given_by(name) + offer.pages <= 1 << 56 }
   }
 
-  if donor == receiver or plan.given.has(receiver) { return none }
-  taker = try consumers.get(receiver)
+  if donor == receiver { return none }
   received = plan.received_by(receiver)
   to = try as_receiver(try ledger.accounts.get(receiver), taker, bid_of(receiver, climb), received)
   wanted = taker.step.pages - received
