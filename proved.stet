@@ -295,7 +295,10 @@ pub fn propose_between_two(
   }
 
   transfers = propose_clear_move(edit memory, small, other, ask, bid)
-  proof if are_alone and has_enough and transfers.first() is some(transfer) {
+  proof if are_alone
+      and has_enough
+      and not before.is_climbing(small)
+      and transfers.first() is some(transfer) {
     first_transfer_is_to_the_other(before, transfer, small, other)
   }
 
@@ -319,7 +322,7 @@ pub spec fn room_for(memory: Tuner, donor: Text?, receiver: Text) -> Int {
 
 // Whether each page that there's room for is worth at least `bid` microseconds to the receiver and
 // at most `ask` to the donor, by their latest reports and by their fitted lines, and the difference
-// more than pays for the move.
+// more than pays for the move. The donor isn't climbing, and holds no cliff in those pages.
 pub spec fn is_clearly_worth_it(
   memory: Tuner,
   donor: Text?,
@@ -341,6 +344,11 @@ pub spec fn is_clearly_worth_it(
         and not memory.is_giving(name)
         and memory.curve(name) is some(less)
         and less.asks(ask, memory.pages(name) else 0, pages)
+        and not memory.is_climbing(name)
+        and every cliff in memory.cliffs(name) {
+          had = memory.pages(name) else 0
+          not had - pages < cliff.size <= had + memory.due_to(name)
+        }
     } else {
       ask == 0
     }
@@ -378,6 +386,7 @@ proof fn others_leave_it_clear(
 proof fn first_transfer_is_to_the_other(memory: Tuner, first: Transfer, small: Text, other: Text) {
   require memory.sizes([], first), memory.justifies([first])
   require memory.available() == 0, memory.latest_report(small)?.saved == 0s
+  require not memory.is_climbing(small)
   require every name: Text {
     if memory.pages(name) is not none { name == small or name == other }
   }

@@ -132,11 +132,13 @@ pub fn Tuner.report(edit self, name: Str, report: Report, cliffs: [Cliff] = []) 
 pub fn Tuner.propose(edit self) -> List<Transfer> {
   claim (old self).justifies(result)
 
-  // Each estimate is what the two curves give, from the sizes that the transfers before it leave.
+  // Each estimate is what the two curves and the cliffs give, from the sizes that the transfers
+  // before it leave.
   claim every at, transfer in result { (old self).prices(result[..at], transfer) }
 
   // Each transfer goes on until the next page wouldn't pay, or a step or a minimum stops it. If
-  // that wouldn't repay the cost, it has the size that the two reports measured.
+  // that wouldn't repay the cost, it has the size that the two reports measured. The highest cliff
+  // that leaves something worth moving is a further minimum.
   claim every at, transfer in result { (old self).sizes(result[..at], transfer) }
 
   // A move that's worth making is proposed, unless other transfers take its room or its reason.
@@ -194,8 +196,10 @@ pub fn Tuner.propose(edit self) -> List<Transfer> {
   prove every at, transfer in plan.transfers {
     (old self).prices(plan.transfers[..at], transfer)
       and (old self).sizes(plan.transfers[..at], transfer)
+      and (old self).interval().justifies(plan.transfers[..at], transfer)
   } by {
     allowed_transfer_is_priced(old self, plan.transfers[..at], transfer)
+    priced_transfer_is_justified(old self, plan.transfers[..at], transfer)
   }
 
   proof rules.nothing_worthwhile_is_left_out((old self).interval(), plan.transfers)
@@ -379,31 +383,40 @@ pub spec fn Tuner.has_ended(self, id: TransferId) -> Bool {
 }
 
 pub spec fn Tuner.justifies(self, transfers: [Transfer]) -> Bool {
-  rules.are_justified(transfers, @consumers, @settings)
+  every at, transfer in transfers { @interval().justifies(transfers[..at], transfer) }
 }
 
 spec fn Tuner.interval(self) -> Interval {
-  Interval { ledger: @ledger, consumers: @consumers, settings: @settings }
+  Interval { ledger: @ledger, consumers: @consumers, climb: @climb(), settings: @settings }
 }
 
 // Returns the pages that a consumer's open transfers have yet to bring it.
 pub spec fn Tuner.due_to(self, name: Text) -> Int { ledger.owed_to(@ledger.transfers, name) }
 
-// Whether a transfer's gain and loss are those of the two curves, once `earlier` have been
-// proposed.
+// Returns the microseconds that the receiver's curve gives for a transfer, after `earlier`.
+pub spec fn Tuner.curve_gain(self, earlier: [Transfer], transfer: Transfer) -> Int? {
+  name = transfer.receiver
+  grown = (@pages(name) else 0) + @due_to(name) + pages_to(earlier, name)
+  if 0 <= grown <= 1 << 57 { (try @curve(name)).gain(grown, transfer.pages).micros() } else { none }
+}
+
+// Returns those that the donor's curve does.
+pub spec fn Tuner.curve_loss(self, earlier: [Transfer], transfer: Transfer) -> Int? {
+  name = transfer.donor else return 0
+  shrunk = (@pages(name) else 0) - pages_from(earlier, name)
+  if shrunk >= 0 { (try @curve(name)).loss(shrunk, transfer.pages).micros() } else { none }
+}
+
+// Whether a transfer's gain and loss are those of the two curves, plus what cliffs add, once
+// `earlier` have been proposed.
 pub spec fn Tuner.prices(self, earlier: [Transfer], transfer: Transfer) -> Bool {
   opaque
 
-  Transfer { donor, receiver, pages, estimate, .. } = transfer
-  grown = (@pages(receiver) else 0) + @due_to(receiver) + pages_to(earlier, receiver)
-  0 <= grown <= 1 << 57
-    and estimate.gain == @curve(receiver)?.gain(grown, pages)
-    and if donor is some(name) {
-      shrunk = (@pages(name) else 0) - pages_from(earlier, name)
-      shrunk >= 0 and estimate.loss == @curve(name)?.loss(shrunk, pages)
-    } else {
-      estimate.loss == 0s
-    }
+  @curve_gain(earlier, transfer) is some(gain)
+    and transfer.estimate.gain.micros()
+      == min(gain + @interval().cliff_gain(earlier, transfer), curve.longest.micros())
+    and @curve_loss(earlier, transfer) is some(loss)
+    and transfer.estimate.loss.micros() == loss + @interval().cliff_loss(earlier, transfer)
 }
 
 internal spec fn Tuner.choice(
@@ -471,6 +484,8 @@ pub spec fn Tuner.latest_report(self, name: Str) -> Report? { @curve(name)?.late
 // Returns the cliffs that a consumer has reported in this interval, smallest first.
 pub spec fn Tuner.cliffs(self, name: Str) -> [Cliff] { @consumers.get(name)?.cliffs.rising else [] }
 
+pub spec fn Tuner.is_climbing(self, name: Text) -> Bool { @climb()?.name == name }
+
 pub spec fn Tuner.has_report_of(self, other: Tuner, name: Str) -> Bool {
   identical(@curve(name), other.curve(name)) and @cliffs(name) == other.cliffs(name)
 }
@@ -494,8 +509,23 @@ proof fn allowed_transfer_is_priced(tuner: Tuner, earlier: [Transfer], transfer:
   })
 
   claim tuner.prices(earlier, transfer) and tuner.sizes(earlier, transfer)
+  claim transfer.estimate.gain > transfer.estimate.loss + transfer.estimate.cost
+  claim transfer.estimate.cost == tuner.settings.cost(transfer.pages)
 
   prove if transfer.donor is some(name) { ledger.owed_by(tuner.ledger.transfers, name) == 0 }
+}
+
+proof fn priced_transfer_is_justified(tuner: Tuner, earlier: [Transfer], transfer: Transfer) {
+  require tuner.prices(earlier, transfer)
+  require transfer.estimate.gain > transfer.estimate.loss + transfer.estimate.cost
+  require transfer.estimate.cost == tuner.settings.cost(transfer.pages)
+
+  claim tuner.interval().justifies(earlier, transfer)
+
+  gain = transfer.estimate.gain.micros() - tuner.interval().cliff_gain(earlier, transfer)
+  prove tuner.curve_gain(earlier, transfer) is some(most)
+    and tuner.latest_report(transfer.receiver) is some(more)
+    and gain * more.probe <= most * more.probe
 }
 
 proof fn an_open_transfer_shows_in_its_accounts(tuner: Tuner) {

@@ -51,24 +51,40 @@ pub data Offer { pages: Size, estimate: Estimate }
 // none stands for the unassigned pages, which nobody misses. A cliff is crossed only if nothing is
 // worth moving above it.
 pub fn appraise(donor: Side?, receiver: Side, limit: Size, settings: Settings) -> Offer? {
+  spec choice = Choice { donor, receiver, limit }
+
+  claim if result is some(offer) { choice.is_met_by(offer, settings) }
+  claim if choice.is_worth_making(settings) { result is not none }
+
   if donor is some(side) {
-    for cliff in reverse side.cliffs.rising {
+    for at, cliff in reverse side.cliffs.rising {
+      invariant every higher in side.cliffs.rising[at..] {
+        room = side.size - higher.size
+        if 0 < room < limit { not choice.within(room).pays(settings) }
+      }
+
       above = side.size - cliff.size
       if 0 < above < limit and best_offer(donor, receiver, above, settings) is some(offer) {
+        prove choice.is_sized_within(above, offer.pages, settings)
         return offer
       }
     }
   }
 
-  best_offer(donor, receiver, limit, settings)
+  last = best_offer(donor, receiver, limit, settings)
+  prove if last is some(offer) { choice.is_sized_within(limit, offer.pages, settings) }
+  last
 }
 
 // Returns the best transfer that doesn't stop for a cliff, or none if that isn't worth making.
 fn best_offer(donor: Side?, receiver: Side, limit: Size, settings: Settings) -> Offer? {
   spec choice = Choice { donor, receiver, limit }
 
-  claim if result is some(offer) { choice.is_met_by(offer, settings) }
-  claim if choice.is_worth_making(settings) { result is not none }
+  claim if result is some(offer) {
+    choice.is_best_size(offer.pages, settings) and choice.is_repaid_by(offer, settings)
+  }
+
+  claim if choice.pays(settings) { result is not none }
 
   pages = paying_pages(donor, receiver, limit, settings.cost_per_page)
   if pages == 0 { return none }
@@ -169,7 +185,7 @@ pub spec fn Choice.measured(self) -> Int {
 
 // Whether the first page pays for itself, and so does the whole move, either at the size that the
 // reports measured or at the size where it stops.
-pub spec fn Choice.is_worth_making(self, settings: Settings) -> Bool {
+spec fn Choice.pays(self, settings: Settings) -> Bool {
   @limit > 0
     and @page_pays(0, settings.cost_per_page)
     and (@repays(@measured(), settings) or every pages: Size {
@@ -178,28 +194,64 @@ pub spec fn Choice.is_worth_making(self, settings: Settings) -> Bool {
 }
 
 // Whether a move goes up to where it stops. It has the measured size only if that wouldn't repay.
-pub spec fn Choice.is_sized(self, pages: Size, settings: Settings) -> Bool {
+spec fn Choice.is_best_size(self, pages: Size, settings: Settings) -> Bool {
   @stops_at(pages, settings.cost_per_page)
     or (pages == @measured() and any stop: Size {
       @stops_at(stop, settings.cost_per_page) and not @repays(stop, settings)
     })
 }
 
-pub spec fn Choice.is_met_by(self, offer: Offer, settings: Settings) -> Bool {
-  @is_sized(offer.pages, settings)
+spec fn Choice.is_repaid_by(self, offer: Offer, settings: Settings) -> Bool {
+  offer.pages > 0
     and offer.estimate == @estimate(offer.pages, settings)
     and offer.estimate.gain > offer.estimate.loss + offer.estimate.cost
 }
 
+spec fn Choice.within(self, limit: Size) -> Choice { Choice { ..self, limit } }
+
+// Whether this is all the room that there is, or the part of it that's above one of the donor's
+// cliffs.
+spec fn Choice.has_room(self, room: Size) -> Bool {
+  room == @limit
+    or (0 < room < @limit
+      and @donor is some(side)
+      and any cliff in side.cliffs.rising { side.size - cliff.size == room })
+}
+
+pub spec fn Choice.is_worth_making(self, settings: Settings) -> Bool {
+  any room: Size { @has_room(room) and @within(room).pays(settings) }
+}
+
+// Whether a move has the best size for some room, and nothing pays above any higher cliff.
+pub spec fn Choice.is_sized(self, pages: Size, settings: Settings) -> Bool {
+  any room: Size { @is_sized_within(room, pages, settings) }
+}
+
+spec fn Choice.is_sized_within(self, room: Size, pages: Size, settings: Settings) -> Bool {
+  @has_room(room) and @within(room).is_best_size(pages, settings) and every less: Size {
+    if less < room and @has_room(less) { not @within(less).pays(settings) }
+  }
+}
+
+pub spec fn Choice.is_met_by(self, offer: Offer, settings: Settings) -> Bool {
+  offer.pages <= @limit and @is_sized(offer.pages, settings) and @is_repaid_by(offer, settings)
+}
+
 // Whether the receiver's price for every page up to the limit exceeds the donor's, by enough to pay
-// for the move. Unassigned pages have a price of zero.
+// for the move. Unassigned pages have a price of zero. The donor isn't climbing, and would cross
+// no cliff.
 pub spec fn Choice.is_clear(self, ask: Int, bid: Int, settings: Settings) -> Bool {
   opaque
 
   @limit > 0
     and @receiver.curve.bids(bid, @receiver.size, @limit)
     and (if @donor is some(side) {
-      side.size <= 1 << 56 and side.curve.asks(ask, side.size, @limit)
+      side.size <= 1 << 56
+        and side.curve.asks(ask, side.size, @limit)
+        and side.bid is none
+        and every cliff in side.cliffs.rising {
+          not side.size - @limit < cliff.size <= side.size + side.due
+        }
     } else {
       ask == 0
     })
@@ -226,7 +278,8 @@ pub proof fn a_clear_choice_moves_every_page(
   }
 
   prove every moved in 0..choice.limit { choice.page_pays(moved, cost) } by {
-    gain = choice.receiver.curve.next_page_gain(choice.receiver.size + moved)
+    gain = choice.receiver.page_gain(moved)
+    a_climber_gains_no_less(choice.receiver, moved, F64(bid) - 0.25)
     loss = if choice.donor is some(side) {
       side.curve.last_page_loss(side.size - moved)
     } else {
@@ -235,6 +288,16 @@ pub proof fn a_clear_choice_moves_every_page(
 
     a_microsecond_is_told_apart(gain, loss, bid, ask, cost.micros())
   }
+
+  prove if choice.donor is some(side) { side.crossed_time(choice.limit) == 0s }
+  prove choice.repays(choice.limit, settings)
+  prove choice.has_room(choice.limit) and choice.within(choice.limit).pays(settings)
+}
+
+proof fn a_climber_gains_no_less(side: Side, moved: Size, least: F64) {
+  require side.curve.next_page_gain(side.size + moved) >= least
+
+  claim side.page_gain(moved) >= least
 }
 
 proof fn a_microsecond_is_told_apart(gain: F64, loss: F64, bid: Int, ask: Int, cost: Int) {

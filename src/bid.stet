@@ -6,7 +6,13 @@ import ./curve { longest, saturated }
 // fraction, so that ties and shares are exact.
 pub data Bid { time: Micros, lacking: Size } where lacking > 0
 
-pub fn Bid.per_page(self) -> F64 { F64(@time) / F64(@lacking) }
+pub fn Bid.per_page(self) -> F64 {
+  claim result >= 0.0 and result.is_finite()
+
+  // The prover doesn't follow a conversion from an i128, so the time is converted in two parts.
+  unit = 1 << 53
+  (F64(Int(@time / unit)) * F64(unit) + F64(Int(@time % unit))) / F64(@lacking)
+}
 
 pub fn Bid.exceeds(self, other: Bid) -> Bool {
   claim result == (@time * other.lacking > other.time * @lacking)
@@ -19,11 +25,15 @@ pub fn Bid.exceeds(self, other: Bid) -> Bool {
 
 // Returns the share of this many of the pages that are lacking, rounded down.
 pub fn Bid.gain(self, pages: Size) -> Duration {
+  claim result.micros() == min(@share_down(pages), longest.micros())
+
   duration_of(@time.mul_div(pages, @lacking, :floor))
 }
 
 // Returns the share of this many pages that are given up, rounded up.
 pub fn Bid.loss(self, pages: Size) -> Duration {
+  claim result.micros() == min(@share_up(pages), longest.micros())
+
   duration_of(@time.mul_div(pages, @lacking, :ceiling))
 }
 
@@ -32,4 +42,16 @@ fn duration_of(share: i128?) -> Duration {
   proved require if share is some(micros) { micros >= 0 }
 
   if share is some(micros) { saturated(micros) } else { longest }
+}
+
+pub spec fn Bid.share_down(self, pages: Int) -> Int {
+  claim if pages >= 0 { result >= 0 }
+
+  @time * pages / @lacking
+}
+
+pub spec fn Bid.share_up(self, pages: Int) -> Int {
+  claim if pages >= 0 { result >= 0 }
+
+  (@time * pages + @lacking - 1) / @lacking
 }

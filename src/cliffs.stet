@@ -29,6 +29,8 @@ pub fn Cliffs.of(listed: [Cliff]) -> Cliffs? {
   rising = listed.sorted_by(cliff => cliff.size)
   var totals = List<Micros>()
   for at, cliff in rising {
+    invariant (totals.last() else 0) <= at * (1 << 60)
+
     if at > 0 and rising[at - 1].size == cliff.size { return none }
     totals.push((totals.last() else 0) + cliff.time.micros())
   }

@@ -50,7 +50,7 @@ pub fn propose(
   climb: Climb?,
   settings: Settings,
 ) -> Plan {
-  spec interval = Interval { ledger: old ledger, consumers, settings }
+  spec interval = Interval { ledger: old ledger, consumers, climb, settings }
 
   claim ledger.has_allocations_of(old ledger)
   claim ledger.has_opened(result.transfers, old ledger)
@@ -70,7 +70,11 @@ pub fn propose(
     // A move that was made or ruled out stays so, whatever is proposed after it.
     invariant every at in 0..served { interval.has_served(plan.transfers, donors, receivers[at]) }
 
-    if plan.given.has(receiver) { continue }
+    if plan.given.has(receiver) {
+      proof rules.no_room_settles_a_receiver(interval, plan.transfers, receiver)
+      continue
+    }
+
     taker = consumers.get(receiver) else continue
     for asked, donor in donors {
       // That holds after each transfer too.
@@ -86,7 +90,10 @@ pub fn propose(
       proof rules.opening_leads_on(interval, before, plan.transfers, ledger, transfer)
       proof rules.settled_moves_stay_settled(interval, plan.transfers, transfer)
       plan.add(transfer)
-      if plan.received_by(receiver) == taker.step.pages { break }
+      if plan.received_by(receiver) == taker.step.pages {
+        proof rules.no_room_settles_a_receiver(interval, plan.transfers, receiver)
+        break
+      }
     }
   }
 
@@ -183,6 +190,7 @@ fn offer_between(
   spec interval = plan.interval
 
   proved require identical(interval.consumers, consumers) and interval.settings == settings
+  proved require interval.climb == climb
   proved require interval.has_led_to(ledger, plan.transfers) and interval.may_ask(donor)
   proved require identical(consumers.get(receiver), some(taker)) and not plan.given.has(receiver)
 

@@ -1,6 +1,9 @@
 // What an interval's transfers have to be like. Only claims use these definitions. They're worked
 // out from the list of transfers alone, and share none of the planner's bookkeeping.
 import ./appraisal { Choice, Offer, Side }
+import ./bid { Bid }
+import ./cliffs { Cliff }
+import ./climb { Climb }
 import ./consumer { Consumer }
 import ./ledger { Ledger, Transfer, owed_by, owed_to }
 import ./settings { Settings }
@@ -45,66 +48,100 @@ pub spec fn is_ready_to_give(name: Text, ledger: Ledger, consumers: Map<Text, Co
     and ledger.accounts.get(name)?.outgoing == 0
 }
 
-pub spec fn are_justified(
-  transfers: [Transfer],
+// The tuner as it was before it proposed, and the bid that counts. Below, `earlier` is what it has
+// proposed since.
+pub spec data Interval {
+  ledger: Ledger,
   consumers: Map<Text, Consumer>,
+  climb: Climb?,
   settings: Settings,
-) -> Bool {
-  every transfer in transfers {
-    offer = Offer { pages: transfer.pages, estimate: transfer.estimate }
-    is_justified(transfer.donor, transfer.receiver, offer, consumers, settings)
-  }
 }
 
-// Whether an offer pays for itself, by estimates that are no more hopeful than the latest reports
-// of both sides. They're compared page for page. A reported time is for no more than `probe` pages,
-// and a reported loss is for no more pages than the donor had.
-pub spec fn is_justified(
-  donor: Text?,
-  receiver: Text,
-  offer: Offer,
-  consumers: Map<Text, Consumer>,
-  settings: Settings,
-) -> Bool {
+pub spec fn Interval.bid(self, name: Text) -> Bid? {
+  if @climb?.name == name { @climb?.bid } else { none }
+}
+
+// Returns how many pages the climber still lacks, or 0 for anybody else.
+pub spec fn Interval.lacking(self, earlier: [Transfer], name: Text) -> Int {
+  max((@bid(name)?.lacking else 0) - pages_to(earlier, name), 0)
+}
+
+// Returns the microseconds that the receiver's bid adds to a transfer's gain.
+pub spec fn Interval.cliff_gain(self, earlier: [Transfer], transfer: Transfer) -> Int {
+  bid = @bid(transfer.receiver) else return 0
+  bid.share_down(min(transfer.pages, @lacking(earlier, transfer.receiver)))
+}
+
+// Whether the donor holds this cliff, and this is the first transfer that would leave it below.
+pub spec fn Interval.crosses(self, earlier: [Transfer], transfer: Transfer, cliff: Cliff) -> Bool {
+  name = transfer.donor else return false
+  pages = @ledger.accounts.get(name)?.pages else return false
+  given = pages_from(earlier, name)
+  pages + owed_to(@ledger.transfers, name) >= cliff.size
+    and pages - given - transfer.pages < cliff.size
+    and not (given > 0 and pages - given < cliff.size)
+}
+
+// Returns the microseconds that the donor's bid and the cliffs that it crosses add to the loss.
+pub spec fn Interval.cliff_loss(self, earlier: [Transfer], transfer: Transfer) -> Int {
+  claim result >= 0
+
+  name = transfer.donor else return 0
+  consumer = @consumers.get(name) else return 0
+  (@bid(name)?.share_up(transfer.pages) else 0)
+    + consumer.cliffs.rising.sum(cliff => if @crosses(earlier, transfer, cliff) {
+      cliff.time.micros()
+    } else {
+      0
+    })
+}
+
+// Whether a transfer pays for itself, by estimates that are no more hopeful than the latest reports
+// of both sides. Apart from cliffs, they're compared page for page. A reported time is for no more
+// than `probe` pages, and a reported loss is for no more pages than the donor had.
+pub spec fn Interval.justifies(self, earlier: [Transfer], transfer: Transfer) -> Bool {
   opaque
 
-  gain = offer.estimate.gain.micros()
-  loss = offer.estimate.loss.micros()
-  cost = offer.estimate.cost.micros()
-  offer.pages > 0
-    and gain > loss + cost
+  Transfer { donor, receiver, pages, estimate, .. } = transfer
+  gain = estimate.gain.micros() - @cliff_gain(earlier, transfer)
+  loss = estimate.loss.micros() - @cliff_loss(earlier, transfer)
+  cost = estimate.cost.micros()
+  pages > 0
+    and estimate.gain.micros() > estimate.loss.micros() + cost
     and loss >= 0
-    and cost == settings.cost_per_transfer.micros() + settings.cost_per_page.micros() * offer.pages
-    and (consumers.get(receiver)?.latest_report() is some(more)
-      and gain * more.probe <= more.saved.micros() * offer.pages)
+    and cost == @settings.cost_per_transfer.micros() + @settings.cost_per_page.micros() * pages
+    and (@consumers.get(receiver)?.latest_report() is some(more)
+      and gain * more.probe <= more.saved.micros() * pages)
     and if donor is some(name) {
-      consumers.get(name)?.latest_report() is some(less)
-        and loss * less.probe >= less.lost.micros() * offer.pages
-        and consumers.get(name)?.reported_size() is some(had)
-        and if had > 0 { loss * had >= less.lost.micros() * offer.pages }
+      @consumers.get(name)?.latest_report() is some(less)
+        and loss * less.probe >= less.lost.micros() * pages
+        and @consumers.get(name)?.reported_size() is some(had)
+        and if had > 0 { loss * had >= less.lost.micros() * pages }
     }
 }
-
-// The tuner as it was before it proposed. Below, `earlier` is what it has proposed since.
-pub spec data Interval { ledger: Ledger, consumers: Map<Text, Consumer>, settings: Settings }
 
 // Returns a consumer's curve at a size, or none if it hasn't reported. No consumer can be outside
 // that range of sizes.
 spec fn Interval.side(self, name: Text, size: Int) -> Side? {
   curve = try @consumers.get(name)?.curve
-  if 0 <= size <= 1 << 57 { Side { curve, size } } else { none }
+  if 0 <= size <= 1 << 57 { Side { curve, size, bid: @bid(name) } } else { none }
 }
 
 // A gain is estimated as if all that's due to the receiver had arrived.
 pub spec fn Interval.receiving(self, earlier: [Transfer], name: Text) -> Side? {
   pages = try @ledger.accounts.get(name)?.pages
-  @side(name, pages + owed_to(@ledger.transfers, name) + pages_to(earlier, name))
+  side = try @side(name, pages + owed_to(@ledger.transfers, name) + pages_to(earlier, name))
+  Side { ..side, lacking: @lacking(earlier, name) }
 }
 
 // A loss is estimated as if the donor had released all that it was asked for, and received nothing.
+// Pages due hold a cliff only until its first transfer.
 pub spec fn Interval.giving(self, earlier: [Transfer], name: Text) -> Side? {
-  pages = try @ledger.accounts.get(name)?.pages
-  @side(name, pages - owed_by(@ledger.transfers, name) - pages_from(earlier, name))
+  account = try @ledger.accounts.get(name)
+  asked = owed_by(@ledger.transfers, name) + pages_from(earlier, name)
+  side = try @side(name, account.pages - asked)
+  cliffs = try @consumers.get(name)?.cliffs
+  Side { ..side, cliffs, due: if asked == 0 { account.incoming } else { 0 } }
 }
 
 // Whether a donor is neither resting, nor busy with a transfer from an earlier interval. Unassigned
@@ -144,7 +181,7 @@ pub spec fn Interval.choice(self, earlier: [Transfer], donor: Text?, receiver: T
   Choice { donor: from, receiver: to, limit }
 }
 
-// Whether an offer may come next. There's room for it, and its estimate is what the curves give.
+// Whether an offer may come next. There's room for it, and its estimate is what its two sides give.
 pub spec fn Interval.allows(
   self,
   earlier: [Transfer],
@@ -155,7 +192,6 @@ pub spec fn Interval.allows(
   opaque
 
   @may_ask(donor)
-    and is_justified(donor, receiver, offer, @consumers, @settings)
     and @choice(earlier, donor, receiver) is some(choice)
     and choice.is_met_by(offer, @settings)
 }
@@ -225,7 +261,6 @@ pub spec fn Interval.has_led_to(self, now: Ledger, earlier: [Transfer]) -> Bool 
 pub proof fn allowed_transfers_keep_the_rules(interval: Interval, transfers: [Transfer]) {
   require interval.allows_all(transfers)
 
-  claim are_justified(transfers, interval.consumers, interval.settings)
   claim keep_within_steps(transfers, interval.consumers)
   claim every transfer in transfers { interval.may_ask(transfer.donor) }
   claim every at, transfer in transfers {
@@ -250,6 +285,14 @@ pub proof fn settled_moves_stay_settled(interval: Interval, earlier: [Transfer],
       }
     }
   }
+}
+
+pub proof fn no_room_settles_a_receiver(interval: Interval, earlier: [Transfer], receiver: Text) {
+  require pages_from(earlier, receiver) > 0
+    or (interval.consumers.get(receiver) is some(taker)
+      and pages_to(earlier, receiver) == taker.step.pages)
+
+  claim every donor: Text? { interval.has_settled(earlier, donor, receiver) }
 }
 
 pub proof fn opening_leads_on(
