@@ -6,6 +6,7 @@ pub module
 must only panic explicitly
 
 import ./src/appraisal
+import ./src/bid { Bid }
 import ./src/cliffs { Cliffs, are_valid }
 import ./src/climb { Climb }
 import ./src/consumer { Consumer }
@@ -136,6 +137,14 @@ pub fn Tuner.propose(edit self) -> List<Transfer> {
   // before it leave.
   claim every at, transfer in result { (old self).prices(result[..at], transfer) }
 
+  // No transfer crosses a cliff unless it repays that cliff's whole time, on top of all the rest.
+  claim every at, transfer in result { (old self).repays_cliffs(result[..at], transfer) }
+
+  // The gains never count a consumer's cliffs for more than the times of those that it lacks.
+  claim every name: Text {
+    (old self).gain_beyond_curve(result, name) <= (old self).unheld_time(name)
+  }
+
   // Each transfer goes on until the next page wouldn't pay, or a step or a minimum stops it. If
   // that wouldn't repay the cost, it has the size that the two reports measured. The highest cliff
   // that leaves something worth moving is a further minimum.
@@ -196,10 +205,17 @@ pub fn Tuner.propose(edit self) -> List<Transfer> {
   prove every at, transfer in plan.transfers {
     (old self).prices(plan.transfers[..at], transfer)
       and (old self).sizes(plan.transfers[..at], transfer)
+      and (old self).repays_cliffs(plan.transfers[..at], transfer)
       and (old self).interval().justifies(plan.transfers[..at], transfer)
   } by {
     allowed_transfer_is_priced(old self, plan.transfers[..at], transfer)
     priced_transfer_is_justified(old self, plan.transfers[..at], transfer)
+  }
+
+  prove every name: Text {
+    (old self).gain_beyond_curve(plan.transfers, name) <= (old self).unheld_time(name)
+  } by {
+    cliffs_count_once(old self, plan.transfers, name)
   }
 
   proof rules.nothing_worthwhile_is_left_out((old self).interval(), plan.transfers)
@@ -419,6 +435,37 @@ pub spec fn Tuner.prices(self, earlier: [Transfer], transfer: Transfer) -> Bool 
     and transfer.estimate.loss.micros() == loss + @interval().cliff_loss(earlier, transfer)
 }
 
+pub spec fn Tuner.repays_cliffs(self, earlier: [Transfer], transfer: Transfer) -> Bool {
+  opaque
+
+  name = transfer.donor else return true
+  Estimate { gain, cost, .. } = transfer.estimate
+  @curve_loss(earlier, transfer) is some(loss) and every cliff in @cliffs(name) {
+    if @interval().crosses(earlier, transfer, cliff) {
+      gain.micros() > cliff.time.micros() + loss + cost.micros()
+    }
+  }
+}
+
+// Returns the microseconds by which these transfers' gains to a consumer exceed what its curve
+// gives.
+pub spec fn Tuner.gain_beyond_curve(self, transfers: [Transfer], name: Text) -> Int {
+  opaque
+
+  last = transfers.last() else return 0
+  earlier = transfers[..transfers.size - 1]
+  extra = last.estimate.gain.micros() - (@curve_gain(earlier, last) else 0)
+  @gain_beyond_curve(earlier, name) + if last.receiver == name { extra } else { 0 }
+}
+
+// Returns the microseconds of all the cliffs that a consumer has reported and doesn't hold.
+pub spec fn Tuner.unheld_time(self, name: Text) -> Int {
+  opaque
+
+  size = (@pages(name) else 0) + @due_to(name)
+  @cliffs(name).sum(cliff => if cliff.size > size { cliff.time.micros() } else { 0 })
+}
+
 internal spec fn Tuner.choice(
   self,
   earlier: [Transfer],
@@ -521,11 +568,58 @@ proof fn priced_transfer_is_justified(tuner: Tuner, earlier: [Transfer], transfe
   require transfer.estimate.cost == tuner.settings.cost(transfer.pages)
 
   claim tuner.interval().justifies(earlier, transfer)
+  claim tuner.repays_cliffs(earlier, transfer)
 
   gain = transfer.estimate.gain.micros() - tuner.interval().cliff_gain(earlier, transfer)
   prove tuner.curve_gain(earlier, transfer) is some(most)
     and tuner.latest_report(transfer.receiver) is some(more)
     and gain * more.probe <= most * more.probe
+}
+
+proof fn shares_add_up(tuner: Tuner, transfers: [Transfer], name: Text) {
+  require every at, transfer in transfers { tuner.prices(transfers[..at], transfer) }
+
+  claim if tuner.interval().bid(name) is some(bid) {
+    tuner.gain_beyond_curve(transfers, name) * bid.lacking
+      <= bid.time * min(pages_to(transfers, name), bid.lacking)
+  } else {
+    tuner.gain_beyond_curve(transfers, name) <= 0
+  }
+
+  if transfers.last() is some(last) {
+    earlier = transfers[..transfers.size - 1]
+    prove every at in 0..earlier.size { earlier[..at] == transfers[..at] }
+    shares_add_up(tuner, earlier, name)
+    prove transfers == earlier + [last]
+    prove tuner.prices(earlier, last)
+    if last.receiver == name and tuner.interval().bid(name) is some(bid) {
+      (before, after) =
+        (tuner.gain_beyond_curve(earlier, name), tuner.gain_beyond_curve(transfers, name))
+      counted = min(pages_to(earlier, name), bid.lacking)
+      more = min(last.pages, tuner.interval().lacking(earlier, name))
+      prove counted + more == min(pages_to(transfers, name), bid.lacking)
+      one_more_share(bid, before, after, counted, more)
+    }
+  }
+}
+
+proof fn one_more_share(bid: Bid, before: Int, after: Int, counted: Int, more: Int) {
+  require before * bid.lacking <= bid.time * counted, more >= 0
+  require after <= before + bid.share_down(more)
+
+  claim after * bid.lacking <= bid.time * (counted + more)
+}
+
+proof fn cliffs_count_once(tuner: Tuner, transfers: [Transfer], name: Text) {
+  require every at, transfer in transfers { tuner.prices(transfers[..at], transfer) }
+
+  claim tuner.gain_beyond_curve(transfers, name) <= tuner.unheld_time(name)
+
+  shares_add_up(tuner, transfers, name)
+  if tuner.interval().bid(name) is some(bid) {
+    prove tuner.gain_beyond_curve(transfers, name) <= bid.time
+    prove bid.time <= tuner.unheld_time(name)
+  }
 }
 
 proof fn an_open_transfer_shows_in_its_accounts(tuner: Tuner) {

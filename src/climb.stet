@@ -12,8 +12,15 @@ pub data Climb { name: Text, bid: Bid }
 // A consumer that reported.
 data Party { name: Str, account: Account, curve: Curve, cliffs: read Cliffs, step: StepSize }
 
+fn Party.with_due(self) -> Int { @account.pages + @account.incoming }
+
+// Where a bidder's pages could come from: the other parties, and the available unassigned pages.
+data Market { parties: [Party], available: Int, settings: Settings }
+
 // Returns the highest bid that's in reach, and whose it is.
 pub fn choose(ledger: Ledger, consumers: Map<Text, Consumer>, settings: Settings) -> Climb? {
+  claim if result is some(climb) { climb.is_for_a_cliff(ledger, consumers) }
+
   if consumers.all((_, consumer) => consumer.cliffs.rising.is_empty()) { return none }
 
   parties = consumers.filter_map((name, consumer) => Party {
@@ -24,12 +31,31 @@ pub fn choose(ledger: Ledger, consumers: Map<Text, Consumer>, settings: Settings
     step: consumer.step.pages,
   })
 
+  Market { parties, available: ledger.unassigned.spare(), settings }.highest_in_reach()
+}
+
+fn Market.highest_in_reach(self) -> Climb? {
+  // A bid that's out of reach never counts, and none that's in reach beats the one that does.
+  claim if result is some(climb) { @supports(climb) }
+  claim every party in @parties { @has_none_better(result, party, party.cliffs.rising) }
+
   var best: Climb? = none
-  for party in parties {
-    for cliff in party.cliffs.rising {
+  for done, party in @parties {
+    invariant if best is some(climb) { @supports(climb) }
+    invariant every other in @parties[..done] { @has_none_better(best, other, other.cliffs.rising) }
+
+    for at, cliff in party.cliffs.rising {
+      invariant if best is some(climb) { @supports(climb) }
+      invariant every other in @parties[..done] {
+        @has_none_better(best, other, other.cliffs.rising)
+      }
+
+      invariant @has_none_better(best, party, party.cliffs.rising[..at])
+
       climb = Climb { name: party.name, bid: party.bid_for(cliff) else continue }
       if best is some(leader) and not climb.beats(leader) { continue }
-      if party.can_reach(climb.bid, parties, ledger.unassigned.spare(), settings) { best = climb }
+      proof if best is some(leader) { beating_is_transitive(climb, leader) }
+      if @is_in_reach(party, climb.bid) { best = climb }
     }
   }
 
@@ -45,22 +71,27 @@ fn Climb.beats(self, other: Climb) -> Bool {
 
 // Returns none if the cliff is held, or lacks more pages than any tuner has.
 fn Party.bid_for(self, cliff: Cliff) -> Bid? {
-  size = @account.pages + @account.incoming
+  size = @with_due()
   if cliff.size <= size { return none }
   Bid { time: @cliffs.time_between(size, cliff.size), lacking: try Size.of(cliff.size - size) }
 }
 
 // Whether all of the pages that a bid lacks could be had for less than they'd gain.
-fn Party.can_reach(self, bid: Bid, parties: [Party], available: Int, settings: Settings) -> Bool {
-  gain = @curve.next_page_gain(@account.pages + @account.incoming) + bid.per_page()
-  cost = F64(settings.cost_per_page.micros())
+fn Market.is_in_reach(self, bidder: Party, bid: Bid) -> Bool {
+  // However high a bid is, it's never for more pages than the others could spare.
+  claim if result { bid.lacking <= @available + spare_pages(@parties, bidder) }
+
+  gain = bidder.curve.next_page_gain(bidder.with_due()) + bid.per_page()
+  cost = F64(@settings.cost_per_page.micros())
   if gain <= cost { return false }
 
-  var found = available
-  for other in parties {
+  var found = @available
+  for at, other in @parties {
+    invariant found <= @available + spare_pages(@parties[..at], bidder)
+
     if found >= bid.lacking { break }
-    if other.name == @name { continue }
-    spare = other.spare_for(bid, min(@step, bid.lacking))
+    if other.name == bidder.name { continue }
+    spare = other.spare_for(bid, min(bidder.step, bid.lacking))
     found += other.cheap_pages(spare, price => price + cost < gain)
   }
 
@@ -71,7 +102,7 @@ fn Party.can_reach(self, bid: Bid, parties: [Party], available: Int, settings: S
 // `pages` wouldn't repay at that bid.
 fn Party.spare_for(self, bid: Bid, pages: StepSize) -> Size {
   barrier = @cliffs.rising.last_where(
-    cliff => cliff.size <= @account.pages + @account.incoming
+    cliff => cliff.size <= @with_due()
       and not bid.exceeds(Bid { time: cliff.time.micros(), lacking: pages })
   )
   kept = max(@account.minimum, barrier?.size else 0)
@@ -81,6 +112,8 @@ fn Party.spare_for(self, bid: Bid, pages: StepSize) -> Size {
 // Counts the pages that are cheap, out of the first `most` that this would give. Each is priced no
 // lower than the one before it, so a binary search finds the first that isn't.
 fn Party.cheap_pages(self, most: Size, is_cheap: pure fn(F64) -> Bool) -> Size {
+  claim result <= most
+
   size = @account.pages - @account.outgoing
   var low: Size = 0, high = most
   while low < high {
@@ -92,4 +125,52 @@ fn Party.cheap_pages(self, most: Size, is_cheap: pure fn(F64) -> Bool) -> Size {
   }
 
   low
+}
+
+// Whether the bid is that of a cliff that's reported and isn't held.
+pub spec fn Climb.is_for_a_cliff(self, ledger: Ledger, consumers: Map<Text, Consumer>) -> Bool {
+  ledger.accounts.get(@name) is some(account)
+    and consumers.get(@name) is some(consumer)
+    and is_bid_of(@bid, consumer.cliffs.rising, account.pages + account.incoming)
+}
+
+spec fn is_bid_of(bid: Bid, cliffs: [Cliff], size: Int) -> Bool {
+  opaque
+
+  top = size + bid.lacking
+  (any cliff in cliffs { cliff.size == top })
+    and bid.time
+      == cliffs.sum(cliff => if size < cliff.size <= top { cliff.time.micros() } else { 0 })
+}
+
+// Whether a climb is for one of its consumer's cliffs, and in reach.
+spec fn Market.supports(self, climb: Climb) -> Bool {
+  any party in @parties {
+    party.name == climb.name
+      and is_bid_of(climb.bid, party.cliffs.rising, party.with_due())
+      and @is_in_reach(party, climb.bid)
+  }
+}
+
+// Whether none of these cliffs of a party's has a bid in reach that beats `best`.
+spec fn Market.has_none_better(self, best: Climb?, party: Party, cliffs: [Cliff]) -> Bool {
+  every cliff in cliffs {
+    if party.bid_for(cliff) is some(bid) and @is_in_reach(party, bid) {
+      best is some(leader) and not Climb { name: party.name, bid }.beats(leader)
+    }
+  }
+}
+
+spec fn spare_pages(parties: [Party], bidder: Party) -> Int {
+  parties.sum(other => if other.name == bidder.name { 0 } else { max(other.account.spare(), 0) })
+}
+
+proof fn beating_is_transitive(second: Climb, third: Climb) {
+  require second.beats(third)
+
+  claim every first: Climb {
+    if first.beats(second) { first.beats(third) }
+  } by {
+    bid.bids_are_in_order(first.bid, second.bid, third.bid)
+  }
 }
