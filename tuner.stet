@@ -588,16 +588,12 @@ proof fn shares_add_up(tuner: Tuner, transfers: [Transfer], name: Text) {
 
   if transfers.last() is some(last) {
     earlier = transfers[..transfers.size - 1]
-    prove every at in 0..earlier.size { earlier[..at] == transfers[..at] }
     shares_add_up(tuner, earlier, name)
-    prove transfers == earlier + [last]
-    prove tuner.prices(earlier, last)
     if last.receiver == name and tuner.interval().bid(name) is some(bid) {
       (before, after) =
         (tuner.gain_beyond_curve(earlier, name), tuner.gain_beyond_curve(transfers, name))
       counted = min(pages_to(earlier, name), bid.lacking)
       more = min(last.pages, tuner.interval().lacking(earlier, name))
-      prove counted + more == min(pages_to(transfers, name), bid.lacking)
       one_more_share(bid, before, after, counted, more)
     }
   }
@@ -616,10 +612,7 @@ proof fn cliffs_count_once(tuner: Tuner, transfers: [Transfer], name: Text) {
   claim tuner.gain_beyond_curve(transfers, name) <= tuner.unheld_time(name)
 
   shares_add_up(tuner, transfers, name)
-  if tuner.interval().bid(name) is some(bid) {
-    prove tuner.gain_beyond_curve(transfers, name) <= bid.time
-    prove bid.time <= tuner.unheld_time(name)
-  }
+  if tuner.interval().bid(name) is some(bid) { prove bid.time <= tuner.unheld_time(name) }
 }
 
 proof fn an_open_transfer_shows_in_its_accounts(tuner: Tuner) {

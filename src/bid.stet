@@ -55,10 +55,3 @@ pub spec fn Bid.share_up(self, pages: Int) -> Int {
 
   (@time * pages + @lacking - 1) / @lacking
 }
-
-pub proof fn bids_are_in_order(high: Bid, middle: Bid, low: Bid) {
-  require not middle.exceeds(high), not low.exceeds(middle)
-
-  claim not low.exceeds(high)
-  claim if high.exceeds(middle) or middle.exceeds(low) { high.exceeds(low) }
-}

@@ -41,11 +41,7 @@ fn Market.highest_in_reach(self) -> Climb? {
 
   var best: Climb? = none
   for done, party in @parties {
-    invariant if best is some(climb) { @supports(climb) }
-    invariant every other in @parties[..done] { @has_none_better(best, other, other.cliffs.rising) }
-
     for at, cliff in party.cliffs.rising {
-      invariant if best is some(climb) { @supports(climb) }
       invariant every other in @parties[..done] {
         @has_none_better(best, other, other.cliffs.rising)
       }
@@ -54,7 +50,6 @@ fn Market.highest_in_reach(self) -> Climb? {
 
       climb = Climb { name: party.name, bid: party.bid_for(cliff) else continue }
       if best is some(leader) and not climb.beats(leader) { continue }
-      proof if best is some(leader) { beating_is_transitive(climb, leader) }
       if @is_in_reach(party, climb.bid) { best = climb }
     }
   }
@@ -163,14 +158,4 @@ spec fn Market.has_none_better(self, best: Climb?, party: Party, cliffs: [Cliff]
 
 spec fn spare_pages(parties: [Party], bidder: Party) -> Int {
   parties.sum(other => if other.name == bidder.name { 0 } else { max(other.account.spare(), 0) })
-}
-
-proof fn beating_is_transitive(second: Climb, third: Climb) {
-  require second.beats(third)
-
-  claim every first: Climb {
-    if first.beats(second) { first.beats(third) }
-  } by {
-    bid.bids_are_in_order(first.bid, second.bid, third.bid)
-  }
 }
