@@ -1,8 +1,8 @@
 // A scan that's short of a cliff bids for the pages that it lacks.
-import tuner { Settings, Tuner }
+import tuner { Cliff, Report, Settings, Tuner }
 import ./helpers {
-  confirm_all, first_interval, longest, proposals, report_cliffs, report_worth, scan_and_pool,
-  with_consumers, with_scan,
+  confirm_all, describe, first_interval, interval, longest, proposals, report_cliffs, report_worth,
+  scan_and_pool, with_consumers, with_scan,
 }
 
 test "a scan climbs to its cliff a step at a time, and stays there" {
@@ -46,6 +46,47 @@ test "so it is if the donor holds a cliff that one step wouldn't repay" {
   report_cliffs(edit memory, "pool", [(820, time)], worth: 1)
   report_cliffs(edit memory, "scan", [(300, 600ms)])
   expect proposals(edit memory) == expected
+}
+
+test "unassigned pages are in reach only of a bid that exceeds their cost" {
+  (time, expected) = each((10ms, "10 unassigned>pool, 40 scan>pool"), (11ms, "10 unassigned>pool"))
+  costly = Settings { cost_per_page: 1ms }
+  var memory = with_consumers(1000, [("pool", 810, 0), ("scan", 180, 0)], costly)
+  report_cliffs(edit memory, "scan", [(190, time)])
+  expect interval(edit memory, [("pool", 2)]) == expected
+}
+
+// With 820 pages, the first that it gives is priced at 1,805 us, and each is 10 us dearer.
+const sloping = Report { probe: 10, saved: 17.5ms, lost: 18.5ms }
+
+test "each page is counted at its own price, up to the last that's lacking" {
+  (bid, expected) = each((2996us, "50 pool>scan"), (2994us, "50 scan>pool"))
+  var memory = with_scan(180)
+  memory.report("pool", sloping)
+  report_cliffs(edit memory, "scan", [(300, bid * 120)])
+  expect describe(memory.propose()) == expected
+}
+
+test "a busy donor's pages are counted from below those that it has promised" {
+  (bid, expected) = each((3496us, ""), (3494us, "50 scan>pool"))
+  var memory = with_consumers(1000, [("pool", 820, 0), ("scan", 180, 0), ("cache", 0, 0)])
+  memory.report("pool", sloping)
+  expect interval(edit memory, [("cache", 9)]) == "50 pool>cache"
+
+  memory.report("pool", sloping)
+  report_cliffs(edit memory, "scan", [(300, bid * 120)])
+  expect describe(memory.propose()) == expected
+}
+
+test "a bidder's own curve helps by what it gives after the pages that are due" {
+  (time, expected) = each((71ms, "50 pool>scan"), (70ms, "50 scan>pool"))
+  var memory = with_consumers(1000, [("pool", 770, 0), ("scan", 180, 0)])
+  up_to_230 = Report { probe: 10, saved: 4.5ms, lost: 5.5ms }
+  memory.report("scan", up_to_230)
+  expect describe(memory.propose()) == "50 unassigned>scan"
+
+  memory.report("scan", up_to_230, [Cliff { size: 300, time }])
+  expect interval(edit memory, [("pool", 1)]) == expected
 }
 
 test "a higher bid that's out of reach doesn't hide a lower one" {
