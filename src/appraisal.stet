@@ -121,13 +121,14 @@ fn paying_pages(donor: Side?, receiver: Side, limit: Size, cost_per_page: Durati
 
   claim result <= limit
 
-  // For most pairs, even the first page doesn't pay.
+  // For most pairs, even the first page doesn't pay. Between cliffs, often all of them do.
   if limit == 0 or not next_page_pays(donor, receiver, 0, cost_per_page) { return 0 }
+  if next_page_pays(donor, receiver, limit - 1, cost_per_page) { return limit }
 
   var low: Size = 1, high = limit
   while low < high {
-    invariant low <= high <= limit
-    invariant low == 0 or choice.page_pays(low - 1, cost_per_page)
+    invariant 0 < low <= high <= limit
+    invariant choice.page_pays(low - 1, cost_per_page)
     invariant high == limit or not choice.page_pays(high, cost_per_page)
     decreases high - low
 
