@@ -39,7 +39,7 @@ build the demo with `stet build demo/main.stet -o tmp/demo`, and run `tmp/demo`.
 | `Tuner.new(total, settings)` | Starts with every page unassigned. A page is any unit that you like. |
 | `add(name, pages, minimum)` | Adds a consumer, out of the unassigned pages. |
 | `remove(name)` | Makes its pages unassigned again. Close its open transfers first. |
-| `report(name, report)` | Takes what it measured in this interval, at the size that it has now. |
+| `report(name, report, cliffs)` | Takes what it measured in this interval, at the size that it has now, and any [cliffs](#cliffs). |
 | `propose()` | Ends the interval, and returns new transfers, each with its estimated gain, loss and cost. |
 | `confirm(id, released)` | Takes the donor's **running total** for a transfer, and returns how many more pages the receiver now has. The transfer ends when all of it is confirmed. |
 | `close(id)` | Ends a transfer early. The donor keeps the rest. A transfer never expires by itself. |
@@ -73,13 +73,14 @@ tests/sharing.tests does.
   consumer a new transfer. Time spent waiting for a slow transfer doesn't count.
 - **A change of workload.** Each consumer's first report at its present size is its *baseline*. The
   workload changes when anybody's `saved` or `lost`, page for page, is more than twice its baseline's
-  or less than half, and that report is then the baseline. A consumer's very first report is a change
-  too, and so is removing a consumer.
+  or less than half, or the sum of its cliffs' times is. That report is then the baseline. A consumer's
+  very first report is a change too, and so is removing a consumer.
 
 Give all consumers the same interval, and keep each probe small, since the tuner settles anywhere
 within about a probe of the best size. It assumes diminishing returns, so it won't find a gain that
-only begins beyond the probe. And a report in which more pages would save more than fewer would lose is
-averaged: one of 100 ms saved and nothing lost, with a probe of 10, bids 5 ms a page and not 10.
+only begins beyond the probe, unless that's reported as a cliff. And a report in which more pages would
+save more than fewer would lose is averaged: one of 100 ms saved and nothing lost, with a probe of 10,
+values a page at 5 ms and not 10.
 
 Proposing takes time in the square of the number of consumers: about 60 ms for a thousand, or 250 ms if
 the cost rules out most moves.
@@ -92,6 +93,51 @@ No rule can always tell a swing from a new workload, and this one has its limits
 - Very noisy reports look like changes. One such consumer keeps bringing everybody's step back.
 - After a smaller change, a step can stay too small to repay the cost of moving. So it can after a
   change of any size that's first reported just as the consumer's own size changes.
+
+## Cliffs
+A scan that needs 300 pages gains nothing from 299, and a small probe can't show that. So it reports a
+`Cliff`: a size, and the time saved in an interval by having at least that many pages.
+
+```stet
+import local/tuner { Cliff, Report, Tuner }
+
+fn main() {
+  var memory = Tuner.new(1000)
+  memory.add("pool", 820)
+  memory.add("scan", 180)
+
+  for _ in 0..5 {
+    memory.report("pool", Report { probe: 10, saved: 10ms, lost: 10ms })
+    fits = Cliff { size: 300, time: 600ms }
+    memory.report("scan", Report { probe: 10, saved: 0s, lost: 0s }, cliffs: [fits])
+    for transfer in memory.propose() { _ = memory.confirm(transfer.id, transfer.pages) }
+    if memory.pages("scan") is some(pages) { Console.print("{pages}") }
+  }
+}
+```
+
+That prints 230, 280, 300, 300 and 300. Leave the cliffs' times out of `saved` and `lost`, and list the
+cliffs with every report, in any order. The report is refused if a size or a time isn't positive, or a
+size is repeated.
+
+- **Keeping one.** A consumer *holds* a cliff if its pages, with those due to it, reach that size. A
+  transfer stops at the donor's highest held cliff. If that leaves nothing worth proposing, the next one
+  down is tried, and so on. A transfer that *crosses* a cliff has its whole time added to its loss. A
+  donor whose first page would cross one is asked after the others, but before those that keep refusing.
+- **Reaching one.** A cliff that isn't held has a *bid*: its time, plus those of the lower ones that
+  aren't held, divided by the pages that it lacks. It's *in reach* if that many pages could be had for
+  less than they'd gain, as NOTES.md spells out. Only the highest bid in reach counts in an interval,
+  and its consumer *climbs*: each page that it lacks gains the bid on top of its curve, and each that it
+  would give loses the bid on top.
+
+The limits:
+- Steps, rests and minimums still apply, so a climb may take many intervals. Its gains arrive only at
+  the top, though each transfer's estimate has a share of them.
+- A climb can stall or be undone if donors refuse or prices rise. It stalls too if a step's share can't
+  repay `cost_per_transfer`. While a stalled bid is the highest in reach, no other counts.
+- A held cliff is kept until one transfer repays it, however many pages it ties up.
+- At worst, proposing takes time in the square of the number of consumers and cliffs. A thousand
+  consumers with ten cliffs each took from 90 to 450 ms.
 
 ## What's proved
 The claims are in tuner.stet, and the laws that follow from them in proved.stet.
@@ -109,9 +155,16 @@ The claims are in tuner.stet, and the laws that follow from them in proved.stet.
 - Each proposal's estimated gain exceeds its estimated loss plus the cost of moving. Page for page,
   that gain is no more than the receiver reported in this interval, and that loss is no less than the
   donor did. The donor's report counts for its probe, or for the pages that it had when it reported if
-  it had some, but fewer than that.
-- The gain and the loss are exactly what the two consumers' curves give, counting the pages that are
-  still due to the receiver, and the transfers earlier in the list.
+  it had some, but fewer than that. What a bid or a crossed cliff adds is left out of that comparison.
+- The gain and the loss are exactly what the two consumers' curves give, plus the climber's share of its
+  bid and the times of the cliffs crossed. That counts the pages that are still due to the receiver, and
+  the transfers earlier in the list.
+- No transfer crosses a cliff unless its gain exceeds that cliff's whole time, on top of the rest of its
+  loss and its cost.
+- At most one bid counts in an interval, and it's that of a reported cliff that isn't held. The interval's
+  gains never count a consumer's cliffs for more than the times of those that it doesn't hold.
+- The bid that counts has passed the test of reach, and no higher one would. That the test counts the
+  right pages is only tested.
 - In an interval, a consumer only gives or only receives, and no more than its step in all.
 - A donor isn't asked while a transfer of its pages from an earlier interval is open, or in the three
   intervals after one is closed.
@@ -131,14 +184,16 @@ The claims are in tuner.stet, and the laws that follow from them in proved.stet.
 - A move is proposed if there's room for it, its donor may be asked, and the curves say that both its
   first page and the whole move pay. The whole move is either the pages that each pay for themselves,
   or the measured size. The exception is a move that the interval's other transfers leave without room,
-  or without a reason.
+  or without a reason. The bid that counts and the cliffs crossed are included, and it's enough that the
+  part of the move above one of the donor's cliffs pays.
 - A transfer's last page pays for itself, and the next one wouldn't, or there's no room for it. It has
-  the measured size instead only if those pages wouldn't repay the cost.
+  the measured size instead only if those pages wouldn't repay the cost. The room may end at a cliff of
+  the donor's, and goes past one only if the move above it wouldn't pay.
 - Say that every page that there's room for is worth more to the receiver than to the donor, by enough
   to repay the cost, according to both their latest reports and their fitted lines. Then all of those
   pages are proposed, unless one of the two is in another transfer first. That holds however small the
   donor is. It covers prices in whole microseconds, up to an hour for a page, and gains that fit in a
-  Duration.
+  Duration. It leaves out a donor that's climbing, or that would cross a cliff.
 
 No lookup or arithmetic can panic, but for the three checks below.
 
@@ -153,11 +208,14 @@ real run should reach those limits.
   of the last eight intervals. A flat gain that has been steady for that long is tested to get its move,
   from a donor of any size, and so are first reports of diminishing returns, however steep.
 - **The order.** That the neediest is served first, from the unassigned pages and then by the least
-  needy, with donors that keep refusing last, is compared with a plain planner. So is stopping at the
-  very first page that doesn't pay.
+  needy, with donors on the edge of a cliff later and those that keep refusing last, is compared with a
+  plain planner. So is stopping at the very first page that doesn't pay.
+- **Who climbs.** Which pages are in reach, that every reported cliff gets its bid, and who wins a tie,
+  are compared with that planner, which counts a page at a time.
 - **Which reports count.** The proofs take it as given that a consumer's last report of an interval is
   the one that's held against its baseline, and that any one change or removal counts for everybody when
-  the interval ends. The steps of whole runs are compared with a plain model for that.
+  the interval ends. The steps of whole runs are compared with a plain model for that. That a report's
+  cliffs reach that comparison is tested by examples.
 - **Where it ends up.** With prompt donors and no cost of moving, three simulated consumers come within
   0.1% of the least possible time in 20 intervals, and stay within 1% when reports are off by up to 30%.
   Two others settle though each transfer takes up to 20 intervals, and so do two whose transfers

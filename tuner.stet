@@ -349,7 +349,8 @@ pub fn Tuner.minimum(self, name: Str) -> Size? { @ledger.accounts.get(name)?.min
 // Returns the most pages that the next proposals may give to a consumer, or ask of it.
 pub fn Tuner.step(self, name: Str) -> StepSize? { @consumers.get(name)?.step.pages }
 
-// Returns a consumer's benefit curve, or none if it hasn't reported in this interval.
+// Returns a consumer's benefit curve, or none if it hasn't reported in this interval. It leaves out
+// cliffs.
 pub fn Tuner.curve(self, name: Str) -> Curve? { (try @consumers.get(name)).curve }
 
 // Returns a transfer, or none if it isn't open.
