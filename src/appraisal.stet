@@ -1,7 +1,7 @@
 // Decides whether moving pages from one consumer to another is worth it, and how many to move.
 import ./bid { Bid }
 import ./cliffs { Cliffs, no_cliffs }
-import ./curve { Curve, saturated }
+import ./curve { Curve, longest, saturated }
 import ./settings { Settings }
 
 // The time that a transfer should save its receiver and lose its donor in each interval, and the
@@ -26,10 +26,20 @@ pub fn Side.crossed_time(self, pages: Size) -> Duration {
 }
 
 fn Side.gain(self, pages: Size) -> Duration {
+  spec share = @bid?.share_down(min(pages, @lacking)) else 0
+
+  claim result.micros() == min(@curve.gain(@size, pages).micros() + share, longest.micros())
+
   @curve.gain(@size, pages) + (@bid?.gain(min(pages, @lacking)) else 0s)
 }
 
 fn Side.loss(self, pages: Size) -> Duration {
+  spec share = @bid?.share_up(pages) else 0
+  spec crossed = @cliffs.time_between(@size - pages, @size + @due)
+
+  claim result.micros()
+    == min(@curve.loss(@size, pages).micros() + share + crossed, longest.micros())
+
   @curve.loss(@size, pages) + (@bid?.loss(pages) else 0s) + @crossed_time(pages)
 }
 
@@ -162,8 +172,19 @@ pub spec fn Choice.estimate(self, pages: Size, settings: Settings) -> Estimate {
 
 // Whether one more page would pay for itself, once `moved` have moved.
 pub spec fn Choice.page_pays(self, moved: Size, cost_per_page: Duration) -> Bool {
-  loss = if @donor is some(side) { side.page_loss(moved) } else { 0.0 }
-  @receiver.page_gain(moved) > loss + F64(cost_per_page.micros())
+  bid = if moved < @receiver.lacking { @receiver.bid } else { none }
+  gain = with_bid(@receiver.curve.next_page_gain(@receiver.size + moved), bid)
+  loss = if @donor is some(side) {
+    with_bid(side.curve.last_page_loss(side.size - moved), side.bid)
+  } else {
+    0.0
+  }
+
+  gain > loss + F64(cost_per_page.micros())
+}
+
+spec fn with_bid(price: F64, bid: Bid?) -> F64 {
+  if bid is some(extra) { price + extra.per_page() } else { price }
 }
 
 // Whether the last of this many pages pays for itself, and the next doesn't or is over the limit.
