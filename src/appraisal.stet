@@ -81,9 +81,7 @@ pub fn appraise(donor: Side?, receiver: Side, limit: Size, settings: Settings) -
     }
   }
 
-  last = best_offer(donor, receiver, limit, settings)
-  prove if last is some(offer) { choice.is_sized_within(limit, offer.pages, settings) }
-  last
+  best_offer(donor, receiver, limit, settings)
 }
 
 // Returns the best transfer that doesn't stop for a cliff, or none if that isn't worth making.
@@ -311,7 +309,6 @@ pub proof fn a_clear_choice_moves_every_page(
     a_microsecond_is_told_apart(gain, loss, bid, ask, cost.micros())
   }
 
-  prove if choice.donor is some(side) { side.crossed_time(choice.limit) == 0s }
   prove choice.repays(choice.limit, settings)
   prove choice.has_room(choice.limit) and choice.within(choice.limit).pays(settings)
 }

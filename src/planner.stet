@@ -1,5 +1,5 @@
 // Decides on an interval's transfers, by matching the neediest consumers with the least needy.
-import ./appraisal { Offer, Side, appraise }
+import ./appraisal { Choice, Offer, Side, appraise }
 import ./bid { Bid }
 import ./climb { Climb }
 import ./consumer { Consumer }
@@ -223,5 +223,13 @@ fn offer_between(
   )
   prove interval.room(plan.transfers, donor, receiver) == min(wanted, offered)
   if offered <= 0 { return none }
-  appraise(try as_donor(account, giver, bid_of(name, climb)), to, min(wanted, offered), settings)
+  from = try as_donor(account, giver, bid_of(name, climb))
+  limit = min(wanted, offered)
+
+  // Without this step, the proof needs the longer search.
+  prove identical(
+    interval.choice(plan.transfers, donor, receiver),
+    some(Choice { donor: from, receiver: to, limit }),
+  )
+  appraise(from, to, limit, settings)
 }
