@@ -1,12 +1,11 @@
 # Notes
 
 ## Open questions about the spec
-1. Should a climb that's stalled make way for the next bid? Reach ignores refusals and the cost per
-   transfer, so the highest bid can count for ever and never move a page, while a lower one that could
-   be met doesn't count. For now it does, as the ticket says, and rule 9 knows only the bid that counts.
-2. Should a donor go to the back of the line as soon as a transfer brings it down to a cliff? For now
-   the order is fixed before an interval's first transfer, as it always was. So a second receiver may
-   cross that cliff, if it repays it, before a donor with dearer pages is asked.
+1. Should a donor be able to raise its minimum over pages that it has been asked for and hasn't
+   released? The ticket allows anything up to the pages that it has now, but carrying out that transfer
+   would then break rule 2. For now just those minimums are refused, and the application can close the
+   transfer and try again. The call could cut the transfer short instead, but the donor may already have
+   freed those pages, and its confirmation would then be refused.
 
 ## Rules that must always hold
 1. No page is lost or made up: the allocations and the unassigned pages add up to the total.
@@ -28,8 +27,11 @@
     its loss and its cost.
 12. A bid that's out of reach never counts, and an interval's gains never count a climber's cliffs for
     more than their times in all.
+13. Only `set_minimum` changes an existing consumer's minimum, and only for the consumer that it names.
+14. Changing a minimum never changes anybody's pages.
 
-In all of these, cliffs are part of what a report says.
+In all of these, cliffs are part of what a report says. Rule 9 knows only the bid that counts, even if
+that one is stalled.
 
 ## Other rules
 - The gain has to exceed the sum of the loss and the cost in one interval. An application that can wait
@@ -79,6 +81,11 @@ In all of these, cliffs are part of what a report says.
   it repeats the one that ended it.
 - A new consumer's pages have to be available already. One that joins a full tuner starts with no
   pages and no minimum, and earns pages by its reports.
+- A minimum can be set to anything from zero up to the consumer's pages, less those that it has been
+  asked for and hasn't released. Pages that are due to it don't count until they're confirmed.
+- An interval's proposals, and the reach of its bids, go by the minimums that stand when it ends.
+- A new minimum isn't a change of workload. The consumer keeps its reports, baseline, step, rest and
+  count of refusals, and its open transfers stay as they are.
 - A consumer holds a cliff if its pages, with those due to it, reach that size when the interval ends.
   Pages that it has been asked for and hasn't released are still its own, for that and for its bids.
 - The interval's first transfer that would leave a donor below a held cliff, not counting pages due,

@@ -135,6 +135,9 @@ The limits:
   the top, though each transfer's estimate has a share of them.
 - A climb can stall or be undone if donors refuse or prices rise. It stalls too if a step's share can't
   repay `cost_per_transfer`. While a stalled bid is the highest in reach, no other counts.
+- The order of donors is fixed before an interval's first transfer. One that a transfer brings down to a
+  cliff keeps its place, so a second receiver may cross that cliff, if it repays it, before a donor with
+  dearer pages is asked.
 - A held cliff is kept until one transfer repays it, however many pages it ties up.
 - At worst, proposing takes time in the square of the number of consumers and cliffs. A thousand
   consumers with ten cliffs each took from 90 to 450 ms.
