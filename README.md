@@ -39,6 +39,7 @@ build the demo with `stet build demo/main.stet -o tmp/demo`, and run `tmp/demo`.
 | `Tuner.new(total, settings)` | Starts with every page unassigned. A page is any unit that you like. |
 | `add(name, pages, minimum)` | Adds a consumer, out of the unassigned pages. |
 | `remove(name)` | Makes its pages unassigned again. Close its open transfers first. |
+| `set_minimum(name, minimum)` | Changes its minimum at once, to anything from zero up to the pages that it has now, less any that it [has been asked for](#changing-a-minimum). No page moves. |
 | `report(name, report, cliffs)` | Takes what it measured in this interval, at the size that it has now, and any [cliffs](#cliffs). |
 | `propose()` | Ends the interval, and returns new transfers, each with its estimated gain, loss and cost. |
 | `confirm(id, released)` | Takes the donor's **running total** for a transfer, and returns how many more pages the receiver now has. The transfer ends when all of it is confirmed. |
@@ -55,6 +56,22 @@ tests/sharing.tests does.
 |-|-|-|
 | `cost_per_transfer`, `cost_per_page` | 0s | The cost of moving. A transfer has to repay it in one interval. Raise it to move less on noise. |
 | `max_step` | a twentieth of the total | The most pages proposed to or from one consumer in an interval. |
+
+## Changing a minimum
+A sort can keep the 500 pages that it has during a run with `memory.set_minimum("sort", 500)`, and spare
+them afterwards with `memory.set_minimum("sort", 0)`. An interval's proposals and the reach of its bids go
+by the minimums that stand when it ends. The consumer keeps its reports, baseline, step, rest and count of
+refusals, and a new minimum isn't a change of workload.
+
+| A minimum is refused if it's | With |
+|-|-|
+| for an unknown name | `no_such_consumer` |
+| negative | `negative_pages` |
+| above the consumer's pages. Those due to it don't count until they're confirmed | `below_minimum` |
+| above what it would have left if it released all that it has been asked for | `has_open_transfer` |
+
+So a sort with 500 pages that has been asked for 50 can set no more than 450. To keep them all, close that
+transfer first, which counts like any other early close.
 
 ## How it decides
 - **The curve.** A line is fitted to the worth of a page at each size reported in the last eight

@@ -39,11 +39,12 @@ pub type Tuner {
   claim every name: Text { @consumers.has(name) == @ledger.accounts.has(name) }
   // No step is larger than the settings allow.
   claim every _, consumer in @consumers { consumer.step.largest == @largest_step() }
-  // The total and the settings are fixed, and so is a consumer's minimum.
+  // The total and the settings are fixed.
   claim every pub method {
     @total() == (old self).total() and @settings() == (old self).settings()
   }
-  claim every pub method {
+  // Only one call changes the minimum of a consumer that's already there.
+  claim every pub method except [set_minimum] {
     every name: Text {
       if @minimum(name) is some(now) and (old self).minimum(name) is some(before) { now == before }
     }
@@ -56,7 +57,9 @@ pub type Tuner {
     }
   }
   // Each part of the state is changed only by the calls that are meant to change it.
-  claim every pub method except [add, remove, confirm] { @has_allocations_of(old self) }
+  claim every pub method except [add, remove, set_minimum, confirm] {
+    @has_allocations_of(old self)
+  }
   claim every pub method except [propose, confirm, close] {
     every id: TransferId { @transfer(id) == (old self).transfer(id) }
   }
@@ -105,6 +108,25 @@ pub fn Tuner.remove(edit self, name: Str) fails Refusal {
   @ledger.remove(name)
   @consumers.swap_remove(name)
   @has_removal = true
+}
+
+// Sets a consumer's minimum, to anything from zero up to the pages that it has now. That leaves out
+// any that it has been asked for and hasn't released, so close that transfer first to keep them.
+pub fn Tuner.set_minimum(edit self, name: Str, minimum: Int) fails Refusal {
+  claim succeeds
+    == ((old self).pages(name) is some(pages)
+      and 0 <= minimum <= pages - outstanding_from((old self).open_transfers(), name))
+  claim if succeeds { @minimum(name) == minimum } else { identical(self, old self) }
+  claim every other: Text {
+    other == name or @minimum(other) == (old self).minimum(other)
+  }
+
+  // No page moves, and nothing is forgotten.
+  claim every anyone: Text { @pages(anyone) == (old self).pages(anyone) }
+  claim @unassigned() == (old self).unassigned()
+  claim @has_history_of(old self)
+
+  @ledger.set_minimum(name, minimum)
 }
 
 // Takes what a consumer measured in this interval, at the size that it has now. A second report in
@@ -387,6 +409,12 @@ pub spec fn pages_to(transfers: [Transfer], receiver: Text) -> Int {
 
 pub spec fn Tuner.has_allocations_of(self, other: Tuner) -> Bool {
   @ledger.has_allocations_of(other.ledger)
+}
+
+// Whether everybody has the same reports, baseline, step, rest and refusals in both, and the
+// workload counts as changed in both or in neither.
+pub spec fn Tuner.has_history_of(self, other: Tuner) -> Bool {
+  identical(@consumers, other.consumers) and @workload_changes() == other.workload_changes()
 }
 
 pub spec fn Tuner.has_opened(self, opened: [Transfer], before: Tuner) -> Bool {

@@ -86,6 +86,17 @@ pub fn Ledger.remove(edit self, name: Str) fails Refusal {
   @accounts.swap_remove(name)
 }
 
+pub fn Ledger.set_minimum(edit self, name: Str, minimum: Int) fails Refusal {
+  edit account = @accounts.get(name) else fail :no_such_consumer(name)
+  if minimum < 0 { fail :negative_pages(minimum) }
+  if minimum > account.pages { fail :below_minimum }
+
+  // Carrying out its open transfer would leave it below such a minimum.
+  if minimum > account.pages - account.outgoing { fail :has_open_transfer(name) }
+
+  account.minimum = minimum
+}
+
 // Asks a donor for pages. None of them move until they're confirmed.
 pub fn Ledger.open(
   edit self,

@@ -16,7 +16,7 @@ pub Refusal is Shown {
       :name_taken(name) => "there's already a consumer named {name}"
       :no_such_consumer(name) => "there's no consumer named {name}"
       :negative_pages(pages) => "a number of pages can't be negative, but was {pages}"
-      :below_minimum => "a consumer can't start with less than its minimum"
+      :below_minimum => "a consumer can't have fewer pages than its minimum"
       :too_few_unassigned => "there aren't that many unassigned pages to spare"
       :has_open_transfer(name) => "{name} still has an open transfer"
       :not_open => "that transfer isn't open"
