@@ -168,8 +168,11 @@ The claims are in tuner.stet, and the laws that follow from them in proved.stet.
 - Apart from adding or removing a consumer, only `confirm` changes an allocation. It moves just the
   newly released pages, from that donor to that receiver, so repeated or reordered confirmations move
   no page twice. The id of a transfer that has ended is never used again.
-- Valid calls to `add`, `remove`, `report`, `confirm` and `close` are never refused, and a refused one
-  changes nothing.
+- Only `set_minimum` changes an existing consumer's minimum, and only for the one that it names. It leaves
+  everybody's pages, transfers, reports, baseline, step, rest and refusals as they were, and isn't a change
+  of workload.
+- Valid calls to `add`, `remove`, `set_minimum`, `report`, `confirm` and `close` are never refused, and a
+  refused one changes nothing. Which reason it gives is only tested.
 
 **What may be proposed**
 - Each proposal's estimated gain exceeds its estimated loss plus the cost of moving. Page for page,

@@ -61,7 +61,11 @@ pub proof fn no_step_is_above_the_largest(memory: Tuner, name: Text) {
 }
 
 // What an application does in one interval, before it asks for proposals.
-pub type Event = report(Text, Report) | confirm(TransferId, Int) | close(TransferId)
+pub type Event =
+  | report(Text, Report)
+  | set_minimum(Text, Int)
+  | confirm(TransferId, Int)
+  | close(TransferId)
 
 fn play(edit memory: Tuner, events: [Event]) {
   claim memory.keeps_steps_of(old memory)
@@ -89,6 +93,7 @@ fn play(edit memory: Tuner, events: [Event]) {
 
     match event {
       :report(name, report) => memory.report(name, report) catch _ {}
+      :set_minimum(name, minimum) => memory.set_minimum(name, minimum) catch _ {}
       :confirm(id, released) => _ = memory.confirm(id, released) catch _ { 0 }
       :close(id) => memory.close(id) catch _ {}
     }
