@@ -232,7 +232,7 @@ real run should reach those limits.
   from a donor of any size, and so are first reports of diminishing returns, however steep.
 - **The order.** That the neediest is served first, from the unassigned pages and then by the least
   needy, with donors on the edge of a cliff later and those that keep refusing last, is compared with a
-  plain planner. So is stopping at the very first page that doesn't pay.
+  plain planner, also as minimums change. So is stopping at the very first page that doesn't pay.
 - **Who climbs.** Which pages are in reach, that every reported cliff gets its bid, and who wins a tie,
   are compared with that planner, which counts a page at a time.
 - **Which reports count.** The proofs take it as given that a consumer's last report of an interval is

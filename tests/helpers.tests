@@ -1,3 +1,4 @@
+import random
 import tuner { Cliff, Report, Settings, Transfer, Tuner }
 
 // Each consumer is a name, its pages and its minimum.
@@ -30,6 +31,15 @@ pub fn interval(edit memory: Tuner, worths: [(Str, Int)]) -> Text {
 
 pub fn confirm_all(edit memory: Tuner) {
   for transfer in memory.open_transfers() { _ = memory.confirm(transfer.id, transfer.pages) }
+}
+
+// Gives a consumer no minimum, the highest that it can have, or one in between.
+pub fn draw_minimum(edit memory: Tuner, name: Str, edit rng: random.Rng) {
+  owed = memory.open_transfers()
+    .filter(each => each.donor == name)
+    .sum(each => each.pages - each.released)
+  highest = (memory.pages(name) else panic("it was added")) - owed
+  memory.set_minimum(name, [0, rng.below(highest + 1), highest][rng.below(3)])
 }
 
 pub const longest = Duration.from_seconds(Int.max_value())

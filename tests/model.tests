@@ -9,9 +9,11 @@ type Pages = Int where -1 <= it <= 45
 data Reading { probe: Pages, saved: u8, lost: u8 }
 
 // A transfer is picked from all those ever proposed, newest first, whether or not it's still open.
+// A minimum is counted up from zero, or down from the consumer's pages.
 type Call =
   | add(Name, Pages, Pages)
   | remove(Name)
+  | set_minimum(Name, Pages, Bool)
   | interval([Reading?; 4])
   | confirm(u8, Pages)
   | close(u8)
@@ -47,6 +49,13 @@ fn Model.remove(edit self, name: Str) -> Bool {
   }
 
   @unassigned += @pages.swap_remove(name) else return false
+  true
+}
+
+fn Model.set_minimum(edit self, name: Str, minimum: Int) -> Bool {
+  pages = @pages.get(name) else return false
+  if not 0 <= minimum <= pages - @owed_by(name) { return false }
+  @minimums[name] = minimum
   true
 }
 
@@ -131,6 +140,11 @@ test "the tuner agrees with a plain record of its calls" (
       :add(name, pages, minimum) => expect is_accepted(() => memory.add(name.name, pages, minimum))
         == model.add(name.name, pages, minimum)
       :remove(name) => expect is_accepted(() => memory.remove(name.name)) == model.remove(name.name)
+      :set_minimum(name, pages, is_from_top) => {
+        minimum = if is_from_top { (model.pages.get(name.name) else 0) - pages } else { pages }
+        expect is_accepted(() => memory.set_minimum(name.name, minimum))
+          == model.set_minimum(name.name, minimum)
+      }
       :interval(readings) => for transfer in play_interval(edit memory, readings, settings) {
         expect model.asked.all(each => each.transfer.id != transfer.id)
         model.asked.insert(0, Asked { transfer })
@@ -152,6 +166,7 @@ test "the tuner agrees with a plain record of its calls" (
     expect model.pages.values().sum() + model.unassigned == total
     for name, pages in model.pages {
       expect memory.pages(name) == pages and pages - model.owed_by(name) >= model.minimums[name]
+      expect memory.minimum(name) == model.minimums[name]
     }
 
     still_open = model.asked.reversed().filter(each => each.is_open)

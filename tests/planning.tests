@@ -2,7 +2,7 @@
 // transfer is fair and that none is left out, but not who goes first.
 import random
 import tuner { Cliff, Curve, Report, Settings, TransferId, Tuner }
-import ./helpers { describe, proposals, report_worth, with_consumers }
+import ./helpers { describe, draw_minimum, proposals, report_worth, with_consumers }
 
 data Bid { time: Duration, lacking: Int }
 
@@ -200,7 +200,7 @@ fn draw_cliffs(edit rng: random.Rng, pages: Int) -> List<Cliff> {
 
 test "the neediest are served first, by the least needy, as a plain planner has it" (seed: u16) {
   var rng = random.new(seed)
-  has_cliffs = each(false, true)
+  (has_cliffs, minimums_change) = (each(false, true), each(false, true))
   settings = Settings {
     cost_per_transfer: rng.below(3) * 1ms,
     cost_per_page: rng.below(3) * 40us,
@@ -237,6 +237,10 @@ test "the neediest are served first, by the least needy, as a plain planner has 
       if moved > 0 and given >= kept { refused[name] = [] }
       if is_closed { last_closed[name] = now }
       if is_closed and given < kept { refused.get_or_insert(name, []).push(transfer.id) }
+    }
+
+    for name in memory.names() {
+      if minimums_change and rng.below(3) == 0 { draw_minimum(edit memory, name, edit rng) }
     }
 
     resting = Set.of(last_closed.keys().filter(name => now - last_closed[name] < 3))

@@ -2,7 +2,7 @@
 // reports drift, repeat and are replaced, donors are slow, and consumers come and go.
 import random
 import tuner { Report, Settings, Transfer, Tuner }
-import ./helpers { with_consumers }
+import ./helpers { draw_minimum, with_consumers }
 
 const max_step = 16
 
@@ -91,6 +91,7 @@ fn next_report(edit rng: random.Rng, previous: Reading?, size: Int) -> Report {
 
 test "every step is what the history of reports and transfers calls for" (seed: u16) {
   var rng = random.new(seed)
+  minimums_change = each(false, true)
   var memory = with_consumers(43, [("a", 20, 0), ("b", 20, 0), ("c", 3, 0)], Settings { max_step })
   var model = Model { histories: Map.of(memory.names(), name => (name, History {})) }
   for _ in 0..100 {
@@ -115,6 +116,11 @@ test "every step is what the history of reports and transfers calls for" (seed: 
     }
 
     if rng.below(15) == 0 { come_or_go(edit memory, edit model, "c") }
+
+    // The model isn't told, since a minimum has no say in a step.
+    for name in memory.names() {
+      if minimums_change and rng.below(3) == 0 { draw_minimum(edit memory, name, edit rng) }
+    }
 
     proposed = memory.propose()
     model.end_interval(proposed, memory.open_transfers())
