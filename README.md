@@ -244,4 +244,4 @@ real run should reach those limits.
   Two others settle though each transfer takes up to 20 intervals, and so do two whose transfers
   have a cost.
 - That a willing donor is reached past up to thirty that release less than half, and that tasks can
-  share a tuner.
+  share a tuner, and change minimums while donors release.

@@ -1,4 +1,5 @@
-// Tunes a thousand consumers that share the largest total there can be.
+// Tunes a thousand consumers that share the largest total there can be, and then fixes each at its
+// size.
 import random
 import tuner { Report, Tuner }
 
@@ -28,5 +29,19 @@ fn main() {
   if sizes.sum() + memory.unassigned() != total { panic("pages were lost or made up") }
   if sizes.any(pages => pages < minimum) { panic("a consumer is below its minimum") }
   if proposed < consumers { panic("only {proposed} transfers were proposed") }
+
+  for transfer in memory.open_transfers() { memory.close(transfer.id) }
+  for _ in 0..5 {
+    for name in memory.names() {
+      saved = rng.below(1_000_000) * 1us
+      memory.report(name, Report { probe: 1 << 40, saved, lost: saved * 2 })
+      memory.set_minimum(name, memory.pages(name) else panic("it has a name"))
+    }
+
+    if memory.propose().any(transfer => transfer.donor is not none) {
+      panic("a consumer was asked to go below its new minimum")
+    }
+  }
+
   Console.print("{proposed} transfers")
 }

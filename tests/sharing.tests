@@ -7,7 +7,7 @@ import ./helpers { report_worth, with_consumers }
 // `in_use` is the memory that each consumer really holds.
 shared type App { memory: Tuner, in_use: Map<Text, Int> }
 
-shared port Memory = App { play_interval, free, confirm, close, fits, is_settled }
+shared port Memory = App { play_interval, free, confirm, close, keep, fits, is_settled }
 
 fn App.play_interval(edit self, neediest: Str) -> List<Transfer> {
   for name in @memory.names() {
@@ -32,9 +32,19 @@ fn App.close(edit self, transfer: Transfer) {
   @memory.close(transfer.id) catch e { expect e is :not_open }
 }
 
+// A consumer asks to keep all but `spare` of its pages, and never fewer than 60.
+fn App.keep(edit self, name: Str, spare: Int) {
+  pages = @memory.pages(name) else panic("it was added")
+  @memory.set_minimum(name, max(pages - spare, 60)) catch e {
+    expect e is :has_open_transfer(_)
+    expect @memory.open_transfers().any(transfer => transfer.donor == name)
+  }
+}
+
 fn App.fits(self) -> Bool {
   @in_use.values().sum() <= 300
     and @in_use.all((name, pages) => 60 <= pages <= (@memory.pages(name) else 0))
+    and @in_use.all((name, pages) => @memory.minimum(name) is some(minimum) and pages >= minimum)
 }
 
 fn App.is_settled(self) -> Bool {
@@ -70,6 +80,24 @@ test "real memory never exceeds the total while donors release at the same time"
           _ = tasks.map(Memory.play_interval(neediest), release)
         },
       )
+    })
+
+    expect Memory.fits() and Memory.is_settled()
+  }
+}
+
+test "real memory never falls below a minimum that changes while donors release" {
+  memory = with_consumers(300, [("a", 90, 60), ("b", 90, 60), ("c", 90, 60)])
+  with Memory = App { memory, in_use: Map.of(memory.names(), name => (name, 90)) } {
+    simulate(() => {
+      _ = tasks.map(["a", "b", "c"], name => {
+        for _ in 0..3 {
+          _ = tasks.sleep(Sim.below(3) * 1s)
+          Memory.keep(name, Sim.below(3) * 15)
+          expect Memory.fits()
+          _ = tasks.map(Memory.play_interval(name), release)
+        }
+      })
     })
 
     expect Memory.fits() and Memory.is_settled()
