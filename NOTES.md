@@ -81,11 +81,6 @@ that one is stalled.
   it repeats the one that ended it.
 - A new consumer's pages have to be available already. One that joins a full tuner starts with no
   pages and no minimum, and earns pages by its reports.
-- A minimum can be set to anything from zero up to the consumer's pages, less those that it has been
-  asked for and hasn't released. Pages that are due to it don't count until they're confirmed.
-- An interval's proposals, and the reach of its bids, go by the minimums that stand when it ends.
-- A new minimum isn't a change of workload. The consumer keeps its reports, baseline, step, rest and
-  count of refusals, and its open transfers stay as they are.
 - A consumer holds a cliff if its pages, with those due to it, reach that size when the interval ends.
   Pages that it has been asked for and hasn't released are still its own, for that and for its bids.
 - The interval's first transfer that would leave a donor below a held cliff, not counting pages due,
