@@ -186,37 +186,45 @@ The claims are in tuner.stet, and the laws that follow from them in proved.stet.
   loss and its cost.
 - At most one bid counts in an interval, and it's that of a reported cliff that isn't held. The interval's
   gains never count a consumer's cliffs for more than the times of those that it doesn't hold.
-- The bid that counts has passed the test of reach, and no higher one would. That the test counts the
-  right pages is only tested.
+- The bid that counts is the highest one in reach. It's proved to have passed the test of reach, and to
+  beat any other that was considered and would pass. That every cliff is considered, and that the test
+  counts the right pages, is only tested.
 - In an interval, a consumer only gives or only receives, and no more than its step in all.
 - A donor isn't asked while a transfer of its pages from an earlier interval is open, or in the three
   intervals after one is closed.
 - A close counts as a refusal just when less than half was released. A confirmation clears a donor's
   refusals just when it moves a page, and leaves half or more released.
-- A reversal in the proposals halves a consumer's step, down to one page. The step holds for four
-  intervals. Then it's `max_step` if the workload has changed, and otherwise grows by half in each
-  interval with a new transfer. Intervals in which the consumer only waits on an open transfer don't
-  count, and no other call changes the step. So for one that gives and receives in alternate intervals,
-  the most that it can move is halved each time.
-- While the workload doesn't change, a consumer that gives and receives by turns has the most that it
-  can move halved each time, however far apart the turns are.
-- A report is a change, or becomes the baseline, exactly as described above, and the same report again
-  isn't a change. Removing a consumer is one.
+
+**The steps**
+- A reversal in the proposals halves a consumer's step, down to one page, even if no page then moves. The
+  step holds for four intervals. Then it's `max_step` if the workload has changed, and otherwise grows by
+  half in each interval with a new transfer. Intervals in which the consumer only waits on an open
+  transfer don't count, and no other call changes the step.
+- So a consumer that gives in one interval, receives in the next, and so on, has its step halved each
+  time. While the workload doesn't change, that holds however many quiet intervals lie between the turns.
+- Removing a consumer is a change of workload. Whether a report is one is decided by comparing it with a
+  baseline, exactly as described above. That each baseline is stored and kept up to date is only tested.
+
+It isn't proved that the moves die down. A consumer that goes one way for several intervals can win its
+step back before it turns, and with a cliff that [can go on for ever](REVIEWS.md).
 
 **What has to be proposed**
-- A move is proposed if there's room for it, its donor may be asked, and the curves say that both its
-  first page and the whole move pay. The whole move is either the pages that each pay for themselves,
-  or the measured size. The exception is a move that the interval's other transfers leave without room,
-  or without a reason. The bid that counts and the cliffs crossed are included, and it's enough that the
-  part of the move above one of the donor's cliffs pays.
+
+These rules apply only if the donor isn't resting, or busy with an earlier transfer. They cover the pages
+that there's *room* for, within both steps and above the donor's minimum. A halved step can leave too
+little room to repay the cost of moving, and then nothing has to be proposed.
+- A move is proposed if the curves say that both its first page and the whole move pay. The whole move is
+  either the pages that each pay for themselves, or the measured size. The exception is a move that no
+  longer fits or pays after the interval's other transfers. The bid that counts and the cliffs crossed are
+  included, and it's enough that the part of the move above one of the donor's cliffs pays.
 - A transfer's last page pays for itself, and the next one wouldn't, or there's no room for it. It has
   the measured size instead only if those pages wouldn't repay the cost. The room may end at a cliff of
   the donor's, and goes past one only if the move above it wouldn't pay.
-- Say that every page that there's room for is worth more to the receiver than to the donor, by enough
-  to repay the cost, according to both their latest reports and their fitted lines. Then all of those
-  pages are proposed, unless one of the two is in another transfer first. That holds however small the
-  donor is. It covers prices in whole microseconds, up to an hour for a page, and gains that fit in a
-  Duration. It leaves out a donor that's climbing, or that would cross a cliff.
+- A clear gain is proposed in full, however small the donor, unless one of the two is in another transfer
+  first. A gain is clear if moving all that there's room for would pay even at the receiver's lowest price
+  for those pages and the donor's highest, by both their latest reports and their fitted lines. That covers
+  prices in whole microseconds, up to an hour for a page, and gains that fit in a Duration. It leaves out
+  a donor that's climbing, or that would cross a cliff.
 
 No lookup or arithmetic can panic, but for the three checks below.
 
@@ -235,13 +243,14 @@ real run should reach those limits.
   plain planner, also as minimums change. So is stopping at the very first page that doesn't pay.
 - **Who climbs.** Which pages are in reach, that every reported cliff gets its bid, and who wins a tie,
   are compared with that planner, which counts a page at a time.
-- **Which reports count.** The proofs take it as given that a consumer's last report of an interval is
-  the one that's held against its baseline, and that any one change or removal counts for everybody when
-  the interval ends. The steps of whole runs are compared with a plain model for that. That a report's
-  cliffs reach that comparison is tested by examples.
+- **Which reports count.** The proofs take it as given that the right report is stored as the baseline,
+  that a consumer's last report of an interval is the one that's held against it, and that any one change
+  or removal counts for everybody when the interval ends. The steps of whole runs are compared with a plain
+  model for that. That a report's cliffs reach that comparison is tested by examples.
 - **Where it ends up.** With prompt donors and no cost of moving, three simulated consumers come within
   0.1% of the least possible time in 20 intervals, and stay within 1% when reports are off by up to 30%.
   Two others settle though each transfer takes up to 20 intervals, and so do two whose transfers
-  have a cost.
-- That a willing donor is reached past up to thirty that release less than half, and that tasks can
-  share a tuner, and change minimums while donors release.
+  have a cost. None of those reports a cliff.
+- That a willing donor is reached past up to thirty that release less than half, if moving costs nothing.
+  With a `cost_per_transfer`, it [may not be](REVIEWS.md).
+- That tasks can share a tuner, and change minimums while donors release.
