@@ -73,3 +73,76 @@ All of it was through callers that aren't committed, and none found a fault.
 In a scratch copy, all 180 claims were still proved with two slips put in: no baseline is ever stored, and
 no bid counts if any consumer has no cliffs. README.md now says that those parts are only tested. It also
 says that settling isn't proved, and that a clear gain isn't proposed while its donor rests.
+
+## 2027-01-07, a second review, at 9d54a7f
+Three more bugs, worst first. None needs a cost of moving. The code hasn't changed since the review above, so
+its two bugs are still open. The notation and the defaults are that review's, and the numbers go on from it.
+
+### Bug 3: two donors that release nothing slow a willing one to a page at a time, for good
+**Input.** The total is 1,000,000, so steps start at 50,000. Cache has 100,000 pages and reports
+(10, 100 ms, 100 ms). Willing has 500,000 and reports (10, 10 ms, 10 ms). Each of its transfers is confirmed
+in full one interval late, just after the next `propose`. Then come a and b, which have 200,000 each and
+report (10, 0, 0). Each transfer from a or b is closed at once, with nothing released.
+
+**Right answer.** Cache soon gets all of willing's pages, which are worth ten times as much to it. SPEC.md
+lets donors release slowly, and rule 10 says that those that release less than half don't keep a receiver
+from one that releases it all. If a and b don't report, cache has 600,000 pages after interval 20.
+
+**What it did.** Willing's step is one page from interval 30 on, though it has never received a page or
+refused one. It then gives cache one page in every other interval. After 1,000 intervals cache has 200,477
+pages, and at that rate the rest would take about 800,000 more. With four such donors sharing those pages,
+cache has 175,477. This is like bug 2, but here moving is free, and README.md warns only of a cost.
+
+### Bug 4: donors that refuse slowly keep a willing one from ever being asked
+**Input.** Cache has 100 pages. The worth of a page falls evenly from 20 ms at no pages to nothing at 200,
+and it reports exactly that, which at 100 pages is (10, 95 ms, 105 ms). Willing has 500 and reports
+(10, 0, 50 ms). Four others have 100 each and report (10, 0, 0). Each transfer from one of those four is
+closed two intervals late, with nothing released, as by a timeout. So one from interval 1 is closed just
+after the `propose` of interval 3.
+
+**Right answer.** Cache gets about 50 pages from willing, which gain 375 ms for a loss of 250 ms. Rule 10
+promises that "so long as their transfers are closed", and each one is. NOTES.md lets a receiver count on a
+donor's pages until the close, but gives rule 10 no exception for that. Cache ends with 150 pages if the
+four aren't there, or if their transfers are closed at once.
+
+**What it did.** In 10,000 intervals the four were asked 6,667 times, willing was never asked, and cache
+still had 100 pages. Willing was never asked either with five such donors whose transfers were closed one
+interval late, or with three and three intervals.
+
+### Bug 5: a bid that only ties with the price of the pages can count as in reach
+**Input.** Pool has 810 pages and reports (30, 5 ms, 5 ms). Scan has 180, and reports (30, 1 ms, 1 ms) with a
+cliff (300, 16 ms). The other 10 pages are unassigned.
+
+**Right answer.** Pool ends with all 1,000 pages. Scan's bid is 16/120 ms, and with its curve's 1/30 ms that's
+exactly pool's price of 5/30 ms. NOTES.md counts only pages whose price is less, so just 10 of the 120 are in
+reach, and by rule 12 the bid doesn't count. The owner settled such a tie in case 5 of the ticket at f9b33a9.
+If every time is tripled, pool does have 1,000 pages after interval 4.
+
+**What it did.** Scan climbed. It got the 10 unassigned pages, and then 50, 50 and 10 of pool's, and still had
+300 after 1,000 intervals. With none unassigned, 148 of 841 such ties went wrong in interval 1 with a probe of
+30, and none with a probe of 10. It takes an exact tie, so this is much the least of the three.
+
+### For the owner to decide
+7. **With a cost, pages can freeze though every donor is prompt and willing, and no report ever changes.**
+   A transfer costs 30 ms. Cache has 100 pages and reports (10, 20 ms, 20 ms), pool has 800 and reports
+   (10, 10 ms, 10 ms), and a and b have 50 each and report (10, 0, 0). Nothing is proposed after interval 2.
+   Pool's step stays at 25, and cache keeps 200 pages, which wastes 800 ms an interval. It gets 900 if a and
+   b are silent. That follows the step rule, but takes neither bug 2's refusals nor gap 3's spike.
+8. **A receiver that can't take its pages starves the next one.** Cache and second have 100 pages each, and
+   report (10, 100 ms, 100 ms) and (10, 90 ms, 90 ms). Idle has 800 and reports (10, 0, 0). Each transfer to
+   cache is closed at once, which counts against idle, as README.md says. Second gets nothing in 1,000
+   intervals.
+9. **Closed offers of unassigned pages starve their receiver.** Take gap 8 without second, so that 100
+   pages are unassigned, and close only the offers of those. Cache gets nothing from idle in 1,000 intervals.
+   Should rule 10 cover them?
+10. **Cliffs can take much longer than README.md's 90 to 450 ms,** though within its square law. With a cost
+    that rules out every move, one `propose` for 1,000 consumers took 1.5 s with ten held cliffs each, and
+    15 s with 100 each. It took 72 s for 300 consumers with 1,000 cliffs each, all just under the total.
+
+### What else was tried
+All of it was from an importing project that isn't committed. What's called proved wasn't checked again.
+- 6,400 random steady workloads without cliffs, of 3 to 16 consumers with mixed probes, and donors that were
+  prompt, late, gradual, or released half or more. In all of them, no page moved after interval 1,500. The
+  3,200 without a cost all came within 10% of the best benefit, and so did all but six of those with one.
+- Both samples in README.md print what it says, and the demo runs.
+- Proposing for 10,000 consumers without cliffs took 5 to 15 s, which agrees with README.md's square law.
