@@ -1,6 +1,6 @@
 // Donors that release their pages slowly, or only in part.
-import tuner { Report, Settings, Transfer, TransferId, Tuner }
-import ./helpers { confirm_all, describe, interval, report_worth, with_consumers }
+import tuner { Report, Settings, TransferId, Tuner }
+import ./helpers { confirm_all, describe, interval, report_worth, stop_at, with_consumers }
 
 const worths: List<(Str, Int)> = [("a", 1), ("b", 2), ("c", 9)]
 
@@ -9,12 +9,6 @@ fn three_consumers() -> Tuner {
 }
 
 fn oldest(memory: Tuner) -> TransferId { memory.open_transfers()[0].id }
-
-// Confirms some of a transfer's pages, and closes it if that leaves any.
-fn stop_at(edit memory: Tuner, transfer: Transfer, released: Int) {
-  _ = memory.confirm(transfer.id, released)
-  if released < transfer.pages { memory.close(transfer.id) }
-}
 
 test "a slow donor isn't asked for more until it's done, and doesn't hold up the receiver" {
   var memory = three_consumers()

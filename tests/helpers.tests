@@ -33,6 +33,14 @@ pub fn confirm_all(edit memory: Tuner) {
   for transfer in memory.open_transfers() { _ = memory.confirm(transfer.id, transfer.pages) }
 }
 
+// Confirms some of a transfer's pages, and closes it if that leaves any.
+pub fn stop_at(edit memory: Tuner, transfer: Transfer, released: Int) {
+  _ = memory.confirm(transfer.id, released)
+  if released < transfer.pages { memory.close(transfer.id) }
+}
+
+pub fn pages_of(memory: Tuner, name: Str) -> Int { memory.pages(name) else panic("it was added") }
+
 // Gives a consumer no minimum, the highest that it can have, or one in between.
 pub fn draw_minimum(edit memory: Tuner, name: Str, edit rng: random.Rng) {
   owed = memory.open_transfers()

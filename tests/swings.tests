@@ -1,10 +1,8 @@
 // A halved step stays halved in a steady workload, and comes back when the workload changes.
 import tuner { Report, Settings, Tuner }
-import ./helpers { confirm_all, describe, interval, with_consumers }
+import ./helpers { confirm_all, describe, interval, pages_of, with_consumers }
 
 const costly = Settings { cost_per_transfer: 25ms, max_step: 30 }
-
-fn pages_of(memory: Tuner, name: Str) -> Int { memory.pages(name) else panic("it was added") }
 
 // Plays an interval in which sort's pages are worth 2 ms each up to 225 and nothing beyond, and
 // pool's are all worth 1 ms. Describes what moved.

@@ -1,0 +1,75 @@
+// Donors that release less than half don't keep a cache from a willing one.
+import tuner { Report, Settings, TransferId, Tuner }
+import ./helpers { pages_of, report_worth, stop_at, with_consumers }
+
+const idle = Report { probe: 10, saved: 0s, lost: 0s }
+const modest = Report { probe: 10, saved: 10ms, lost: 10ms }
+
+// A donor that always makes one report. `late` intervals after it's asked, it releases `percent` of
+// the pages, rounded down, and the transfer is closed.
+data Donor { name: Text, pages: Int, report: Report = idle, percent: Int = 0, late: Int = 0 }
+
+data Run {
+  memory: Tuner,
+  donors: List<Donor>,
+  now: Int = 0,
+  asked_at: Map<TransferId, Int> = Map(),
+}
+
+fn Run.new(cache: Int, donors: [Donor], settings: Settings = Settings {}) -> Run {
+  total = cache + donors.sum(donor => donor.pages)
+  var memory = with_consumers(total, [("cache", cache, 0)], settings)
+  for donor in donors { memory.add(donor.name, donor.pages) }
+  Run { memory, donors }
+}
+
+// Plays the rest of an interval, once the cache has reported.
+fn Run.end_interval(edit self) {
+  @now += 1
+  for donor in @donors { @memory.report(donor.name, donor.report) }
+  for transfer in @memory.propose() { @asked_at[transfer.id] = @now }
+  for transfer in @memory.open_transfers() {
+    donor = @donors.first_where(each => each.name == transfer.donor) else panic("cache never gives")
+    if @now == @asked_at[transfer.id] + donor.late {
+      stop_at(edit @memory, transfer, transfer.pages * donor.percent / 100)
+    }
+  }
+}
+
+test "offers that bring next to nothing leave a willing donor a step that repays the cost" {
+  (percent, late) = each((0, 0), (0, 2), (2, 0))
+  donors = [
+    Donor { name: "willing", pages: 500, report: modest, percent: 100 },
+    Donor { name: "a", pages: 200, percent, late },
+    Donor { name: "b", pages: 200, percent, late },
+  ]
+  var run = Run.new(100, donors, Settings { cost_per_transfer: 30ms })
+  for _ in 1..=15 {
+    report_worth(edit run.memory, "cache", 2)
+    run.end_interval()
+    expect run.memory.step("willing") == 50
+  }
+
+  cache = pages_of(run.memory, "cache")
+  if percent == 0 {
+    expect cache == 600 and run.memory.pages("willing") == 0
+  } else {
+    expect cache >= 600
+  }
+}
+
+test "offers that bring nothing don't slow a late donor to a page at a time" {
+  donors = [
+    Donor { name: "willing", pages: 500_000, report: modest, percent: 100, late: 1 },
+    Donor { name: "a", pages: 200_000 },
+    Donor { name: "b", pages: 200_000 },
+  ]
+  var run = Run.new(100_000, donors)
+  for _ in 1..=25 {
+    report_worth(edit run.memory, "cache", 10)
+    run.end_interval()
+    expect run.memory.step("willing") == 50_000
+  }
+
+  expect run.memory.pages("cache") == 600_000
+}
