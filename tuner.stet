@@ -212,6 +212,15 @@ pub fn Tuner.propose(edit self) -> List<Transfer> {
   // consumer is in a new transfer or the workload has changed.
   claim every name: Text { @has_next_step(old self, name, result) }
 
+  // An offer may bring nothing, so it never costs any step to a consumer that has no refusals, nor
+  // makes a reversal of its next gift.
+  claim every name: Text {
+    if (old self).refusals(name) == 0 and pages_from(result, name) == 0 {
+      (@step(name) else 0) >= ((old self).step(name) else 0)
+        and @last_received(name) == (old self).last_received(name)
+    }
+  }
+
   // Waiting for a slow donor never wins back a step that a reversal took away.
   claim every name: Text {
     if (old self).only_waits(name, result) { @step(name) == (old self).step(name) }

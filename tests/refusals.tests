@@ -14,6 +14,7 @@ data Run {
   donors: List<Donor>,
   now: Int = 0,
   asked_at: Map<TransferId, Int> = Map(),
+  from_willing: Int = 0,  // The pages that the donor of that name has given the cache.
 }
 
 fn Run.new(cache: Int, donors: [Donor], settings: Settings = Settings {}) -> Run {
@@ -32,6 +33,9 @@ fn Run.end_interval(edit self) {
     donor = @donors.first_where(each => each.name == transfer.donor) else panic("cache never gives")
     if @now == @asked_at[transfer.id] + donor.late {
       stop_at(edit @memory, transfer, transfer.pages * donor.percent / 100)
+      if donor.name == "willing" and transfer.receiver == "cache" {
+        @from_willing += transfer.pages
+      }
     }
   }
 }
@@ -72,4 +76,40 @@ test "offers that bring nothing don't slow a late donor to a page at a time" {
   }
 
   expect run.memory.pages("cache") == 600_000
+}
+
+type Late = Int where 0 <= it <= 6
+type UnderHalf = Int where 0 <= it < 50
+type Cost = Int where 0 <= it < 50
+type Crowd = Int where 0 <= it <= 10
+data Grudging { percent: UnderHalf, late: Late }
+
+fn grudging_donors(crowd: [Grudging]) -> List<Donor> {
+  List.filled_by(crowd.size, n => Donor {
+    name: "{n}",
+    pages: 2000,
+    percent: crowd[n].percent,
+    late: crowd[n].late,
+  })
+}
+
+// A whole step of willing's pages gains the cache 50 ms more than it loses.
+test "a willing donor that would gain from pages keeps its step and gives them, past any crowd" (
+  others: [Grudging; 10],
+  crowd: Crowd,
+  late: Late,
+  cost: Cost,
+) {
+  var donors = grudging_donors(others[..crowd])
+  donors.push(Donor { name: "willing", pages: 500, report: modest, percent: 100, late })
+  var run = Run.new(100, donors, Settings { cost_per_transfer: cost * 1ms, max_step: 50 })
+
+  // After two transfers from each of the others, ten steps move all that it began with.
+  for _ in 0..2 * crowd + 10 * (late + 1) {
+    report_worth(edit run.memory, "cache", 2)
+    run.end_interval()
+    expect run.memory.step("willing") == 50
+  }
+
+  expect run.from_willing >= 500
 }
