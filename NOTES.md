@@ -16,19 +16,22 @@
    small either of them is.
 6. A consumer whose transfers keep reversing moves in smaller and smaller steps. While the workload
    doesn't change, one that gives and receives by turns has its step halved each time, down to one
-   page, however far apart its transfers are.
+   page, however far apart its transfers are. That's for the transfers that count, as README.md has it.
 7. A call that's refused changes nothing.
 8. A small consumer still gives up pages that are worth more to another.
 9. A move that's clearly worth making, at a size that both steps allow, is proposed, unless one of its
    two sides is in another transfer, or its donor is resting after a close.
 10. Donors that release less than half of what they're asked for don't keep a receiver from one that
-    releases it all, however many they are, so long as their transfers are closed.
+    releases it all, however many they are and however late their transfers are closed, with or without a
+    cost. That doesn't cover closed offers of unassigned pages.
 11. No transfer crosses a cliff unless its gain exceeds that cliff's whole time, on top of the rest of
     its loss and its cost.
 12. A bid that's out of reach never counts, and an interval's gains never count a climber's cliffs for
     more than their times in all.
 13. Only `set_minimum` changes an existing consumer's minimum, and only for the consumer that it names.
 14. Changing a minimum never changes anybody's pages.
+15. A transfer that's closed with less than half released never costs its receiver any step, unless that
+    receiver has refusals of its own.
 
 In all of these, cliffs are part of what a report says. Rule 9 knows only the bid that counts, even if
 that one is stalled.
@@ -52,12 +55,15 @@ that one is stalled.
 - Estimates are whole microseconds, and stop at the longest Duration.
 - A tie moves nothing, so unassigned pages stay unassigned until somebody would gain from them.
 - In one interval, a consumer either gives or receives.
-- A reversal is counted when it's proposed, and halves the step for the next interval, down to one
-  page. The step then holds for four intervals. From the fifth on, it goes straight back to `max_step`
-  if the workload has changed in the interval of that consumer's last reversal or since. Otherwise it
-  grows by half, up to `max_step`, but only in an interval in which the consumer is in a new transfer.
-- An interval that a consumer spends waiting, in an open transfer with no new one, doesn't count and
-  never changes its step. A change of workload in that interval is still remembered.
+- A transfer counts as receiving at most once. Whether that's at its proposal or at half goes by the
+  receiver's refusals when it's proposed. Each transfer counts by itself, as does one of unassigned pages.
+- A reversal halves the step as soon as it counts, down to one page. The step then holds for four
+  intervals. From the fifth on, it goes straight back to `max_step` if the workload has changed in the
+  interval that proposed that consumer's last reversal, or since. Otherwise it grows by half, up to
+  `max_step`, but only in an interval in which the consumer is in a new transfer.
+- An interval that a consumer spends waiting doesn't count, and never changes its step. It waits if it's
+  in an open transfer with no new one, or if it last gave and is offered pages that don't count yet. A
+  change of workload in that interval is still remembered.
 - The workload changes in an interval if any consumer's `saved` or `lost`, page for page, is more than
   twice its baseline's, or less than half. That report becomes its baseline. Pages count as they do for
   pricing, and any time is more than twice none. The sum of a report's cliff times, held or not, is

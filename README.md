@@ -86,8 +86,12 @@ transfer first, which counts like any other early close.
   whatever its reason.
 - **The step.** It's halved when a consumer turns from giving to receiving or back, and then holds for
   four intervals. After those it goes straight back to `max_step` if the workload has changed, in the
-  interval of that reversal or since. Otherwise it grows by half in each interval that brings the
-  consumer a new transfer. Time spent waiting for a slow transfer doesn't count.
+  interval that proposed that reversal or since. Otherwise it grows by half in each interval that brings
+  the consumer a new transfer. Time spent waiting for a slow transfer doesn't count.
+- **When a turn counts.** Giving counts when it's proposed. Receiving counts when a confirmation first
+  brings a transfer to half or more, so a consumer that last gave is only waiting while it's offered pages.
+  But receiving counts at the proposal if the receiver has refusals of its own: a transfer of its pages has
+  been closed below half, and it hasn't released half of one since.
 - **A change of workload.** Each consumer's first report at its present size is its *baseline*. The
   workload changes when anybody's `saved` or `lost`, page for page, is more than twice its baseline's
   or less than half, or the sum of its cliffs' times is. That report is then the baseline. A consumer's
@@ -110,6 +114,7 @@ No rule can always tell a swing from a new workload, and this one has its limits
 - Very noisy reports look like changes. One such consumer keeps bringing everybody's step back.
 - After a smaller change, a step can stay too small to repay the cost of moving. So it can after a
   change of any size that's first reported just as the consumer's own size changes.
+- A donor that has refused once can still lose its step to offers that bring nothing.
 
 ## Cliffs
 A scan that needs 300 pages gains nothing from 299, and a small probe can't show that. So it reports a
@@ -251,6 +256,6 @@ real run should reach those limits.
   0.1% of the least possible time in 20 intervals, and stay within 1% when reports are off by up to 30%.
   Two others settle though each transfer takes up to 20 intervals, and so do two whose transfers
   have a cost. None of those reports a cliff.
-- That a willing donor is reached past up to thirty that release less than half, if moving costs nothing.
-  With a `cost_per_transfer`, it [may not be](REVIEWS.md).
+- That a willing donor is reached past up to thirty that release less than half, or up to ten with a
+  `cost_per_transfer`.
 - That tasks can share a tuner, and change minimums while donors release.

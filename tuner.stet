@@ -9,13 +9,14 @@ import ./src/appraisal
 import ./src/bid { Bid }
 import ./src/cliffs { Cliffs, are_valid }
 import ./src/climb { Climb }
-import ./src/consumer { Consumer }
+import ./src/consumer { Consumer, is_enough }
 import ./src/curve { Sample }
 import ./src/ledger { Ledger }
 import ./src/planner
 import ./src/refusal
 import ./src/rules { Interval }
 import ./src/settings
+import ./src/uncounted { Uncounted }
 
 pub type StepSize = settings.StepSize
 
@@ -34,11 +35,14 @@ pub type Tuner {
   settings: Settings,
   ledger: Ledger,
   consumers: Map<Text, Consumer> = Map(),
+  uncounted: Uncounted = Uncounted.new(),
   has_removal: Bool = false,  // Whether a consumer has been removed in this interval.
 }
   claim every name: Text { @consumers.has(name) == @ledger.accounts.has(name) }
   // No step is larger than the settings allow.
   claim every _, consumer in @consumers { consumer.step.largest == @largest_step() }
+  // A transfer that has ended is forgotten.
+  claim every id, _ in @uncounted.has_new_workload { @ledger.transfers.has(id) }
   // The total and the settings are fixed.
   claim every pub method {
     @total() == (old self).total() and @settings() == (old self).settings()
@@ -61,12 +65,14 @@ pub type Tuner {
     @has_allocations_of(old self)
   }
   claim every pub method except [propose, confirm, close] {
-    every id: TransferId { @transfer(id) == (old self).transfer(id) }
+    every id: TransferId {
+      @transfer(id) == (old self).transfer(id) and @yet_to_count(id) == (old self).yet_to_count(id)
+    }
   }
   claim every pub method except [report, propose, remove] {
     every name: Text { @has_report_of(old self, name) }
   }
-  claim every pub method except [propose] { @keeps_steps_of(old self) }
+  claim every pub method except [propose, confirm] { @keeps_steps_of(old self) }
   claim every pub method except [propose, close] {
     every name: Text {
       if @rest(name) is some(now) { now == ((old self).rest(name) else 0) }
@@ -208,9 +214,21 @@ pub fn Tuner.propose(edit self) -> List<Transfer> {
     }
   }
 
-  // A reversal in these transfers halves that consumer's step. Otherwise it holds, unless the
-  // consumer is in a new transfer or the workload has changed.
+  // A reversal that counts now halves that consumer's step. Otherwise it holds, unless the consumer
+  // is in a new transfer or the workload has changed.
   claim every name: Text { @has_next_step(old self, name, result) }
+
+  // A new transfer counts as receiving later, unless its receiver has refusals. Until then, it
+  // remembers any change of workload.
+  claim every id: TransferId {
+    changed = (old self).workload_changes()
+    @yet_to_count(id)
+      == if result.any(each => each.id == id and (old self).refusals(each.receiver) == 0) {
+        some(changed)
+      } else {
+        (old self).yet_to_count(id).map(was_new => was_new or changed)
+      }
+  }
 
   // An offer may bring nothing, so it never costs any step to a consumer that has no refusals, nor
   // makes a reversal of its next gift.
@@ -257,6 +275,7 @@ pub fn Tuner.propose(edit self) -> List<Transfer> {
   }
 
   @has_removal = false
+  @uncounted.end_interval(plan.transfers, @consumers, workload_changed)
   for name, edit consumer in @consumers {
     has_open_transfer = @ledger.accounts[name].has_open_transfer()
     consumer.end_interval(plan.direction(name), has_open_transfer, workload_changed)
@@ -322,10 +341,32 @@ pub fn Tuner.confirm(edit self, id: TransferId, released: Int) -> Size fails Ref
     }
   }
 
+  // A transfer counts as receiving once, when it's brought to half. No other step changes.
+  claim if succeeds and (old self).transfer(id) is some(asked) {
+    counted = if 2 * released >= asked.pages { (old self).yet_to_count(id) } else { none }
+    every name: Text {
+      if asked.receiver == name and counted is some(has_new_workload) {
+        @has_received(old self, name, has_new_workload)
+      } else {
+        @has_step_of(old self, name)
+      }
+    }
+  }
+
+  claim if succeeds and (old self).transfer(id) is some(asked) {
+    every other: TransferId {
+      is_counted = other == id and 2 * released >= asked.pages
+      @yet_to_count(other) == if is_counted { none } else { (old self).yet_to_count(other) }
+    }
+  }
+
   transfer = @transfer(id)
   moved = @ledger.confirm(id, released)
-  if moved > 0 and transfer is some(asked) and asked.donor is some(name) {
-    @consumers[name].released_pages(released, asked.pages)
+  if transfer is some(asked) and is_enough(released, asked.pages) {
+    if moved > 0 and asked.donor is some(name) { @consumers[name].released_enough() }
+    if @uncounted.remove(id) is some(has_new_workload) {
+      @consumers[asked.receiver].received_enough(has_new_workload)
+    }
   }
 
   moved
@@ -358,7 +399,12 @@ pub fn Tuner.close(edit self, id: TransferId) fails Refusal {
     }
   }
 
+  claim every other: TransferId {
+    @yet_to_count(other) == if other == id { none } else { (old self).yet_to_count(other) }
+  }
+
   closed = @ledger.close(id)
+  _ = @uncounted.remove(id)
   if closed.donor is some(name) { @consumers[name].stopped_short(closed) }
 }
 
@@ -537,8 +583,23 @@ pub spec fn Tuner.keeps_steps_of(self, other: Tuner) -> Bool {
   }
 }
 
-// Whether the last transfer that was proposed for a consumer was to it, or none if there wasn't
-// one.
+pub spec fn Tuner.has_step_of(self, other: Tuner, name: Text) -> Bool {
+  @consumers.get(name)?.step == other.consumers.get(name)?.step
+}
+
+// Returns none unless a transfer has yet to count as receiving, and then whether the workload has
+// changed in the interval of its proposal, or since.
+pub spec fn Tuner.yet_to_count(self, id: TransferId) -> Bool? {
+  @uncounted.has_new_workload.get(id)
+}
+
+pub spec fn Tuner.has_received(self, before: Tuner, name: Text, has_new_workload: Bool) -> Bool {
+  before.consumers.get(name) is some(was)
+    and @consumers.get(name) is some(now)
+    and now.step.has_received(was.step, has_new_workload)
+}
+
+// Whether a consumer's last counted transfer was to it, or none if there wasn't one.
 pub spec fn Tuner.last_received(self, name: Text) -> Bool? {
   (try @consumers.get(name)?.step.direction) == :growing
 }
@@ -548,10 +609,15 @@ pub spec fn Tuner.only_waits(self, name: Text, transfers: [Transfer]) -> Bool {
   @is_in_transfer(name) and pages_from(transfers, name) + pages_to(transfers, name) == 0
 }
 
+// Whether these transfers would turn a consumer into a receiver, but don't count yet.
+pub spec fn Tuner.waits_to_turn(self, name: Text, transfers: [Transfer]) -> Bool {
+  pages_to(transfers, name) > 0 and @last_received(name) != true and @refusals(name) == 0
+}
+
 pub spec fn Tuner.has_next_step(self, before: Tuner, name: Text, transfers: [Transfer]) -> Bool {
   if before.consumers.get(name) is some(was) {
     @consumers.get(name) is some(now)
-      and if before.only_waits(name, transfers) {
+      and if before.only_waits(name, transfers) or before.waits_to_turn(name, transfers) {
         now.step.has_waited(was.step, before.workload_changes())
       } else {
         now.step.follows(was.step, rules.direction_in(transfers, name), before.workload_changes())

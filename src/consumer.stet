@@ -38,11 +38,12 @@ pub fn Consumer.report(edit self, sample: Sample, take cliffs: Cliffs) {
 }
 
 // A token release doesn't count, or a few donors could hold up a receiver for a page each.
-fn is_enough(released: Size, asked: Size) -> Bool { 2 * released >= asked }
+pub fn is_enough(released: Size, asked: Size) -> Bool { 2 * released >= asked }
 
-// Takes a confirmation that moved a page, and brought a transfer of `asked` pages to `released`.
-pub fn Consumer.released_pages(edit self, released: Size, asked: Size) {
-  if is_enough(released, asked) { @refusals = :zero }
+pub fn Consumer.released_enough(edit self) { @refusals = :zero }
+
+pub fn Consumer.received_enough(edit self, has_new_workload: Bool) {
+  @step.receive(has_new_workload)
 }
 
 pub fn Consumer.stopped_short(edit self, closed: Transfer) {
@@ -57,6 +58,8 @@ pub fn Consumer.stopped_short(edit self, closed: Transfer) {
 pub fn Consumer.place_in_line(self) -> Int {
   if @refusals is :repeatedly(id) { Int(id) } else { 0 }
 }
+
+pub fn Consumer.has_refusals(self) -> Bool { @refusals is not :zero }
 
 pub fn Consumer.is_resting(self) -> Bool { @rest > 0 }
 
@@ -75,13 +78,14 @@ pub fn Consumer.end_interval(
 ) {
   claim not @reports_a_change()
   claim @curve is none and @cliffs.rising == [] and @rest == max(old @rest - 1, 0)
-  claim if direction is none and has_open_transfer {
+  claim if (direction is none and has_open_transfer)
+      or (direction == :growing and old @step.direction != :growing and @refusal_count() == 0) {
     @step.has_waited(old @step, workload_changed)
   } else {
     @step.follows(old @step, direction, workload_changed)
   }
 
-  if direction is none and has_open_transfer {
+  if @is_waiting(direction, has_open_transfer) {
     @step.wait(workload_changed)
   } else {
     @step.end_interval(direction, workload_changed)
@@ -97,6 +101,16 @@ pub fn Consumer.end_interval(
   @cliffs = no_cliffs
   @earlier.retain(sample => sample.age + 1 < curve.window)
   for edit sample in @earlier { sample.age += 1 }
+}
+
+// An offer doesn't turn a consumer into a receiver until its pages come. But it does so at once if
+// that consumer has refusals of its own, or two grudging donors could swing for ever.
+fn Consumer.is_waiting(self, direction: Direction?, has_open_transfer: Bool) -> Bool {
+  match direction {
+    none => has_open_transfer
+    some(:growing) => @step.direction != :growing and not @has_refusals()
+    some(:shrinking) => false
+  }
 }
 
 pub spec fn Consumer.latest_report(self) -> Report? { @curve?.latest }

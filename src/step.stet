@@ -12,7 +12,7 @@ const calm_intervals = 4
 pub type Step {
   pub readonly pages: StepSize,
   pub readonly largest: StepSize,
-  // That of the consumer's last transfer, however long ago it was.
+  // That of the consumer's last counted transfer, however long ago it was.
   pub readonly direction: Direction? = none,
   pub readonly calm: Size = 0,  // The intervals since the last reversal, up to `calm_intervals`.
   // Whether the workload has changed in the interval of the last reversal, or since.
@@ -21,8 +21,8 @@ pub type Step {
 
 pub fn Step.new(largest: StepSize) -> Step { Step { pages: largest, largest } }
 
-// Ends an interval in which the consumer was in an open transfer, and in no new one. That isn't
-// calm, since nobody knows whether a move went too far until its pages have moved.
+// Ends an interval that the consumer spent waiting on a transfer. That isn't calm, since nobody
+// knows whether a move went too far until its pages have moved.
 pub fn Step.wait(edit self, workload_changed: Bool) {
   claim @has_waited(old self, workload_changed)
 
@@ -40,9 +40,7 @@ pub fn Step.end_interval(edit self, direction: Direction?, workload_changed: Boo
 
   if workload_changed { @has_new_workload = true }
   if direction is not none and @direction is not none and direction != @direction {
-    @pages = max(@pages / 2, 1)
-    @calm = 0
-    @has_new_workload = workload_changed
+    @halve(workload_changed)
   } else if @calm < calm_intervals {
     @calm += 1
   } else if @has_new_workload {
@@ -52,6 +50,21 @@ pub fn Step.end_interval(edit self, direction: Direction?, workload_changed: Boo
   }
 
   @direction = direction else @direction
+}
+
+// Counts a transfer to the consumer between intervals. Takes whether the workload has changed in
+// the interval of its proposal, or since.
+pub fn Step.receive(edit self, has_new_workload: Bool) {
+  claim @has_received(old self, has_new_workload)
+
+  if @direction == :shrinking { @halve(has_new_workload) }
+  @direction = :growing
+}
+
+fn Step.halve(edit self, has_new_workload: Bool) {
+  @pages = max(@pages / 2, 1)
+  @calm = 0
+  @has_new_workload = has_new_workload
 }
 
 // Whether this is the step after an interval that began with `before`. A reversal halves it. It
@@ -87,4 +100,15 @@ pub spec fn Step.follows(
 // Whether this is `before` after an interval of waiting, which only remembers a change of workload.
 pub spec fn Step.has_waited(self, before: Step, workload_changed: Bool) -> Bool {
   self == Step { ..before, has_new_workload: before.has_new_workload or workload_changed }
+}
+
+// Whether this is `before` once a transfer to the consumer has counted. That's a reversal if it
+// last gave, and otherwise leaves the step as it was.
+pub spec fn Step.has_received(self, before: Step, has_new_workload: Bool) -> Bool {
+  turned = Step { ..before, direction: :growing }
+  if before.direction == :shrinking {
+    self == Step { ..turned, pages: max(before.pages / 2, 1), calm: 0, has_new_workload }
+  } else {
+    self == turned
+  }
 }

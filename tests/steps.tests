@@ -1,7 +1,7 @@
 // Compares every step with a plain model that keeps the whole history, over drawn runs in which
 // reports drift, repeat and are replaced, donors are slow, and consumers come and go.
 import random
-import tuner { Report, Settings, Transfer, Tuner }
+import tuner { Report, Settings, Transfer, TransferId, Tuner }
 import ./helpers { draw_minimum, with_consumers }
 
 const max_step = 16
@@ -16,9 +16,17 @@ data History {
   last_received: Bool? = none,
   last_reversal: Int = 0,
   counted: Int = 0,  // The intervals since that reversal, but for those spent waiting.
+  refusals: Int = 0,
 }
 
-data Model { histories: Map<Text, History>, now: Int = 1, last_change: Int = 0 }
+data Proposal { interval: Int, counted_at_once: Bool }
+
+data Model {
+  histories: Map<Text, History>,
+  proposals: Map<TransferId, Proposal> = Map(),
+  now: Int = 1,
+  last_change: Int = 0,
+}
 
 // Returns `saved` and `lost`, for 24 pages each. Every probe here, and every smaller size, divides
 // that.
@@ -42,18 +50,49 @@ fn History.take_report(edit self) -> Bool {
   is_change
 }
 
+fn History.turn(edit self, interval: Int) {
+  @step = max(@step / 2, 1)
+  @last_reversal = interval
+  @counted = 0
+}
+
+// Takes the transfer as it was before the confirmation.
+fn Model.confirm(edit self, transfer: Transfer, released: Int) {
+  half = (transfer.pages + 1) / 2
+  if transfer.donor is some(name) and released > transfer.released and released >= half {
+    @histories[name].refusals = 0
+  }
+
+  proposal = @proposals[transfer.id]
+  if transfer.released < half <= released and not proposal.counted_at_once {
+    edit history = @histories[transfer.receiver]
+    if history.last_received == false { history.turn(proposal.interval) }
+    history.last_received = true
+  }
+}
+
+fn Model.close(edit self, transfer: Transfer) {
+  if transfer.donor is some(name) and transfer.released < transfer.pages - transfer.released {
+    @histories[name].refusals += 1
+  }
+}
+
 fn Model.end_interval(edit self, proposed: [Transfer], open: [Transfer]) {
   for _, edit history in @histories {
     if history.take_report() { @last_change = @now }
   }
 
+  for transfer in proposed {
+    counted_at_once = @histories[transfer.receiver].refusals > 0
+    @proposals[transfer.id] = Proposal { interval: @now, counted_at_once }
+  }
+
   for name, edit history in @histories {
     receives = proposed.any(each => each.receiver == name)
     moves = receives or proposed.any(each => each.donor == name)
+    counts = moves and (not receives or history.refusals > 0)
     if moves and history.last_received == not receives {
-      history.step = max(history.step / 2, 1)
-      history.last_reversal = @now
-      history.counted = 0
+      if counts { history.turn(@now) }
     } else if moves or not open.any(each => each.donor == name or each.receiver == name) {
       history.counted += 1
       if history.counted >= 5 and @last_change >= history.last_reversal {
@@ -63,7 +102,7 @@ fn Model.end_interval(edit self, proposed: [Transfer], open: [Transfer]) {
       }
     }
 
-    if moves { history.last_received = receives }
+    if counts { history.last_received = receives }
   }
 
   @now += 1
@@ -106,12 +145,8 @@ test "every step is what the history of reports and transfers calls for" (seed: 
       }
 
       for transfer in memory.open_transfers() {
-        match rng.below(8) {
-          0 => memory.close(transfer.id)
-          1 => _ = memory.confirm(transfer.id, rng.below(transfer.pages))
-          2 | 3 => _ = memory.confirm(transfer.id, transfer.pages)
-          else => {}
-        }
+        answer(edit memory, edit model, transfer, edit rng)
+        for name, history in model.histories { expect memory.step(name) == history.step }
       }
     }
 
@@ -125,6 +160,18 @@ test "every step is what the history of reports and transfers calls for" (seed: 
     proposed = memory.propose()
     model.end_interval(proposed, memory.open_transfers())
     for name, history in model.histories { expect memory.step(name) == history.step }
+  }
+}
+
+fn answer(edit memory: Tuner, edit model: Model, transfer: Transfer, edit rng: random.Rng) {
+  choice = rng.below(8)
+  if choice == 0 {
+    memory.close(transfer.id)
+    model.close(transfer)
+  } else if choice <= 3 {
+    released = if choice == 1 { rng.below(transfer.pages) } else { transfer.pages }
+    _ = memory.confirm(transfer.id, released)
+    model.confirm(transfer, released)
   }
 }
 

@@ -1,6 +1,6 @@
 // A halved step stays halved in a steady workload, and comes back when the workload changes.
-import tuner { Report, Settings, Tuner }
-import ./helpers { confirm_all, describe, interval, pages_of, with_consumers }
+import tuner { Report, Settings, TransferId, Tuner }
+import ./helpers { confirm_all, describe, interval, pages_of, stop_at, with_consumers }
 
 const costly = Settings { cost_per_transfer: 25ms, max_step: 30 }
 
@@ -144,5 +144,63 @@ test "a steady workload settles, whatever a transfer costs and however long it t
     transfers = memory.propose()
     if now >= 500 { expect describe(transfers) == "" }
     if now % pace == 0 { confirm_all(edit memory) }
+  }
+}
+
+// Sort gives pool 50 pages, and is then offered them back by the transfer that this returns.
+fn with_offer_back() -> (Tuner, TransferId) {
+  var memory = with_consumers(1000, [("pool", 500, 0), ("sort", 500, 0)])
+  expect interval(edit memory, [("pool", 1), ("sort", 0)]) == "50 sort>pool"
+  confirm_all(edit memory)
+  expect interval(edit memory, [("pool", 1), ("sort", 90)]) == "50 pool>sort"
+  id = memory.open_transfers()[0].id
+  (memory, id)
+}
+
+test "a reversal halves the donor's step at once, and the receiver's when half has come" {
+  var (memory, id) = with_offer_back()
+  expect memory.step("pool") == 25 and memory.step("sort") == 50
+  for (released, step) in [(24, 50), (25, 25), (25, 25), (50, 25)] {
+    _ = memory.confirm(id, released)
+    expect memory.step("sort") == step
+  }
+}
+
+test "a transfer that's closed below half costs its receiver no step" {
+  var (memory, id) = with_offer_back()
+  _ = memory.confirm(id, 24)
+  memory.close(id)
+  expect memory.step("sort") == 50
+  expect interval(edit memory, []) == "" and memory.step("sort") == 50
+}
+
+test "a change of workload between an offer and its confirmation brings the step back" {
+  (changes, step) = each((true, 50), (false, 25))
+  var (memory, id) = with_offer_back()
+  memory.add("log", 0)
+  if changes { memory.remove("log") }
+  for _ in 0..3 { _ = memory.propose() }
+  _ = memory.confirm(id, 50)
+  for _ in 0..5 {
+    expect memory.step("sort") == 25
+    _ = memory.propose()
+  }
+
+  expect memory.step("sort") == step
+}
+
+test "two that each release just under half don't swing for ever" {
+  var memory = with_consumers(1000, [("pool", 500, 0), ("sort", 500, 0)])
+  for now in 1..=600 {
+    short = 225 - pages_of(memory, "sort")
+    memory.report("pool", Report { probe: 2, saved: 2ms, lost: 2ms })
+    memory.report("sort", Report {
+      probe: 2,
+      saved: short.clamp(0, 2) * 2ms,
+      lost: (short + 2).clamp(0, 2) * 2ms,
+    })
+
+    for transfer in memory.propose() { stop_at(edit memory, transfer, transfer.pages * 49 / 100) }
+    if now >= 100 { expect memory.pages("sort") == 225 }
   }
 }
