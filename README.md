@@ -201,12 +201,16 @@ The claims are in tuner.stet, and the laws that follow from them in proved.stet.
   refusals just when it moves a page, and leaves half or more released.
 
 **The steps**
-- A reversal in the proposals halves a consumer's step, down to one page, even if no page then moves. The
-  step holds for four intervals. Then it's `max_step` if the workload has changed, and otherwise grows by
-  half in each interval with a new transfer. Intervals in which the consumer only waits on an open
-  transfer don't count, and no other call changes the step.
-- So a consumer that gives in one interval, receives in the next, and so on, has its step halved each
-  time. While the workload doesn't change, that holds however many quiet intervals lie between the turns.
+- A reversal halves a consumer's step when it counts, down to one page, and a transfer counts as receiving
+  at most once. The step holds for four intervals. Then it's `max_step` if the workload has changed, and
+  otherwise grows by half in each interval with a new transfer. Intervals in which the consumer waits don't
+  count, and no call but `propose` and `confirm` changes the step.
+- Offering pages to a consumer that has no refusals never lowers its step, or makes a reversal of its next
+  gift. Nor does confirming less than half of them, or closing the transfer.
+- A consumer that gives in one interval, receives in the next, and so on, has its step halved each time, if
+  each offer counts before it gives again. While the workload doesn't change, that holds however many quiet
+  intervals and fruitless offers lie between the turns, unless an offer from before the last change has yet
+  to count.
 - Removing a consumer is a change of workload. Whether a report is one is decided by comparing it with a
   baseline, exactly as described above. That each baseline is stored and kept up to date is only tested.
 

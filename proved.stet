@@ -67,86 +67,132 @@ pub type Event =
   | confirm(TransferId, Int)
   | close(TransferId)
 
-fn play(edit memory: Tuner, events: [Event]) {
-  claim memory.keeps_steps_of(old memory)
-  claim every name: Text {
-    if (old memory).rest(name) is some(before) {
-      memory.rest(name) is some(now) and now >= min(before, 3)
-    }
-  }
+// Returns those for whom a confirmation counted as receiving.
+fn play(edit memory: Tuner, events: [Event]) -> Set<Text> {
+  claim every name: Text { has_played(memory, old memory, name, result.has(name)) }
 
-  claim every name: Text {
-    (memory.step(name) is none) == ((old memory).step(name) is none)
-  }
-
+  var receivers = Set<Text>()
   for event in events {
-    invariant memory.keeps_steps_of(old memory)
-    invariant every name: Text {
-      if (old memory).rest(name) is some(before) {
-        memory.rest(name) is some(now) and now >= min(before, 3)
-      }
-    }
+    invariant every name: Text { has_played(memory, old memory, name, receivers.has(name)) }
 
-    invariant every name: Text {
-      (memory.step(name) is none) == ((old memory).step(name) is none)
-    }
+    if apply(edit memory, event) is some(name) { receivers.add(name) }
+  }
 
-    match event {
-      :report(name, report) => memory.report(name, report) catch _ {}
-      :set_minimum(name, minimum) => memory.set_minimum(name, minimum) catch _ {}
-      :confirm(id, released) => _ = memory.confirm(id, released) catch _ { 0 }
-      :close(id) => memory.close(id) catch _ {}
+  receivers
+}
+
+// Returns the receiver, if this is a confirmation that counts as receiving.
+fn apply(edit memory: Tuner, event: Event) -> Text? {
+  claim every name: Text { has_played(memory, old memory, name, result == name) }
+
+  match event {
+    :report(name, report) => memory.report(name, report) catch _ {}
+    :set_minimum(name, minimum) => memory.set_minimum(name, minimum) catch _ {}
+    :close(id) => memory.close(id) catch _ {}
+    :confirm(id, released) => {
+      asked = try memory.transfer(id)
+      counts = 2 * i128(released) >= asked.pages and memory.yet_to_count(id) is not none
+      _ = memory.confirm(id, released) catch _ { return none }
+      if counts { return asked.receiver }
     }
+  }
+
+  none
+}
+
+// What the calls between two proposals do to a consumer. They never cut a rest short, and change a
+// step only by a confirmation that counts as receiving.
+spec fn has_played(now: Tuner, before: Tuner, name: Text, has_received: Bool) -> Bool {
+  (now.step(name) is none) == (before.step(name) is none)
+    and (now.rest(name) else 0) >= min(before.rest(name) else 0, 3)
+    and (if has_only_recent_offers(before, name) { has_only_recent_offers(now, name) })
+    and if has_received {
+      now.has_received(before, name, false)
+        or (now.has_received(before, name, true) and not has_only_recent_offers(before, name))
+    } else {
+      now.has_step_of(before, name)
+    }
+}
+
+// Whether each transfer to the consumer that has yet to count was proposed after the last change of
+// workload.
+pub spec fn has_only_recent_offers(memory: Tuner, name: Text) -> Bool {
+  every id: TransferId {
+    if memory.transfer(id)?.receiver == name { memory.yet_to_count(id) != true }
   }
 }
 
-// For as long as a consumer is proposed to give and receive by turns, the most that it can move is
-// halved in each interval, down to a page. The first reversal can come in the second interval.
-pub fn play_intervals(
-  edit memory: Tuner,
-  name: Text,
-  intervals: [List<Event>],
-) -> List<List<Transfer>> {
+// An interval, as it was for one consumer.
+pub data Played {
+  has_received: Bool,  // Whether a confirmation counted as receiving, before the proposals.
+  has_refusals: Bool,
+  transfers: List<Transfer>,
+}
+
+// For as long as a consumer is proposed to give and receive by turns, and each offer counts before
+// its next turn, the most that it can move is halved in each interval, down to a page. The first
+// reversal can come in the second interval.
+pub fn play_intervals(edit memory: Tuner, name: Text, intervals: [List<Event>]) -> List<Played> {
   proved require memory.step(name) is not none
   claim result.size == intervals.size
   claim if swings(result, name) { shrinks(result, name, memory.largest_step()) }
 
   spec largest = memory.largest_step()
-  var proposed = List<List<Transfer>>()
+  var played = List<Played>()
   for at, events in intervals {
-    invariant proposed.size == at and memory.largest_step() == largest
+    invariant played.size == at and memory.largest_step() == largest
     invariant memory.step(name) is not none
-    invariant if at > 0 and moved(proposed[at - 1], name) > 0 {
-      memory.last_received(name) == (pages_to(proposed[at - 1], name) > 0)
-        and (pages_to(proposed[at - 1], name) == 0 or pages_from(proposed[at - 1], name) == 0)
+    invariant if at > 0 {
+      not (played[at - 1].is_asked(name) and played[at - 1].is_offered(name))
+        and if played[at - 1].turn(name) is some(received) {
+          memory.last_received(name) == received
+        }
     }
 
-    invariant if swings(proposed, name) {
-      shrinks(proposed, name, largest) and (memory.step(name) else 0) <= halved(largest, at - 1)
+    // A reversal that has yet to count hasn't halved the step.
+    invariant if swings(played, name) {
+      is_waiting =
+        at > 0 and played[at - 1].is_offered(name) and memory.last_received(name) == false
+      shrinks(played, name, largest)
+        and (memory.step(name) else 0) <= halved(largest, if is_waiting { at - 2 } else { at - 1 })
     }
 
-    play(edit memory, events)
-    transfers = memory.propose()
-    prove if swings(proposed + [transfers], name) { swings(proposed, name) }
-    proposed.push(transfers)
+    has_received = play(edit memory, events).has(name)
+    has_refusals = memory.has_refusals(name)
+    next = Played { has_received, has_refusals, transfers: memory.propose() }
+    prove if swings(played + [next], name) { swings(played, name) }
+    played.push(next)
   }
 
-  proposed
+  played
 }
 
-pub spec fn shrinks(intervals: [List<Transfer>], name: Text, largest: Int) -> Bool {
-  every i, transfers in intervals { moved(transfers, name) <= halved(largest, i - 1) }
+pub spec fn shrinks(intervals: [Played], name: Text, largest: Int) -> Bool {
+  every i, interval in intervals { moved(interval.transfers, name) <= halved(largest, i - 1) }
 }
 
 pub spec fn moved(transfers: [Transfer], name: Text) -> Int {
   pages_from(transfers, name) + pages_to(transfers, name)
 }
 
-// Whether the consumer gives in one of each two intervals in a row, and receives in the other.
-pub spec fn swings(intervals: [List<Transfer>], name: Text) -> Bool {
+pub spec fn Played.is_asked(self, name: Text) -> Bool { pages_from(@transfers, name) > 0 }
+
+pub spec fn Played.is_offered(self, name: Text) -> Bool { pages_to(@transfers, name) > 0 }
+
+// Whether the proposals count at once as receiving or as giving, or none if they count as neither.
+pub spec fn Played.turn(self, name: Text) -> Bool? {
+  if @is_asked(name) { false } else if @is_offered(name) and @has_refusals { true } else { none }
+}
+
+// Whether the consumer gives in one of each two intervals in a row, and is offered pages in the
+// other, which count as received before it gives again.
+pub spec fn swings(intervals: [Played], name: Text) -> Bool {
   every i in 1..intervals.size {
-    (pages_from(intervals[i - 1], name) > 0 and pages_to(intervals[i], name) > 0)
-      or (pages_to(intervals[i - 1], name) > 0 and pages_from(intervals[i], name) > 0)
+    (first, second) = (intervals[i - 1], intervals[i])
+    (first.is_asked(name) and second.is_offered(name))
+      or (first.is_offered(name)
+        and (first.has_refusals or second.has_received)
+        and second.is_asked(name))
   }
 }
 
@@ -155,63 +201,79 @@ pub spec fn halved(pages: Int, times: Int) -> Int {
 }
 
 // While the workload doesn't change, a consumer that gives and receives by turns has its step
-// halved at each turn after its first, down to a page, however many intervals lie between them.
-// This stops at the first interval in which the workload does change.
+// halved at each turn after its first, down to a page, however many intervals and fruitless offers
+// lie between them. This stops at the first interval in which the workload does change.
 pub fn play_steady_intervals(
   edit memory: Tuner,
   name: Text,
   intervals: [List<Event>],
-) -> List<List<Transfer>> {
+) -> List<Played> {
   proved require memory.step(name) is not none
   claim result.size == intervals.size or memory.workload_changes()
-  claim if takes_turns(result, name) {
+  claim if has_only_recent_offers(old memory, name) and takes_turns(result, name) {
     memory.step(name) is some(step)
       and step <= halved(memory.largest_step(), turns(result, name) - 1)
   }
 
-  var proposed = List<List<Transfer>>()
+  var played = List<Played>()
   for at, events in intervals {
-    invariant proposed.size == at and memory.step(name) is not none
-    invariant if last_turn(proposed, name) is some(received) {
+    invariant played.size == at and memory.step(name) is not none
+    invariant if last_turn(played, name) is some(received) {
       memory.last_received(name) == received
     }
 
-    invariant if takes_turns(proposed, name) {
-      (memory.step(name) else 0) <= halved(memory.largest_step(), turns(proposed, name) - 1)
-        and if turns(proposed, name) > 1 { not memory.has_new_workload(name) }
+    invariant if has_only_recent_offers(old memory, name) and takes_turns(played, name) {
+      has_only_recent_offers(memory, name)
+        and (memory.step(name) else 0) <= halved(memory.largest_step(), turns(played, name) - 1)
+        and if turns(played, name) > 1 { not memory.has_new_workload(name) }
     }
 
-    play(edit memory, events)
+    has_received = play(edit memory, events).has(name)
     if memory.workload_changes() { break }
-    proposed.push(memory.propose())
+    has_refusals = memory.has_refusals(name)
+    spec before = memory
+    transfers = memory.propose()
+    prove every id: TransferId {
+      if memory.yet_to_count(id) == true {
+        before.yet_to_count(id) == true and memory.transfer(id) == before.transfer(id)
+      }
+    }
+
+    played.push(Played { has_received, has_refusals, transfers })
   }
 
-  proposed
+  played
 }
 
-// Returns how many of the intervals have a transfer to or from the consumer.
-pub spec fn turns(intervals: [List<Transfer>], name: Text) -> Int {
-  intervals.count(transfers => moved(transfers, name) > 0)
+// Returns how many turns have counted. Confirmations with no gift between them are one turn.
+pub spec fn turns(intervals: [Played], name: Text) -> Int {
+  claim result >= 0 and (result == 0) == (last_turn(intervals, name) is none)
+
+  last = intervals.last() else return 0
+  earlier = intervals[..intervals.size - 1]
+  turns(earlier, name)
+    + (if last.has_received and last_turn(earlier, name) != true { 1 } else { 0 })
+    + if last.turn(name) is none { 0 } else { 1 }
 }
 
 // Whether the consumer received in the last of those, or none if there's none.
-pub spec fn last_turn(intervals: [List<Transfer>], name: Text) -> Bool? {
-  claim (result is none) == (turns(intervals, name) == 0)
-
+pub spec fn last_turn(intervals: [Played], name: Text) -> Bool? {
   last = try intervals.last()
-  if moved(last, name) > 0 {
-    pages_to(last, name) > 0
-  } else {
-    last_turn(intervals[..intervals.size - 1], name)
-  }
+  last.turn(name)
+    else if last.has_received {
+      some(true)
+    } else {
+      last_turn(intervals[..intervals.size - 1], name)
+    }
 }
 
-// Whether each of them goes the other way from the one before it.
-pub spec fn takes_turns(intervals: [List<Transfer>], name: Text) -> Bool {
+// Whether each of the consumer's transfers is proposed the other way from its last turn.
+pub spec fn takes_turns(intervals: [Played], name: Text) -> Bool {
   last = intervals.last() else return true
   earlier = intervals[..intervals.size - 1]
+  before = if last.has_received { some(true) } else { last_turn(earlier, name) }
   takes_turns(earlier, name)
-    and if moved(last, name) > 0 { last_turn(earlier, name) != (pages_to(last, name) > 0) }
+    and if moved(last.transfers, name) > 0 { before != last.is_offered(name) }
 }
 
 // A donor whose transfer is closed isn't asked in the next three intervals, whatever it reports.
@@ -234,7 +296,7 @@ pub fn close_and_play(
         and every transfer in proposed { transfer.donor != name }
     }
 
-    play(edit memory, events)
+    _ = play(edit memory, events)
     proposed += memory.propose()
   }
 

@@ -45,7 +45,26 @@ test "a consumer can take turns that are far apart, in a workload that doesn't c
   intervals[10] = [:report("sort", needy), :report("pool", idle)]
   intervals[11] = [:confirm(TransferId(Int(first.id) + 1), 40)]
   intervals[21] = [:report("sort", idle), :report("pool", needy)]
+  claim has_only_recent_offers(memory, "sort")
   proposed = play_steady_intervals(edit memory, "sort", intervals)
   claim takes_turns(proposed, "sort") and turns(proposed, "sort") == 2
   expect proposed.size == 22 and memory.step("sort") == 10
+}
+
+test "a consumer can swing, with each offer confirmed before it gives again" {
+  var memory = Tuner.new(200, Settings { max_step: 40 })
+  memory.add("sort", 100)
+  memory.add("pool", 100)
+  intervals = List.filled_by(4, at => {
+    (donor, receiver) = if at % 2 == 0 { ("sort", "pool") } else { ("pool", "sort") }
+    worth = 10.pow(at) * 1s
+    var events: List<Event> = [:confirm(TransferId(at), [0, 40, 40, 20][at])]
+    events.push(:report(donor, Report { probe: 100, saved: 0s, lost: 0s }))
+    events.push(:report(receiver, Report { probe: 100, saved: worth, lost: worth }))
+    events
+  })
+
+  played = play_intervals(edit memory, "sort", intervals)
+  claim swings(played, "sort")
+  expect played.map(each => each.transfers[0].pages) == [40, 40, 20, 10]
 }

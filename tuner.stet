@@ -12,7 +12,7 @@ import ./src/climb { Climb }
 import ./src/consumer { Consumer, is_enough }
 import ./src/curve { Sample }
 import ./src/ledger { Ledger }
-import ./src/planner
+import ./src/planner { Plan }
 import ./src/refusal
 import ./src/rules { Interval }
 import ./src/settings
@@ -276,12 +276,29 @@ pub fn Tuner.propose(edit self) -> List<Transfer> {
 
   @has_removal = false
   @uncounted.end_interval(plan.transfers, @consumers, workload_changed)
-  for name, edit consumer in @consumers {
-    has_open_transfer = @ledger.accounts[name].has_open_transfer()
-    consumer.end_interval(plan.direction(name), has_open_transfer, workload_changed)
+  end_interval(edit @consumers, @ledger, plan, workload_changed)
+  plan.transfers
+}
+
+fn end_interval(
+  edit consumers: Map<Text, Consumer>,
+  ledger: Ledger,
+  plan: Plan,
+  workload_changed: Bool,
+) {
+  proved require every name, _ in consumers { ledger.accounts.has(name) }
+
+  claim every name: Text { consumers.has(name) == (old consumers).has(name) }
+  claim every name, now in consumers {
+    (old consumers).get(name) is some(before)
+      and ledger.accounts.get(name) is some(account)
+      and now.follows(before, plan.direction(name), account.has_open_transfer(), workload_changed)
   }
 
-  plan.transfers
+  for name, edit consumer in consumers {
+    has_open_transfer = ledger.accounts[name].has_open_transfer()
+    consumer.end_interval(plan.direction(name), has_open_transfer, workload_changed)
+  }
 }
 
 // Whether the workload would count as changed in this interval, if that ended now.
@@ -291,6 +308,16 @@ internal fn Tuner.workload_changes(self) -> Bool {
 
 // Returns the bid that would count in this interval, if that ended now.
 internal fn Tuner.climb(self) -> Climb? { climb.choose(@ledger, @consumers, @settings) }
+
+// Returns none unless a transfer has yet to count as receiving, and then whether the workload has
+// changed in the interval of its proposal, or since.
+internal fn Tuner.yet_to_count(self, id: TransferId) -> Bool? {
+  @uncounted.has_new_workload.get(id)
+}
+
+internal fn Tuner.has_refusals(self, name: Str) -> Bool {
+  @consumers.get(name)?.has_refusals() == true
+}
 
 // Records that the donor has released `released` of a transfer's pages, and hands them to the
 // receiver. That's a running total, so a confirmation that's repeated or overtaken moves nothing.
@@ -585,12 +612,6 @@ pub spec fn Tuner.keeps_steps_of(self, other: Tuner) -> Bool {
 
 pub spec fn Tuner.has_step_of(self, other: Tuner, name: Text) -> Bool {
   @consumers.get(name)?.step == other.consumers.get(name)?.step
-}
-
-// Returns none unless a transfer has yet to count as receiving, and then whether the workload has
-// changed in the interval of its proposal, or since.
-pub spec fn Tuner.yet_to_count(self, id: TransferId) -> Bool? {
-  @uncounted.has_new_workload.get(id)
 }
 
 pub spec fn Tuner.has_received(self, before: Tuner, name: Text, has_new_workload: Bool) -> Bool {

@@ -76,14 +76,7 @@ pub fn Consumer.end_interval(
   has_open_transfer: Bool,
   workload_changed: Bool,
 ) {
-  claim not @reports_a_change()
-  claim @curve is none and @cliffs.rising == [] and @rest == max(old @rest - 1, 0)
-  claim if (direction is none and has_open_transfer)
-      or (direction == :growing and old @step.direction != :growing and @refusal_count() == 0) {
-    @step.has_waited(old @step, workload_changed)
-  } else {
-    @step.follows(old @step, direction, workload_changed)
-  }
+  claim @follows(old self, direction, has_open_transfer, workload_changed)
 
   if @is_waiting(direction, has_open_transfer) {
     @step.wait(workload_changed)
@@ -111,6 +104,28 @@ fn Consumer.is_waiting(self, direction: Direction?, has_open_transfer: Bool) -> 
     some(:growing) => @step.direction != :growing and not @has_refusals()
     some(:shrinking) => false
   }
+}
+
+// Whether this is `before` once an interval has ended.
+pub spec fn Consumer.follows(
+  self,
+  before: Consumer,
+  direction: Direction?,
+  has_open_transfer: Bool,
+  workload_changed: Bool,
+) -> Bool {
+  waits_to_turn =
+    direction == :growing and before.step.direction != :growing and before.refusal_count() == 0
+  not @reports_a_change()
+    and @curve is none
+    and @cliffs.rising == []
+    and @rest == max(before.rest - 1, 0)
+    and @refusal_count() == before.refusal_count()
+    and if waits_to_turn or (direction is none and has_open_transfer) {
+      @step.has_waited(before.step, workload_changed)
+    } else {
+      @step.follows(before.step, direction, workload_changed)
+    }
 }
 
 pub spec fn Consumer.latest_report(self) -> Report? { @curve?.latest }
