@@ -38,3 +38,39 @@ test "so it does when a transfer has a cost" {
     if now >= 50 { expect memory.pages("pool") == 1000 }
   }
 }
+
+type Knee = Int where 500 <= it <= 900
+type Dear = Int where 2 <= it <= 20
+type Cost = Int where 0 <= it <= 10
+type Pace = Int where 1 <= it <= 3
+type Beyond = Int where -99 <= it <= 500
+type PerPage = Int where 1100 <= it <= 3000
+
+// A cliff that's `beyond` pages past those that pool has cheap, with `per_page` microseconds for
+// each page of its size.
+data Hope { beyond: Beyond, per_page: PerPage }
+
+fn Hope.cliff(self, knee: Knee) -> (Int, Duration) {
+  size = 1000 - knee + @beyond
+  (size, size * @per_page * 1us)
+}
+
+test "a steady workload with cliffs settles, wherever its pages get dear" (
+  knee: Knee,
+  dear: Dear,
+  scan: Hope,
+  join: Hope?,
+  cost: Cost,
+  pace: Pace,
+) {
+  var memory = with_scan(0, Settings { cost_per_transfer: cost * 1ms })
+  memory.add("join", 0)
+  for now in 0..600 {
+    memory.report("pool", kinked(memory, knee, dear * 1ms))
+    report_cliffs(edit memory, "scan", [scan.cliff(knee)])
+    if join is some(hope) { report_cliffs(edit memory, "join", [hope.cliff(knee)]) }
+    transfers = memory.propose()
+    if now >= 500 { expect describe(transfers) == "" }
+    if now % pace == 0 { confirm_all(edit memory) }
+  }
+}
