@@ -6,6 +6,11 @@
    would then break rule 2. For now just those minimums are refused, and the application can close the
    transfer and try again. The call could cut the transfer short instead, but the donor may already have
    freed those pages, and its confirmation would then be refused.
+2. Should a climb count as abandoned if it reaches its cliff, and then loses it? For now it doesn't, so a
+   steady workload can still trade the same pages for ever. Pool has all 1,000 pages, of which the first 844
+   are worth 6 ms each and the rest 1 ms, and reports that with a probe of 10. Scan reports only a cliff of
+   165 pages and 181.5 ms. It gets them, loses them and climbs again, without end. A transfer that crosses the
+   cliff of the last climb could count as abandoning it.
 
 ## Rules that must always hold
 1. No page is lost or made up: the allocations and the unassigned pages add up to the total.
@@ -32,6 +37,7 @@
 14. Changing a minimum never changes anybody's pages.
 15. A transfer that's closed with less than half released never costs its receiver any step, unless that
     receiver has refusals of its own.
+16. Between changes of workload, no consumer climbs after abandoning two climbs.
 
 In all of these, cliffs are part of what a report says. Rule 9 knows only the bid that counts, even if
 that one is stalled.
@@ -97,6 +103,8 @@ that one is stalled.
   resting or refusing one, are priced by its curve alone, leaving out those promised in open transfers.
   They stop at its minimum, and at a held cliff whose time is at least the bid times the bidder's step,
   or times the pages lacking if those are fewer.
+- An offer to the climber can lead to an abandoned climb even if it brings no page. A change of workload
+  clears the count, but not the memory of that offer.
 - Bids are compared exactly. A tie goes to the name whose bytes sort first, and then to the nearer cliff.
 - A transfer's share of the bid is rounded down in a gain, and up in a loss.
 - `curve(name)` leaves out cliffs and bids.

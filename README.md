@@ -60,8 +60,8 @@ tests/sharing.tests does.
 ## Changing a minimum
 A sort can keep the 500 pages that it has during a run with `memory.set_minimum("sort", 500)`, and spare
 them afterwards with `memory.set_minimum("sort", 0)`. An interval's proposals and the reach of its bids go
-by the minimums that stand when it ends. The consumer keeps its reports, baseline, step, rest and count of
-refusals, and a new minimum isn't a change of workload.
+by the minimums that stand when it ends. The consumer keeps its reports, baseline, step, rest and counts of
+refusals and abandoned climbs, and a new minimum isn't a change of workload.
 
 | A minimum is refused if it's | With |
 |-|-|
@@ -151,12 +151,19 @@ size is repeated.
   less than they'd gain, as NOTES.md spells out. Only the highest bid in reach counts in an interval,
   and its consumer *climbs*: each page that it lacks gains the bid on top of its curve, and each that it
   would give loses the bid on top.
+- **Giving up.** A consumer *abandons* a climb the first time that it's asked for pages after being offered
+  some as the climber, if its pages and those due are then short of the latest such offer's cliff. After two
+  of those, its bids are passed over, and the highest other one in reach counts. It keeps its held cliffs,
+  and still trades by its curve. A change of workload clears everybody's count as that interval ends.
 
 The limits:
 - Steps, rests and minimums still apply, so a climb may take many intervals. Its gains arrive only at
   the top, though each transfer's estimate has a share of them.
 - A climb can stall or be undone if donors refuse or prices rise. It stalls too if a step's share can't
   repay `cost_per_transfer`. While a stalled bid is the highest in reach, no other counts.
+- A climb that has become worthwhile can stay barred until the workload changes.
+- A climb that reaches its cliff isn't abandoned. So one that keeps losing that cliff again can be repeated
+  for ever, as NOTES.md's open question shows.
 - The order of donors is fixed before an interval's first transfer. One that a transfer brings down to a
   cliff keeps its place, so a second receiver may cross that cliff, if it repays it, before a donor with
   dearer pages is asked.
@@ -191,9 +198,11 @@ The claims are in tuner.stet, and the laws that follow from them in proved.stet.
   loss and its cost.
 - At most one bid counts in an interval, and it's that of a reported cliff that isn't held. The interval's
   gains never count a consumer's cliffs for more than the times of those that it doesn't hold.
-- The bid that counts is the highest one in reach. It's proved to have passed the test of reach, and to
-  beat any other that was considered and would pass. That every cliff is considered, and that the test
-  counts the right pages, is only tested.
+- A consumer that has abandoned two climbs doesn't climb, and its gains are only its curve's. Its count goes
+  up just when it abandons one, and only a change of workload clears it.
+- Among the others, the bid that counts is the highest one in reach. It's proved to have passed the test of
+  reach, and to beat any other that was considered and would pass. That every cliff is considered, and that
+  the test counts the right pages, is only tested.
 - In an interval, a consumer only gives or only receives, and no more than its step in all.
 - A donor isn't asked while a transfer of its pages from an earlier interval is open, or in the three
   intervals after one is closed.
@@ -215,7 +224,7 @@ The claims are in tuner.stet, and the laws that follow from them in proved.stet.
   baseline, exactly as described above. That each baseline is stored and kept up to date is only tested.
 
 It isn't proved that the moves die down. A consumer that goes one way for several intervals can win its
-step back before it turns, and with a cliff that [can go on for ever](REVIEWS.md).
+step back before it turns, and with a cliff that it keeps reaching, that [can go on for ever](NOTES.md).
 
 **What has to be proposed**
 
@@ -259,7 +268,8 @@ real run should reach those limits.
 - **Where it ends up.** With prompt donors and no cost of moving, three simulated consumers come within
   0.1% of the least possible time in 20 intervals, and stay within 1% when reports are off by up to 30%.
   Two others settle though each transfer takes up to 20 intervals, and so do two whose transfers
-  have a cost. None of those reports a cliff.
+  have a cost. None of those reports a cliff. A pool and one or two climbers settle too, unless a climb
+  keeps reaching its top.
 - That a willing donor is reached past up to thirty that release less than half, or up to ten with a
   `cost_per_transfer`.
 - That tasks can share a tuner, and change minimums while donors release.

@@ -73,6 +73,13 @@ pub type Tuner {
     every name: Text { @has_report_of(old self, name) }
   }
   claim every pub method except [propose, confirm] { @keeps_steps_of(old self) }
+  claim every pub method except [propose] {
+    every name: Text {
+      if @pages(name) is not none {
+        @abandoned(name) == (old self).abandoned(name) and @goal(name) == (old self).goal(name)
+      }
+    }
+  }
   claim every pub method except [propose, close] {
     every name: Text {
       if @rest(name) is some(now) { now == ((old self).rest(name) else 0) }
@@ -171,6 +178,26 @@ pub fn Tuner.propose(edit self) -> List<Transfer> {
   // The gains never count a consumer's cliffs for more than the times of those that it lacks.
   claim every name: Text {
     (old self).gain_beyond_curve(result, name) <= (old self).unheld_time(name)
+  }
+
+  // A consumer that has abandoned two climbs doesn't climb, and is offered pages only by its curve.
+  claim every name: Text {
+    if (old self).abandoned(name) >= 2 {
+      not (old self).is_climbing(name) and (old self).gain_beyond_curve(result, name) <= 0
+    }
+  }
+
+  // It abandons one when it's first asked for pages after an offer to it as the climber, if it's
+  // short of the latest such offer's cliff. Only a change of workload clears the count.
+  claim every name: Text {
+    (was, goal) = ((old self).abandoned(name), (old self).goal(name))
+    is_asked = pages_from(result, name) > 0
+    climbs = pages_to(result, name) > 0 and (old self).is_climbing(name)
+    is_short = goal is some(size) and (@pages(name) else 0) + @due_to(name) < size
+    count = if is_asked and is_short { min(was + 1, 2) } else { was }
+    @abandoned(name) == (if (old self).workload_changes() { 0 } else { count })
+      and @goal(name)
+        == if is_asked { none } else if climbs { (old self).climb()?.goal } else { goal }
   }
 
   // Each transfer goes on until the next page wouldn't pay, or a step or a minimum stops it. If
@@ -276,7 +303,7 @@ pub fn Tuner.propose(edit self) -> List<Transfer> {
 
   @has_removal = false
   @uncounted.end_interval(plan.transfers, @consumers, workload_changed)
-  end_interval(edit @consumers, @ledger, plan, workload_changed)
+  end_interval(edit @consumers, @ledger, plan, chosen, workload_changed)
   plan.transfers
 }
 
@@ -284,6 +311,7 @@ fn end_interval(
   edit consumers: Map<Text, Consumer>,
   ledger: Ledger,
   plan: Plan,
+  chosen: Climb?,
   workload_changed: Bool,
 ) {
   proved require every name, _ in consumers { ledger.accounts.has(name) }
@@ -292,13 +320,23 @@ fn end_interval(
   claim every name, now in consumers {
     (old consumers).get(name) is some(before)
       and ledger.accounts.get(name) is some(account)
-      and now.follows(before, plan.direction(name), account.has_open_transfer(), workload_changed)
+      and now.follows(
+        before,
+        plan.direction(name),
+        account,
+        goal_of(name, chosen),
+        workload_changed,
+      )
   }
 
   for name, edit consumer in consumers {
-    has_open_transfer = ledger.accounts[name].has_open_transfer()
-    consumer.end_interval(plan.direction(name), has_open_transfer, workload_changed)
+    goal = goal_of(name, chosen)
+    consumer.end_interval(plan.direction(name), ledger.accounts[name], goal, workload_changed)
   }
+}
+
+fn goal_of(name: Str, chosen: Climb?) -> Int? {
+  if chosen is some(climber) and climber.name == name { climber.goal } else { none }
 }
 
 // Whether the workload would count as changed in this interval, if that ended now.
@@ -493,8 +531,8 @@ pub spec fn Tuner.has_allocations_of(self, other: Tuner) -> Bool {
   @ledger.has_allocations_of(other.ledger)
 }
 
-// Whether everybody has the same reports, baseline, step, rest and refusals in both, and the
-// workload counts as changed in both or in neither.
+// Whether everybody has the same reports, baseline, step, climbs, rest and refusals in both, and
+// the workload counts as changed in both or in neither.
 pub spec fn Tuner.has_history_of(self, other: Tuner) -> Bool {
   identical(@consumers, other.consumers) and @workload_changes() == other.workload_changes()
 }
@@ -657,6 +695,15 @@ pub spec fn Tuner.latest_report(self, name: Str) -> Report? { @curve(name)?.late
 pub spec fn Tuner.cliffs(self, name: Str) -> [Cliff] { @consumers.get(name)?.cliffs.rising else [] }
 
 pub spec fn Tuner.is_climbing(self, name: Text) -> Bool { @climb()?.name == name }
+
+// Returns how many climbs a consumer has abandoned since the workload last changed, up to two.
+pub spec fn Tuner.abandoned(self, name: Text) -> Int {
+  @consumers.get(name)?.attempts.abandoned else 0
+}
+
+// Returns the size of the cliff that a consumer was last offered pages for, or none if it has been
+// asked for pages since.
+pub spec fn Tuner.goal(self, name: Text) -> Int? { (try @consumers.get(name)).attempts.goal }
 
 pub spec fn Tuner.has_report_of(self, other: Tuner, name: Str) -> Bool {
   identical(@curve(name), other.curve(name)) and @cliffs(name) == other.cliffs(name)

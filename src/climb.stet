@@ -7,19 +7,30 @@ import ./curve { Curve }
 import ./ledger { Account, Ledger }
 import ./settings { Settings, StepSize }
 
-pub data Climb { name: Text, bid: Bid }
+pub data Climb { name: Text, goal: Int, bid: Bid }  // The goal is the size of the cliff.
 
 // A consumer that reported.
-data Party { name: Str, account: Account, curve: Curve, cliffs: read Cliffs, step: StepSize }
+data Party {
+  name: Str,
+  account: Account,
+  curve: Curve,
+  cliffs: read Cliffs,
+  step: StepSize,
+  may_climb: Bool,
+}
 
-fn Party.with_due(self) -> Int { @account.pages + @account.incoming }
+fn Party.with_due(self) -> Int { @account.with_due() }
 
 // Where a bidder's pages could come from: the other parties, and the available unassigned pages.
 data Market { parties: [Party], available: Int, settings: Settings }
 
-// Returns the highest bid that's in reach, and whose it is.
+// Returns the highest bid that's in reach, and whose it is. A consumer that has abandoned two
+// climbs is passed over.
 pub fn choose(ledger: Ledger, consumers: Map<Text, Consumer>, settings: Settings) -> Climb? {
   claim if result is some(climb) { climb.is_for_a_cliff(ledger, consumers) }
+  claim if result is some(climb) {
+    consumers.get(climb.name) is some(climber) and climber.attempts.abandoned < 2
+  }
 
   if consumers.all((_, consumer) => consumer.cliffs.rising.is_empty()) { return none }
 
@@ -29,6 +40,7 @@ pub fn choose(ledger: Ledger, consumers: Map<Text, Consumer>, settings: Settings
     curve: try consumer.curve,
     cliffs: consumer.cliffs,
     step: consumer.step.pages,
+    may_climb: consumer.attempts.may_climb(),
   })
 
   Market { parties, available: ledger.unassigned.spare(), settings }.highest_in_reach()
@@ -41,6 +53,7 @@ fn Market.highest_in_reach(self) -> Climb? {
 
   var best: Climb? = none
   for done, party in @parties {
+    if not party.may_climb { continue }
     for at, cliff in party.cliffs.rising {
       invariant every other in @parties[..done] {
         @has_none_better(best, other, other.cliffs.rising)
@@ -48,7 +61,7 @@ fn Market.highest_in_reach(self) -> Climb? {
 
       invariant @has_none_better(best, party, party.cliffs.rising[..at])
 
-      climb = Climb { name: party.name, bid: party.bid_for(cliff) else continue }
+      climb = Climb { name: party.name, goal: cliff.size, bid: party.bid_for(cliff) else continue }
       if best is some(leader) and not climb.beats(leader) { continue }
       if @is_in_reach(party, climb.bid) { best = climb }
     }
@@ -126,23 +139,25 @@ fn Party.cheap_pages(self, most: Size, is_cheap: pure fn(F64) -> Bool) -> Size {
 pub spec fn Climb.is_for_a_cliff(self, ledger: Ledger, consumers: Map<Text, Consumer>) -> Bool {
   ledger.accounts.get(@name) is some(account)
     and consumers.get(@name) is some(consumer)
-    and is_bid_of(@bid, consumer.cliffs.rising, account.pages + account.incoming)
+    and is_bid_of(self, consumer.cliffs.rising, account.pages + account.incoming)
 }
 
-spec fn is_bid_of(bid: Bid, cliffs: [Cliff], size: Int) -> Bool {
+spec fn is_bid_of(climb: Climb, cliffs: [Cliff], size: Int) -> Bool {
   opaque
 
-  top = size + bid.lacking
+  top = size + climb.bid.lacking
   (any cliff in cliffs { cliff.size == top })
-    and bid.time
+    and climb.goal == top
+    and climb.bid.time
       == cliffs.sum(cliff => if size < cliff.size <= top { cliff.time.micros() } else { 0 })
 }
 
-// Whether a climb is for one of its consumer's cliffs, and in reach.
+// Whether a climb is for a cliff of a consumer that may climb, and in reach.
 spec fn Market.supports(self, climb: Climb) -> Bool {
   any party in @parties {
     party.name == climb.name
-      and is_bid_of(climb.bid, party.cliffs.rising, party.with_due())
+      and party.may_climb
+      and is_bid_of(climb, party.cliffs.rising, party.with_due())
       and @is_in_reach(party, climb.bid)
   }
 }
@@ -150,8 +165,8 @@ spec fn Market.supports(self, climb: Climb) -> Bool {
 // Whether none of these cliffs of a party's has a bid in reach that beats `best`.
 spec fn Market.has_none_better(self, best: Climb?, party: Party, cliffs: [Cliff]) -> Bool {
   every cliff in cliffs {
-    if party.bid_for(cliff) is some(bid) and @is_in_reach(party, bid) {
-      best is some(leader) and not Climb { name: party.name, bid }.beats(leader)
+    if party.may_climb and party.bid_for(cliff) is some(bid) and @is_in_reach(party, bid) {
+      best is some(leader) and not Climb { name: party.name, goal: cliff.size, bid }.beats(leader)
     }
   }
 }

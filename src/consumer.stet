@@ -1,8 +1,9 @@
 // What the tuner remembers about one consumer from one interval to the next.
+import ./attempts { Attempts }
 import ./baseline { Baseline }
 import ./cliffs { Cliffs, no_cliffs }
 import ./curve { Curve, Report, Sample }
-import ./ledger { Transfer, TransferId }
+import ./ledger { Account, Transfer, TransferId }
 import ./settings { StepSize }
 import ./step { Direction, Step }
 
@@ -22,6 +23,7 @@ pub type Consumer {
   pub readonly cliffs: Cliffs = no_cliffs,  // Those of that report.
   baseline: Baseline = Baseline.new(),
   pub readonly step: Step,
+  pub readonly attempts: Attempts = Attempts.new(),
   pub readonly rest: Size = 0,  // The intervals that it still won't be asked for pages in.
   refusals: Refusals = :zero,
 }
@@ -68,22 +70,24 @@ pub fn Consumer.reports_a_change(self) -> Bool {
   @latest is some(sample) and @baseline.is_changed_by(sample)
 }
 
-// Takes the direction of the consumer's new transfers, whether it's in any that are open, and
-// whether anybody's workload changed in this interval.
+// Takes the direction of the consumer's new transfers, its account once they're open, the size of
+// its cliff if it's the climber, and whether anybody's workload changed in this interval.
 pub fn Consumer.end_interval(
   edit self,
   direction: Direction?,
-  has_open_transfer: Bool,
+  account: Account,
+  goal: Int?,
   workload_changed: Bool,
 ) {
-  claim @follows(old self, direction, has_open_transfer, workload_changed)
+  claim @follows(old self, direction, account, goal, workload_changed)
 
-  if @is_waiting(direction, has_open_transfer) {
+  if @is_waiting(direction, account.has_open_transfer()) {
     @step.wait(workload_changed)
   } else {
     @step.end_interval(direction, workload_changed)
   }
 
+  @attempts.end_interval(direction, account.with_due(), goal, workload_changed)
   if @rest > 0 { @rest -= 1 }
   if @latest.take() is some(sample) {
     @baseline.end_interval(sample)
@@ -111,7 +115,8 @@ pub spec fn Consumer.follows(
   self,
   before: Consumer,
   direction: Direction?,
-  has_open_transfer: Bool,
+  account: Account,
+  goal: Int?,
   workload_changed: Bool,
 ) -> Bool {
   waits_to_turn =
@@ -121,7 +126,8 @@ pub spec fn Consumer.follows(
     and @cliffs.rising == []
     and @rest == max(before.rest - 1, 0)
     and @refusal_count() == before.refusal_count()
-    and if waits_to_turn or (direction is none and has_open_transfer) {
+    and @attempts.follows(before.attempts, direction, account.with_due(), goal, workload_changed)
+    and if waits_to_turn or (direction is none and account.has_open_transfer()) {
       @step.has_waited(before.step, workload_changed)
     } else {
       @step.follows(before.step, direction, workload_changed)

@@ -25,6 +25,8 @@ pub data Account { pages: Size, minimum: Size, outgoing: Size = 0, incoming: Siz
 // Returns how many more pages this account can be asked for.
 pub fn Account.spare(self) -> Int { @pages - @outgoing - @minimum }
 
+pub fn Account.with_due(self) -> Int { @pages + @incoming }
+
 pub fn Account.has_open_transfer(self) -> Bool { @outgoing > 0 or @incoming > 0 }
 
 pub type Ledger {

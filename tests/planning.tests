@@ -18,17 +18,61 @@ data Party {
   minimum: Int,
   step: Int,
   may_give: Bool,
+  may_climb: Bool,
   refused: List<TransferId>,  // Those closed below half, since it last gave half of a transfer.
   bid: Bid = Bid { time: 0s, lacking: 1 },  // All but the climber bid nothing.
   gave: Int = 0,
   got: Int = 0,
 }
 
+data Reading { size: Int, report: Report, cliffs: List<Cliff> }
+
+fn Reading.lost_pages(self) -> Int {
+  if @size == 0 { @report.probe } else { min(@size, @report.probe) }
+}
+
+fn Reading.is_over_twice(self, other: Reading) -> Bool {
+  @report.saved * other.report.probe > other.report.saved * @report.probe * 2
+    or @report.lost * other.lost_pages() > other.report.lost * @lost_pages() * 2
+    or @cliffs.sum(cliff => cliff.time) > other.cliffs.sum(cliff => cliff.time) * 2
+}
+
+// Returns whether this reading is a change of workload.
+fn update_baseline(edit baselines: Map<Text, Reading>, name: Text, reading: Reading) -> Bool {
+  before = baselines.get(name)
+  is_change = if before is some(was) {
+    was.size == reading.size and (reading.is_over_twice(was) or was.is_over_twice(reading))
+  } else {
+    true
+  }
+
+  if is_change or before?.size != reading.size { baselines[name] = reading }
+  is_change
+}
+
+data Climbs {
+  offered: Map<Text, List<Int>> = Map(),  // The cliffs of a climber's offers, since it last gave.
+  abandoned_by: List<Text> = [],          // Since the workload last changed.
+}
+
+// Takes the parties as an interval's plan leaves them.
+fn Climbs.record(edit self, parties: [Party]) {
+  for party in parties {
+    edit offered = @offered.get_or_insert(party.name, [])
+    if party.got > 0 and party.bid.time > 0s { offered.push(party.most + party.bid.lacking) }
+    if party.gave > 0 {
+      if party.most < (offered.last() else 0) { @abandoned_by.push(party.name) }
+      offered.clear()
+    }
+  }
+}
+
 fn parties_of(
   memory: Tuner,
-  cliffs: Map<Text, List<Cliff>>,
+  readings: Map<Text, Reading>,
   resting: Set<Text>,
   refused: Map<Text, List<TransferId>>,
+  climbs: Climbs,
 ) -> List<Party> {
   open = memory.open_transfers()
   memory.names().filter_map(name => {
@@ -38,12 +82,13 @@ fn parties_of(
     Party {
       name,
       curve: try memory.curve(name),
-      cliffs: cliffs[name],
+      cliffs: readings[name].cliffs,
       most: pages + due,
       fewest: pages - owed,
       minimum: try memory.minimum(name),
       step: try memory.step(name),
       may_give: owed == 0 and not resting.has(name),
+      may_climb: climbs.abandoned_by.count(each => each == name) < 2,
       refused: refused.get(name) else [],
     }
   })
@@ -103,6 +148,7 @@ fn is_in_reach(
 fn plain_climb(parties: [Party], available: Int, settings: Settings) -> (Int, Bid)? {
   var bids = List<(Int, Bid)>()
   for at, party in parties {
+    if not party.may_climb { continue }
     unheld = party.cliffs.filter(cliff => not party.held().has(cliff))
     for cliff in unheld {
       time = unheld.filter(lower => lower.size <= cliff.size).sum(lower => lower.time)
@@ -157,7 +203,12 @@ fn describe_move(donor: Party?, receiver: Party, pages: Int) -> Text {
 }
 
 // Describes the transfers that should be proposed. Those who tie go in the order of `names()`.
-fn plain_plan(take parties: List<Party>, unassigned: Int, settings: Settings) -> Text {
+fn plain_plan(
+  take parties: List<Party>,
+  unassigned: Int,
+  settings: Settings,
+  edit climbs: Climbs,
+) -> Text {
   var available = unassigned
   var moves = List<Text>()
   if plain_climb(parties, available, settings) is some((at, bid)) { parties[at].bid = bid }
@@ -186,6 +237,7 @@ fn plain_plan(take parties: List<Party>, unassigned: Int, settings: Settings) ->
     }
   }
 
+  climbs.record(parties)
   moves.join(", ")
 }
 
@@ -200,7 +252,8 @@ fn draw_cliffs(edit rng: random.Rng, pages: Int) -> List<Cliff> {
 
 test "the neediest are served first, by the least needy, as a plain planner has it" (seed: u16) {
   var rng = random.new(seed)
-  (has_cliffs, minimums_change) = (each(false, true), each(false, true))
+  (has_cliffs, is_steady) = each((false, false), (true, false), (true, true))
+  minimums_change = each(false, true)
   settings = Settings {
     cost_per_transfer: rng.below(3) * 1ms,
     cost_per_page: rng.below(3) * 40us,
@@ -213,15 +266,24 @@ test "the neediest are served first, by the least needy, as a plain planner has 
     settings,
   )
   var last_closed = Map<Text, Int>(), refused = Map<Text, List<TransferId>>(), proposed = 0
-  for now in 0..30 {
-    var cliffs = Map<Text, List<Cliff>>()
+  var readings = Map<Text, Reading>(), baselines = Map<Text, Reading>(), climbs = Climbs {}
+  intervals = if is_steady { 60 } else { 30 }
+  for now in 0..intervals {
+    var workload_changed = false
     for name in memory.names() {
       if rng.below(6) == 0 { continue }
-      saved = rng.below(9000) * 1us
-      report = Report { probe: 5 + rng.below(20), saved, lost: saved + rng.below(2000) * 1us }
       pages = memory.pages(name) else panic("it has a name")
-      cliffs[name] = if has_cliffs { draw_cliffs(edit rng, pages) } else { [] }
-      memory.report(name, report, cliffs[name])
+
+      // A steady consumer seldom changes its report at one size, so abandoned climbs can add up.
+      if not is_steady or readings.get(name)?.size != pages or rng.below(100) == 0 {
+        saved = rng.below(9000) * 1us
+        report = Report { probe: 5 + rng.below(20), saved, lost: saved + rng.below(2000) * 1us }
+        cliffs: List<Cliff> = if has_cliffs { draw_cliffs(edit rng, pages) } else { [] }
+        readings[name] = Reading { size: pages, report, cliffs }
+      }
+
+      memory.report(name, readings[name].report, readings[name].cliffs)
+      if update_baseline(edit baselines, name, readings[name]) { workload_changed = true }
     }
 
     // Donors are quick, slow or unwilling, and answer between the reports and the proposals.
@@ -244,8 +306,9 @@ test "the neediest are served first, by the least needy, as a plain planner has 
     }
 
     resting = Set.of(last_closed.keys().filter(name => now - last_closed[name] < 3))
-    expected =
-      plain_plan(parties_of(memory, cliffs, resting, refused), memory.available(), settings)
+    parties = parties_of(memory, readings, resting, refused, climbs)
+    expected = plain_plan(parties, memory.available(), settings, edit climbs)
+    if workload_changed { climbs.abandoned_by.clear() }
     expect proposals(edit memory) == expected
     if expected != "" { proposed += 1 }
   }
