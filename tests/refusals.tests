@@ -113,3 +113,25 @@ test "a willing donor that would gain from pages keeps its step and gives them, 
 
   expect run.from_willing >= 500
 }
+
+// The worth of a page falls evenly, from 20 ms at no pages to nothing at 200.
+fn Run.report_falling_worth(edit self) {
+  pages = pages_of(@memory, "cache")
+  (saved, lost) = (max(195 - pages, 0) * 1ms, max(205 - pages, 0) * 1ms)
+  @memory.report("cache", Report { probe: 10, saved, lost })
+}
+
+const content = Report { probe: 10, saved: 0s, lost: 50ms }
+
+test "donors that refuse slowly don't keep a willing one from being asked" {
+  (crowd, late) = each((4, 2), (5, 1))
+  var donors: List<Donor> = [Donor { name: "willing", pages: 500, report: content, percent: 100 }]
+  for n in 0..crowd { donors.push(Donor { name: "{n}", pages: 400 / crowd, late }) }
+  var run = Run.new(100, donors)
+  for _ in 1..=60 {
+    run.report_falling_worth()
+    run.end_interval()
+  }
+
+  expect 140 <= pages_of(run.memory, "cache") <= 160
+}
