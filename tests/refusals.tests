@@ -30,7 +30,11 @@ fn Run.end_interval(edit self) {
   for donor in @donors { @memory.report(donor.name, donor.report) }
   for transfer in @memory.propose() { @asked_at[transfer.id] = @now }
   for transfer in @memory.open_transfers() {
-    donor = @donors.first_where(each => each.name == transfer.donor) else panic("cache never gives")
+    donor = @donors.first_where(each => each.name == transfer.donor) else {
+      stop_at(edit @memory, transfer, transfer.pages)  // The cache itself is prompt.
+      continue
+    }
+
     if @now == @asked_at[transfer.id] + donor.late {
       stop_at(edit @memory, transfer, transfer.pages * donor.percent / 100)
       if donor.name == "willing" and transfer.receiver == "cache" {
@@ -134,4 +138,31 @@ test "donors that refuse slowly don't keep a willing one from being asked" {
   }
 
   expect 140 <= pages_of(run.memory, "cache") <= 160
+}
+
+test "a cache whose gains fall off gets what's worth moving, however late a crowd is closed" (
+  others: [Grudging; 10],
+  crowd: Crowd,
+  release_nothing: Bool,
+  late: Late,
+  cost: Cost,
+) {
+  var donors = grudging_donors(others[..crowd])
+  for edit donor in donors {
+    if release_nothing { donor.percent = 0 }
+  }
+
+  // Each of the others can hold the cache up for two transfers. After those, it waits for at most
+  // one of them before each of willing's five.
+  intervals = donors.sum(donor => 2 * (donor.late + 1)) + 5 * (7 + late + 1)
+  report = Report { ..content, saved: each(0s, 50ms) }
+  donors.push(Donor { name: "willing", pages: 500, report, percent: 100, late })
+  var run = Run.new(100, donors, Settings { cost_per_transfer: cost * 1ms, max_step: 50 })
+  for _ in 0..intervals {
+    run.report_falling_worth()
+    run.end_interval()
+  }
+
+  // Ten more of willing's pages wouldn't repay the cost.
+  expect (195 - pages_of(run.memory, "cache")) * 1ms <= content.lost + cost * 1ms
 }
