@@ -25,7 +25,8 @@
 7. A call that's refused changes nothing.
 8. A small consumer still gives up pages that are worth more to another.
 9. A move that's clearly worth making, at a size that both steps allow, is proposed, unless one of its
-   two sides is in another transfer, or its donor is resting after a close.
+   two sides is in another transfer, or its donor is resting after a close, or has refused twice in a
+   row while any such donor has a transfer open from an earlier interval.
 10. Donors that release less than half of what they're asked for don't keep a receiver from one that
     releases it all, however many they are and however late their transfers are closed, with or without a
     cost. That doesn't cover closed offers of unassigned pages.

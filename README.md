@@ -83,7 +83,8 @@ transfer first, which counts like any other early close.
   too few pages to repay the cost, it tries the *measured size*: the most pages that both reports are
   about, and that there's room for. A donor whose transfers are closed with less than half released,
   twice in a row, is asked last until it releases half of one, however small. Every early close counts,
-  whatever its reason.
+  whatever its reason. While such a donor has a transfer open from an earlier interval, no such donor is
+  asked, for any receiver. Other donors still are.
 - **The step.** It's halved when a consumer turns from giving to receiving or back, and then holds for
   four intervals. After those it goes straight back to `max_step` if the workload has changed, in the
   interval that proposed that reversal or since. Otherwise it grows by half in each interval that brings
@@ -205,7 +206,8 @@ The claims are in tuner.stet, and the laws that follow from them in proved.stet.
   the test counts the right pages, is only tested.
 - In an interval, a consumer only gives or only receives, and no more than its step in all.
 - A donor isn't asked while a transfer of its pages from an earlier interval is open, or in the three
-  intervals after one is closed.
+  intervals after one is closed. One that has refused twice in a row isn't asked while any such donor has
+  a transfer open from an earlier interval.
 - A close counts as a refusal just when less than half was released. A confirmation clears a donor's
   refusals just when it moves a page, and leaves half or more released.
 
@@ -228,7 +230,7 @@ step back before it turns, and with a cliff that it keeps reaching, that [can go
 
 **What has to be proposed**
 
-These rules apply only if the donor isn't resting, or busy with an earlier transfer. They cover the pages
+These rules apply only if the donor may be asked, as given above. They cover the pages
 that there's *room* for, within both steps and above the donor's minimum. A halved step can leave too
 little room to repay the cost of moving, and then nothing has to be proposed.
 - A move is proposed if the curves say that both its first page and the whole move pay. The whole move is
@@ -271,5 +273,5 @@ real run should reach those limits.
   have a cost. None of those reports a cliff. A pool and one or two climbers settle too, unless a climb
   keeps reaching its top.
 - That a willing donor is reached past up to thirty that release less than half, or up to ten with a
-  `cost_per_transfer`.
+  `cost_per_transfer` or a receiver whose gains fall off, when transfers are closed up to five intervals late.
 - That tasks can share a tuner, and change minimums while donors release.

@@ -409,6 +409,7 @@ pub spec fn is_clearly_worth_it(
     and if donor is some(name) {
       memory.rest(name) == 0
         and not memory.is_giving(name)
+        and not memory.waits_in_line(name)
         and memory.curve(name) is some(less)
         and less.asks(ask, memory.pages(name) else 0, pages)
         and not memory.is_climbing(name)

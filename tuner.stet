@@ -241,6 +241,11 @@ pub fn Tuner.propose(edit self) -> List<Transfer> {
     }
   }
 
+  // While a donor that has refused twice in a row has an earlier transfer open, none such is asked.
+  claim every transfer in result {
+    if transfer.donor is some(name) { not (old self).waits_in_line(name) }
+  }
+
   // A reversal that counts now halves that consumer's step. Otherwise it holds, unless the consumer
   // is in a new transfer or the workload has changed.
   claim every name: Text { @has_next_step(old self, name, result) }
@@ -439,7 +444,8 @@ pub fn Tuner.confirm(edit self, id: TransferId, released: Int) -> Size fails Ref
 
 // Ends a transfer whose donor won't release any more. The donor keeps the rest, and isn't asked
 // again for three intervals. One that releases less than half twice in a row is then asked after
-// the others, until it does release half of a transfer.
+// the others, and not while any such donor has an earlier transfer open, until it does release half
+// of a transfer.
 pub fn Tuner.close(edit self, id: TransferId) fails Refusal {
   claim succeeds == ((old self).transfer(id) is not none)
   claim if succeeds { @has_ended(id) } else { identical(self, old self) }
@@ -714,6 +720,10 @@ pub spec fn Tuner.rest(self, name: Text) -> Size? { @consumers.get(name)?.rest }
 
 // Returns how many transfers in a row a donor has refused, up to two.
 pub spec fn Tuner.refusals(self, name: Text) -> Int { @consumers.get(name)?.refusal_count() else 0 }
+
+pub spec fn Tuner.waits_in_line(self, name: Text) -> Bool {
+  rules.waits_in_line(name, @ledger, @consumers)
+}
 
 pub spec fn Tuner.is_giving(self, name: Text) -> Bool { @ledger.is_giving(name) }
 

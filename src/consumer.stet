@@ -63,6 +63,8 @@ pub fn Consumer.place_in_line(self) -> Int {
 
 pub fn Consumer.has_refusals(self) -> Bool { @refusals is not :zero }
 
+pub fn Consumer.keeps_refusing(self) -> Bool { @refusals is :repeatedly(_) }
+
 pub fn Consumer.is_resting(self) -> Bool { @rest > 0 }
 
 // Whether this interval's report, as it stands, shows that the workload has changed.

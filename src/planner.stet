@@ -4,7 +4,7 @@ import ./bid { Bid }
 import ./climb { Climb }
 import ./consumer { Consumer }
 import ./ledger { Account, Ledger, Transfer }
-import ./rules { Interval, direction_in, is_ready_to_give, pages_from, pages_to }
+import ./rules { Interval, direction_in, is_ready_to_give, pages_from, pages_to, waits_in_line }
 import ./settings { Settings }
 import ./step { Direction }
 
@@ -127,9 +127,11 @@ fn least_needy_first(ledger: Ledger, consumers: Map<Text, Consumer>, climb: Clim
     if is_ready_to_give(name, ledger, consumers) { result.has(name) }
   }
 
+  is_line_held = awaits_a_refuser(ledger, consumers)
   ranked = ledger.accounts.filter_map((name, account) => {
     consumer = try consumers.get(name)
     if account.outgoing > 0 or consumer.is_resting() { return none }
+    if is_line_held and consumer.keeps_refusing() { return none }
     side = try as_donor(account, consumer, bid_of(name, climb))
     is_on_edge = side.crossed_time(1) > 0s
     ((consumer.place_in_line(), is_on_edge, side.page_loss(0)), name)
@@ -150,6 +152,19 @@ fn least_needy_first(ledger: Ledger, consumers: Map<Text, Consumer>, climb: Clim
   }
 
   donors
+}
+
+// Whether a donor that keeps refusing has a transfer open. A receiver counts on the pages due to
+// it. So if those transfers could overlap without end, it might never seem to need a willing
+// donor's.
+fn awaits_a_refuser(ledger: Ledger, consumers: Map<Text, Consumer>) -> Bool {
+  claim every name, consumer in consumers {
+    waits_in_line(name, ledger, consumers) == (result and consumer.keeps_refusing())
+  }
+
+  ledger.accounts.any(
+    (name, account) => account.outgoing > 0 and consumers.get(name)?.keeps_refusing() == true
+  )
 }
 
 fn bid_of(name: Str, climb: Climb?) -> Bid? {

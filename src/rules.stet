@@ -46,6 +46,16 @@ pub spec fn is_ready_to_give(name: Text, ledger: Ledger, consumers: Map<Text, Co
     and consumer.curve is not none
     and consumer.rest == 0
     and ledger.accounts.get(name)?.outgoing == 0
+    and not waits_in_line(name, ledger, consumers)
+}
+
+// Whether a donor has refused twice in a row, and any such donor has a transfer open.
+pub spec fn waits_in_line(name: Text, ledger: Ledger, consumers: Map<Text, Consumer>) -> Bool {
+  opaque
+
+  consumers.get(name)?.refusal_count() == 2 and any other, _ in ledger.accounts {
+    consumers.get(other)?.refusal_count() == 2 and ledger.is_giving(other)
+  }
 }
 
 // The tuner as it was before it proposed, and the bid that counts. Below, `earlier` is what it has
@@ -144,11 +154,13 @@ pub spec fn Interval.giving(self, earlier: [Transfer], name: Text) -> Side? {
   Side { ..side, cliffs, due: if asked == 0 { account.incoming } else { 0 } }
 }
 
-// Whether a donor is neither resting, nor busy with a transfer from an earlier interval. Unassigned
-// pages can always be asked for.
+// Whether a donor isn't resting, busy with a transfer from an earlier interval, or waiting in line
+// behind one. Unassigned pages can always be asked for.
 pub spec fn Interval.may_ask(self, donor: Text?) -> Bool {
   if donor is some(name) {
-    @consumers.get(name)?.rest == 0 and not @ledger.is_giving(name)
+    @consumers.get(name)?.rest == 0
+      and not @ledger.is_giving(name)
+      and not waits_in_line(name, @ledger, @consumers)
   }
 }
 

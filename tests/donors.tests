@@ -140,9 +140,11 @@ test "a donor that becomes willing is reached, whoever else refuses and for howe
   donors = Map.of(List.filled_by(crowd, n => n), n => ("{n}", others[n]))
   for name, _ in donors { memory.add(name, 50) }
 
-  // After a rest, and two refusals by each of the others, four steps move all that it has.
+  // After a rest, and two refusals by each of the others, four steps move all that it has. At the
+  // back of the line, it also waits for one transfer of each to be closed.
   var asked_at = Map<TransferId, Int>()
-  for now in 0..Int(willing_from) + 3 + 2 * crowd + 4 {
+  for now in 0
+      ..Int(willing_from) + 3 + 2 * crowd + 4 + donors.values().sum(donor => donor.patience) {
     for name, donor in donors { report_idle(edit memory, name, donor.worth) }
     report_idle(edit memory, "late", worth)
     report_worth(edit memory, "needy", 1000)

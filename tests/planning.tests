@@ -75,6 +75,8 @@ fn parties_of(
   climbs: Climbs,
 ) -> List<Party> {
   open = memory.open_transfers()
+  unwilling = refused.keys().filter(name => refused[name].size >= 2)
+  one_is_busy = unwilling.any(name => open.any(each => each.donor == name))
   memory.names().filter_map(name => {
     pages = try memory.pages(name)
     due = open.filter(each => each.receiver == name).sum(each => each.pages - each.released)
@@ -87,7 +89,7 @@ fn parties_of(
       fewest: pages - owed,
       minimum: try memory.minimum(name),
       step: try memory.step(name),
-      may_give: owed == 0 and not resting.has(name),
+      may_give: owed == 0 and not resting.has(name) and not (one_is_busy and unwilling.has(name)),
       may_climb: climbs.abandoned_by.count(each => each == name) < 2,
       refused: refused.get(name) else [],
     }

@@ -1,6 +1,6 @@
 // Donors that release less than half don't keep a cache from a willing one.
 import tuner { Report, Settings, TransferId, Tuner }
-import ./helpers { pages_of, report_worth, stop_at, with_consumers }
+import ./helpers { interval, pages_of, report_worth, stop_at, with_consumers }
 
 const idle = Report { probe: 10, saved: 0s, lost: 0s }
 const modest = Report { probe: 10, saved: 10ms, lost: 10ms }
@@ -165,4 +165,42 @@ test "a cache whose gains fall off gets what's worth moving, however late a crow
 
   // Ten more of willing's pages wouldn't repay the cost.
   expect (195 - pages_of(run.memory, "cache")) * 1ms <= content.lost + cost * 1ms
+}
+
+const usual: List<(Str, Int)> = [("cache", 10), ("a", 0), ("b", 0)]
+
+// Both a and b have refused twice, and a has just been asked again.
+fn after_nine_intervals() -> Tuner {
+  var memory =
+    with_consumers(1000, [("cache", 100, 0), ("a", 300, 0), ("b", 300, 0), ("plans", 300, 0)])
+  for now in 1..=9 {
+    for transfer in memory.open_transfers() { memory.close(transfer.id) }
+    expect interval(edit memory, usual) == ["", "50 a>cache", "50 b>cache", ""][now % 4]
+  }
+
+  memory
+}
+
+test "while a donor that keeps refusing is busy, no such donor is asked, but others are" {
+  var memory = after_nine_intervals()
+  if each(false, true) {
+    memory.add("fifth", 0)
+    report_worth(edit memory, "fifth", 9)
+  }
+
+  expect interval(edit memory, usual) == ""
+  memory.report("plans", Report { probe: 10, saved: 0s, lost: 10ms })
+  expect interval(edit memory, usual) == "50 plans>cache"
+}
+
+test "that holds even if the busy one is silent" {
+  var memory = after_nine_intervals()
+  expect interval(edit memory, [("cache", 10), ("b", 0)]) == ""
+}
+
+test "the next is asked once that transfer is closed, or half released" {
+  var memory = after_nine_intervals()
+  id = memory.open_transfers()[0].id
+  if each(true, false) { memory.close(id) } else { _ = memory.confirm(id, 25) }
+  expect interval(edit memory, usual) == "50 b>cache"
 }
