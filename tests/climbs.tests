@@ -143,3 +143,17 @@ test "several transfers share a cliff's time, and pages past the cliff get none 
   report_cliffs(edit memory, "scan", [(300, 100ms)], worth: 2)
   expect proposals(edit memory) == "10 unassigned>scan +53.333ms -0s, 40 pool>scan +146.666ms -40ms"
 }
+
+test "a bid that ties with the price of the pages is out of reach, though neither is whole" {
+  (times, extra, pages) = each((1, 0us, 0), (3, 0us, 0), (1, 1us, 300))
+  var memory = with_consumers(1000, [("pool", 810, 0), ("scan", 180, 0)])
+  fits = Cliff { size: 300, time: 16ms * times + extra }
+  for _ in 1..=4 {
+    memory.report("pool", Report { probe: 30, saved: 5ms * times, lost: 5ms * times })
+    memory.report("scan", Report { probe: 30, saved: 1ms * times, lost: 1ms * times }, [fits])
+    _ = memory.propose()
+    confirm_all(edit memory)
+  }
+
+  expect memory.pages("scan") == pages and memory.pages("pool") == 1000 - pages
+}
