@@ -70,3 +70,61 @@ test "a report with a cliff that makes no sense is refused" {
   ) fails :invalid_report
   expect tuner.curve("scan") is none
 }
+
+type Factor = Int where 1 <= it <= 1000
+type Repeats = Int where 0 <= it <= 8
+
+// Reports that every `per` pages are worth `time`, with a probe that's `scale` times as many.
+fn flat(time: Duration, per: Int, scale: Int) -> Report {
+  Report { probe: per * scale, saved: time * scale, lost: time * scale }
+}
+
+// Scan lacks `lots` times `per` pages. Its curve, its bid and the price are each for `per` pages.
+test "a bid that ties is never in reach, and one that's a microsecond higher is" (
+  factors: [Factor; 6],
+  cost: u8,
+  repeats: Repeats,
+) {
+  [per, lots, scan_scale, pool_scale, bid, worth] = factors
+  (is_assigned, has_shifted) = each((false, false), (true, false), (true, true))
+  price = if is_assigned { (bid + worth) * 10us } else { 0s }
+  outlay = price + (Int(cost) + 1) * per * 1us
+  own = outlay * worth / (bid + worth)
+
+  // No transfer repays this cost, which has no say in reach.
+  settings = Settings { cost_per_page: (Int(cost) + 1) * 1us, cost_per_transfer: 1000h }
+  var tuner = Tuner.new(1_000_000, settings)
+  tuner.add("scan", 0)
+  tuner.add("pool", if is_assigned { 1_000_000 } else { 0 })
+
+  // With weights of 0.6 and 1, the two shifted reports are fitted by the same price.
+  prices: List<Duration> = if has_shifted {
+    [price + 5us, price - 3us]
+  } else {
+    List.filled(repeats + 1, price)
+  }
+
+  for time in prices {
+    expect tuner.propose() == []
+    tuner.report("pool", flat(time, per, pool_scale))
+    tuner.report("scan", flat(own, per, scan_scale))
+  }
+
+  for extra in [0us, 1us] {
+    fits = Cliff { size: per * lots, time: (outlay - own) * lots + extra }
+    tuner.report("scan", flat(own, per, scan_scale), [fits])
+    expect (tuner.climb() is none) == (extra == 0us)
+  }
+}
+
+test "a climber takes no pages past its cliff that only tie with their price and cost" (
+  factors: [Factor; 3],
+) {
+  [probe, price, cost] = factors
+  var tuner = Tuner.new(2000, Settings { cost_per_page: cost * 1us })
+  tuner.add("pool", 2000)
+  tuner.add("scan", 0)
+  tuner.report("pool", flat(price * 1us, probe, 1))
+  tuner.report("scan", flat((price + cost * probe) * 1us, probe, 1), [Cliff { size: 10, time: 1s }])
+  expect tuner.propose().map(transfer => transfer.pages) == [10]
+}
