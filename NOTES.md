@@ -104,6 +104,8 @@ that one is stalled.
   resting or refusing one, are priced by its curve alone, leaving out those promised in open transfers.
   They stop at its minimum, and at a held cliff whose time is at least the bid times the bidder's step,
   or times the pages lacking if those are fewer.
+- For reach, and for the size of a transfer to the climber, a gain within one part in 10^13 of a page's price
+  and cost is a tie.
 - An offer to the climber can lead to an abandoned climb even if it brings no page. A change of workload
   clears the count, but not the memory of that offer.
 - Bids are compared exactly. A tie goes to the name whose bytes sort first, and then to the nearer cliff.

@@ -262,7 +262,8 @@ real run should reach those limits.
   needy, with donors on the edge of a cliff later and those that keep refusing last, is compared with a
   plain planner, also as minimums change. So is stopping at the very first page that doesn't pay.
 - **Who climbs.** Which pages are in reach, that every reported cliff gets its bid, and who wins a tie,
-  are compared with that planner, which counts a page at a time.
+  are compared with that planner, which counts a page at a time. With flat reports, an exact tie is tested
+  to be out of reach.
 - **Which reports count.** The proofs take it as given that the right report is stored as the baseline,
   that a consumer's last report of an interval is the one that's held against it, and that any one change
   or removal counts for everybody when the interval ends. The steps of whole runs are compared with a plain

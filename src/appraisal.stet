@@ -1,5 +1,5 @@
 // Decides whether moving pages from one consumer to another is worth it, and how many to move.
-import ./bid { Bid }
+import ./bid { Bid, outbids, rounding }
 import ./cliffs { Cliffs, no_cliffs }
 import ./curve { Curve, longest, saturated }
 import ./settings { Settings }
@@ -153,7 +153,8 @@ fn paying_pages(donor: Side?, receiver: Side, limit: Size, cost_per_page: Durati
 
 inline fn next_page_pays(donor: Side?, receiver: Side, moved: Size, cost: Duration) -> Bool {
   loss = if donor is some(side) { side.page_loss(moved) } else { 0.0 }
-  receiver.page_gain(moved) > loss + F64(cost.micros())
+  (gain, price) = (receiver.page_gain(moved), loss + F64(cost.micros()))
+  if receiver.bid is none { gain > price } else { outbids(gain, price) }
 }
 
 // What `appraise` has to decide, for claims to describe.
@@ -178,7 +179,8 @@ pub spec fn Choice.page_pays(self, moved: Size, cost_per_page: Duration) -> Bool
     0.0
   }
 
-  gain > loss + F64(cost_per_page.micros())
+  price = loss + F64(cost_per_page.micros())
+  gain > if @receiver.bid is none { price } else { price + price * rounding }
 }
 
 spec fn with_bid(price: F64, bid: Bid?) -> F64 {
@@ -323,5 +325,5 @@ proof fn a_microsecond_is_told_apart(gain: F64, loss: F64, bid: Int, ask: Int, c
   require 0 <= ask, 0 <= cost, ask + cost < bid <= 1h.micros()
   require gain >= F64(bid) - 0.25, 0.0 <= loss <= F64(ask) + 0.25
 
-  claim gain > loss + F64(cost)
+  claim gain > loss + F64(cost) and outbids(gain, loss + F64(cost))
 }

@@ -14,6 +14,14 @@ pub fn Bid.per_page(self) -> F64 {
   (F64(Int(@time / unit)) * F64(unit) + F64(Int(@time % unit))) / F64(@lacking)
 }
 
+// A bid, a curve and a cost are added up as floats, whose rounding could tip an exact tie either
+// way. This share of a price is well above that rounding, and under a microsecond in a hundred
+// days.
+pub const rounding = 1e-13
+
+// Whether a page gains a bidder more than its price, which includes the cost of moving it.
+pub fn outbids(gain: F64, price: F64) -> Bool { gain > price + price * rounding }
+
 pub fn Bid.exceeds(self, other: Bid) -> Bool {
   claim result == (@time * other.lacking > other.time * @lacking)
 

@@ -1,6 +1,6 @@
 // Chooses the one bid that counts in an interval. If several counted, their consumers could split
 // the pages between them, and none would reach its cliff.
-import ./bid { Bid }
+import ./bid { Bid, outbids }
 import ./cliffs { Cliff, Cliffs }
 import ./consumer { Consumer }
 import ./curve { Curve }
@@ -91,7 +91,7 @@ fn Market.is_in_reach(self, bidder: Party, bid: Bid) -> Bool {
 
   gain = bidder.curve.next_page_gain(bidder.with_due()) + bid.per_page()
   cost = F64(@settings.cost_per_page.micros())
-  if gain <= cost { return false }
+  if not outbids(gain, cost) { return false }
 
   var found = @available
   for at, other in @parties {
@@ -100,7 +100,7 @@ fn Market.is_in_reach(self, bidder: Party, bid: Bid) -> Bool {
     if found >= bid.lacking { break }
     if other.name == bidder.name { continue }
     spare = other.spare_for(bid, min(bidder.step, bid.lacking))
-    found += other.cheap_pages(spare, price => price + cost < gain)
+    found += other.cheap_pages(spare, price => outbids(gain, price + cost))
   }
 
   found >= bid.lacking

@@ -125,6 +125,9 @@ fn Party.loss(self, pages: Int) -> Duration {
   @curve.loss(@fewest - @gave, pages) + share + @crossed(pages)
 }
 
+// With the small times and probes here, a difference below this is only rounding.
+const tie = 1e-9
+
 fn is_in_reach(
   bidder: Party,
   bid: Bid,
@@ -143,7 +146,7 @@ fn is_in_reach(
   }
 
   gain = bid.per_page() + bidder.curve.next_page_gain(bidder.most)
-  prices.count(price => price + F64(settings.cost_per_page.micros()) < gain) >= bid.lacking
+  prices.count(price => price + F64(settings.cost_per_page.micros()) + tie < gain) >= bid.lacking
 }
 
 // Returns the climber's position among the parties, and its bid.
@@ -167,7 +170,8 @@ fn plain_size(donor: Party?, receiver: Party, room: Int, settings: Settings) -> 
   var pages = 0
   while pages < room {
     loss = donor?.page_loss(pages) else 0.0
-    if receiver.page_gain(pages) <= loss + F64(settings.cost_per_page.micros()) { break }
+    margin = if receiver.bid.time > 0s { tie } else { 0.0 }
+    if receiver.page_gain(pages) <= loss + F64(settings.cost_per_page.micros()) + margin { break }
     pages += 1
   }
 
