@@ -1,11 +1,12 @@
 # Notes
 
 ## Open questions about the spec
-1. Should a donor be able to raise its minimum over pages that it has been asked for and hasn't
-   released? The ticket allows anything up to the pages that it has now, but carrying out that transfer
-   would then break rule 2. For now just those minimums are refused, and the application can close the
-   transfer and try again. The call could cut the transfer short instead, but the donor may already have
-   freed those pages, and its confirmation would then be refused.
+1. Should an offer from a donor that keeps refusing be an interval of waiting? For now every offer to a
+   consumer that last gave is, as the ticket says. So enough such donors can keep a step that's already halved
+   from coming back, which with a cost breaks rule 10. A transfer costs 30 ms, and the total is 1,000. Willing
+   has 450 pages and reports (10, 20 ms, 20 ms). Cache has 100, and reports (10, 30 ms, 30 ms) from interval 2.
+   Eight others have 50 each, report (10, 0, 0) from interval 3, and are closed at once with nothing released.
+   Willing's step stays at 25, and cache ends with 150 pages. It gets 600 if one of the eight is silent.
 2. Should a climb count as abandoned if it reaches its cliff, and then loses it? For now it doesn't, so a
    steady workload can still trade the same pages for ever. Pool has all 1,000 pages, of which the first 844
    are worth 6 ms each and the rest 1 ms, and reports that with a probe of 10. Scan reports only a cliff of

@@ -115,7 +115,9 @@ No rule can always tell a swing from a new workload, and this one has its limits
 - Very noisy reports look like changes. One such consumer keeps bringing everybody's step back.
 - After a smaller change, a step can stay too small to repay the cost of moving. So it can after a
   change of any size that's first reported just as the consumer's own size changes.
-- A donor that has refused once can still lose its step to offers that bring nothing.
+- A donor that has refusals of its own can still lose its step to offers that bring nothing.
+- A halved step doesn't come back while its consumer, having last given, is offered pages in every interval.
+  With a cost, many refusing donors [can stall a willing one](NOTES.md) in that way.
 
 ## Cliffs
 A scan that needs 300 pages gains nothing from 299, and a small probe can't show that. So it reports a
@@ -239,7 +241,8 @@ little room to repay the cost of moving, and then nothing has to be proposed.
   included, and it's enough that the part of the move above one of the donor's cliffs pays.
 - A transfer's last page pays for itself, and the next one wouldn't, or there's no room for it. It has
   the measured size instead only if those pages wouldn't repay the cost. The room may end at a cliff of
-  the donor's, and goes past one only if the move above it wouldn't pay.
+  the donor's, and goes past one only if the move above it wouldn't pay. For the climber, a page doesn't pay
+  if it does so only by as little as rounding could explain.
 - A clear gain is proposed in full, however small the donor, unless one of the two is in another transfer
   first. A gain is clear if moving all that there's room for would pay even at the receiver's lowest price
   for those pages and the donor's highest, by both their latest reports and their fitted lines. That covers
@@ -275,4 +278,5 @@ real run should reach those limits.
   keeps reaching its top.
 - That a willing donor is reached past up to thirty that release less than half, or up to ten with a
   `cost_per_transfer` or a receiver whose gains fall off, when transfers are closed up to five intervals late.
+  Those runs start with whole steps.
 - That tasks can share a tuner, and change minimums while donors release.

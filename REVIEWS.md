@@ -1,4 +1,6 @@
 # Reviews
+Each describes the package as it was then. Bugs 1 to 5 and gap 2 have since been fixed, and the owner has
+chosen to leave gaps 6 and 9 as they are.
 
 ## 2027-01-07, at 60c8d64
 Two bugs. Intervals are numbered from 1. A report is (probe, saved, lost), and a cliff is (size, time).

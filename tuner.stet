@@ -365,6 +365,7 @@ internal fn Tuner.has_refusals(self, name: Str) -> Bool {
 // Records that the donor has released `released` of a transfer's pages, and hands them to the
 // receiver. That's a running total, so a confirmation that's repeated or overtaken moves nothing.
 // Returns how many pages this call moved. The transfer ends once all of its pages are confirmed.
+// Bringing it to half can halve the receiver's step, if that consumer last gave.
 pub fn Tuner.confirm(edit self, id: TransferId, released: Int) -> Size fails Refusal {
   claim succeeds == ((old self).transfer(id) is some(asked) and 0 <= released <= asked.pages)
   claim if fails { identical(self, old self) }

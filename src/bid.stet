@@ -15,8 +15,7 @@ pub fn Bid.per_page(self) -> F64 {
 }
 
 // A bid, a curve and a cost are added up as floats, whose rounding could tip an exact tie either
-// way. This share of a price is well above that rounding, and under a microsecond in a hundred
-// days.
+// way. This share of a price is well above that rounding, and under a microsecond in 100 days.
 pub const rounding = 1e-13
 
 // Whether a page gains a bidder more than its price, which includes the cost of moving it.
