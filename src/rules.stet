@@ -283,7 +283,6 @@ pub proof fn allowed_transfers_keep_the_rules(interval: Interval, transfers: [Tr
   if transfers.last() is some(last) {
     earlier = transfers[..transfers.size - 1]
     allowed_transfers_keep_the_rules(interval, earlier)
-    prove transfers == earlier + [last]
     prove 0 < last.pages <= interval.room(earlier, last.donor, last.receiver)
   }
 }
