@@ -1,18 +1,5 @@
 # Notes
 
-## Open questions about the spec
-1. Should an offer from a donor that keeps refusing be an interval of waiting? For now every offer to a
-   consumer that last gave is, as the ticket says. So enough such donors can keep a step that's already halved
-   from coming back, which with a cost breaks rule 10. A transfer costs 30 ms, and the total is 1,000. Willing
-   has 450 pages and reports (10, 20 ms, 20 ms). Cache has 100, and reports (10, 30 ms, 30 ms) from interval 2.
-   Eight others have 50 each, report (10, 0, 0) from interval 3, and are closed at once with nothing released.
-   Willing's step stays at 25, and cache ends with 150 pages. It gets 600 if one of the eight is silent.
-2. Should a climb count as abandoned if it reaches its cliff, and then loses it? For now it doesn't, so a
-   steady workload can still trade the same pages for ever. Pool has all 1,000 pages, of which the first 844
-   are worth 6 ms each and the rest 1 ms, and reports that with a probe of 10. Scan reports only a cliff of
-   165 pages and 181.5 ms. It gets them, loses them and climbs again, without end. A transfer that crosses the
-   cliff of the last climb could count as abandoning it.
-
 ## Rules that must always hold
 1. No page is lost or made up: the allocations and the unassigned pages add up to the total.
 2. Nobody falls below their minimum, even if every open transfer is carried out in full.
@@ -30,7 +17,8 @@
    row while any such donor has a transfer open from an earlier interval.
 10. Donors that release less than half of what they're asked for don't keep a receiver from one that
     releases it all, however many they are and however late their transfers are closed, with or without a
-    cost. That doesn't cover closed offers of unassigned pages.
+    cost. That doesn't cover closed offers of unassigned pages, or a willing donor whose step is already
+    halved, or that has refusals of its own.
 11. No transfer crosses a cliff unless its gain exceeds that cliff's whole time, on top of the rest of
     its loss and its cost.
 12. A bid that's out of reach never counts, and an interval's gains never count a climber's cliffs for

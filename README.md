@@ -117,7 +117,7 @@ No rule can always tell a swing from a new workload, and this one has its limits
   change of any size that's first reported just as the consumer's own size changes.
 - A donor that has refusals of its own can still lose its step to offers that bring nothing.
 - A halved step doesn't come back while its consumer, having last given, is offered pages in every interval.
-  With a cost, many refusing donors [can stall a willing one](NOTES.md) in that way.
+  With a cost, many refusing donors can stall a willing one in that way.
 
 ## Cliffs
 A scan that needs 300 pages gains nothing from 299, and a small probe can't show that. So it reports a
@@ -166,7 +166,7 @@ The limits:
   repay `cost_per_transfer`. While a stalled bid is the highest in reach, no other counts.
 - A climb that has become worthwhile can stay barred until the workload changes.
 - A climb that reaches its cliff isn't abandoned. So one that keeps losing that cliff again can be repeated
-  for ever, as NOTES.md's open question shows.
+  for ever.
 - The order of donors is fixed before an interval's first transfer. One that a transfer brings down to a
   cliff keeps its place, so a second receiver may cross that cliff, if it repays it, before a donor with
   dearer pages is asked.
@@ -228,7 +228,7 @@ The claims are in tuner.stet, and the laws that follow from them in proved.stet.
   baseline, exactly as described above. That each baseline is stored and kept up to date is only tested.
 
 It isn't proved that the moves die down. A consumer that goes one way for several intervals can win its
-step back before it turns, and with a cliff that it keeps reaching, that [can go on for ever](NOTES.md).
+step back before it turns, and with a cliff that it keeps reaching, that can go on for ever.
 
 **What has to be proposed**
 
