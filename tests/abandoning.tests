@@ -1,18 +1,13 @@
 // A scan that keeps being turned back short of its cliff stops climbing.
 import tuner { Report, Settings, Tuner }
 import ./helpers {
-  confirm_all, describe, interval, pages_of, report_cliffs, scan_and_pool, with_consumers,
-  with_scan,
+  confirm_all, describe, flat, interval, pages_of, report_cliffs, scan_and_pool, with_consumers,
+  with_scan, working_set_report,
 }
 
 // What pool reports if its first `knee` pages are worth `dear` each, and the rest 1 ms.
-fn kinked(memory: Tuner, knee: Int = 700, dear: Duration = 5ms) -> Report {
-  short = knee - pages_of(memory, "pool")
-  Report {
-    probe: 10,
-    saved: 10ms + (dear - 1ms) * short.clamp(0, 10),
-    lost: 10ms + (dear - 1ms) * (short + 10).clamp(0, 10),
-  }
+fn pool_report(memory: Tuner, knee: Int = 700, dear: Duration = 5ms) -> Report {
+  working_set_report(knee - pages_of(memory, "pool"), probe: 10, within: dear, beyond: 1ms)
 }
 
 // Plays an interval with this report from pool and this cliff from scan, and describes what moved.
@@ -28,7 +23,7 @@ test "a scan whose last pages are too dear gives them all back after its second 
   var memory = with_scan(0)
   sizes = Map.of_pairs([(6, 300), (14, 37), (22, 300), (31, 0)])
   for now in 1..=1000 {
-    moved = play(edit memory, kinked(memory))
+    moved = play(edit memory, pool_report(memory))
     if sizes.get(now) is some(pages) { expect memory.pages("scan") == pages }
     if now > 31 { expect moved == "" }
   }
@@ -37,18 +32,16 @@ test "a scan whose last pages are too dear gives them all back after its second 
 test "so it does when a transfer has a cost" {
   var memory = with_scan(0, Settings { cost_per_transfer: 5ms })
   for now in 1..=1000 {
-    _ = play(edit memory, kinked(memory, 500, 10ms))
+    _ = play(edit memory, pool_report(memory, 500, 10ms))
     if now >= 50 { expect memory.pages("pool") == 1000 }
   }
 }
 
 fn after_two_tries() -> Tuner {
   var memory = with_scan(0)
-  for _ in 1..=100 { _ = play(edit memory, kinked(memory)) }
+  for _ in 1..=100 { _ = play(edit memory, pool_report(memory)) }
   memory
 }
-
-fn flat(time: Duration) -> Report { Report { probe: 10, saved: time, lost: time } }
 
 test "a climb that has become worthwhile stays barred while the workload doesn't change" {
   var memory = after_two_tries()
@@ -78,7 +71,7 @@ test "giving pages back from the top of a climb doesn't abandon it" {
 test "nor does losing the cliff after reaching it, however often that happens" {
   var memory = with_scan(0), arrivals = 0
   for _ in 1..=200 {
-    moved = play(edit memory, kinked(memory, 844, 6ms), (165, 181.5ms))
+    moved = play(edit memory, pool_report(memory, 844, 6ms), (165, 181.5ms))
     if moved != "" and memory.pages("scan") == 165 { arrivals += 1 }
   }
 
@@ -173,7 +166,7 @@ test "a steady workload with cliffs settles, unless a climb keeps reaching its t
 
   var last_arrival = 0
   for now in 0..600 {
-    memory.report("pool", kinked(memory, knee, dear * 1ms))
+    memory.report("pool", pool_report(memory, knee, dear * 1ms))
     for name, cliff in cliffs { report_cliffs(edit memory, name, [cliff]) }
     transfers = memory.propose()
     if now >= last_arrival + 400 { expect describe(transfers) == "" }

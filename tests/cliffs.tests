@@ -1,8 +1,8 @@
 // A scan needs a certain size and gains nothing short of it. A pool's pages are all worth 1 ms.
 import tuner { Report, Settings, Tuner }
 import ./helpers {
-  confirm_all, first_interval, interval, longest, proposals, report_cliffs, report_worth,
-  scan_and_pool, with_consumers, with_scan,
+  close_all, confirm_all, first_interval, interval, longest, proposals, report_cliffs, report_worth,
+  scan_and_pool, steps_of_50, with_consumers, with_scan,
 }
 
 test "a scan gives up the pages above its cliff, and no more" {
@@ -57,7 +57,7 @@ test "but before one that keeps refusing" {
   for now in 0..8 {
     expected = if now % 4 == 0 { "50 pool>cache" } else { "" }
     expect interval(edit memory, [("cache", 10), ("pool", 1)]) == expected
-    for transfer in memory.open_transfers() { memory.close(transfer.id) }
+    close_all(edit memory)
   }
 
   report_worth(edit memory, "cache", 10)
@@ -65,7 +65,8 @@ test "but before one that keeps refusing" {
 }
 
 test "a cliff that's held by pages due is crossed by the interval's first transfer alone" {
-  var memory = with_consumers(600, [("scan", 250, 0), ("cache", 100, 0), ("pool", 200, 200)])
+  var memory =
+    with_consumers(600, [("scan", 250, 0), ("cache", 100, 0), ("pool", 200, 200)], steps_of_50)
   expect interval(edit memory, [("scan", 1)]) == "50 unassigned>scan"
   for _ in 0..8 { _ = memory.propose() }
 

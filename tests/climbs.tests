@@ -1,8 +1,8 @@
 // A scan that's short of a cliff bids for the pages that it lacks.
-import tuner { Cliff, Report, Settings, Tuner }
+import tuner { Cliff, Report, Settings }
 import ./helpers {
-  confirm_all, describe, first_interval, interval, longest, proposals, report_cliffs, report_worth,
-  scan_and_pool, with_consumers, with_scan,
+  close_all, confirm_all, describe, first_interval, interval, longest, proposals, report_cliffs,
+  report_worth, scan_and_pool, with_consumers, with_scan,
 }
 
 test "a scan climbs to its cliff a step at a time, and stays there" {
@@ -123,7 +123,7 @@ test "a climber keeps its pages while its donor rests" {
   for now in 1..=5 {
     expected = if now is 2..=4 { "" } else { "50 pool>scan +250ms -50ms" }
     expect scan_and_pool(edit memory, [(300, 600ms)]) == expected
-    for transfer in memory.open_transfers() { memory.close(transfer.id) }
+    close_all(edit memory)
   }
 }
 

@@ -2,6 +2,7 @@
 // the best allocation, which is found by trying them all.
 import random
 import tuner { Report, Tuner }
+import ./helpers { pages_of }
 
 const total = 1000
 const probe = 20
@@ -37,7 +38,7 @@ fn World.new(shapes: [Shape; 3], start: [Int; 3]) -> World {
   World { memory, shapes, rng: random.new(1) }
 }
 
-fn World.pages(self, at: Int) -> Int { @memory.pages(names[at]) else panic("it was added") }
+fn World.pages(self, at: Int) -> Int { pages_of(@memory, names[at]) }
 
 fn World.measure(edit self, micros: F64) -> Duration {
   noisy = micros * (1.0 + @noise * (2.0 * @rng.float() - 1.0))

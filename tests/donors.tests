@@ -1,11 +1,14 @@
 // Donors that release their pages slowly, or only in part.
-import tuner { Report, Settings, TransferId, Tuner }
-import ./helpers { confirm_all, describe, interval, report_worth, stop_at, with_consumers }
+import tuner { Report, TransferId, Tuner }
+import ./helpers {
+  confirm_all, describe, interval, pages_of, report_worth, steps_of_50, stop_at, with_consumers,
+  working_set_report,
+}
 
 const worths: List<(Str, Int)> = [("a", 1), ("b", 2), ("c", 9)]
 
 fn three_consumers() -> Tuner {
-  with_consumers(600, [("a", 200, 0), ("b", 300, 0), ("c", 100, 0)])
+  with_consumers(600, [("a", 200, 0), ("b", 300, 0), ("c", 100, 0)], steps_of_50)
 }
 
 fn oldest(memory: Tuner) -> TransferId { memory.open_transfers()[0].id }
@@ -39,7 +42,7 @@ test "a donor that stops short keeps the rest, and is passed over for three inte
 }
 
 test "pages that are still on their way aren't proposed a second time" {
-  var memory = with_consumers(300, [("a", 100, 0), ("b", 100, 0), ("c", 100, 0)])
+  var memory = with_consumers(300, [("a", 100, 0), ("b", 100, 0), ("c", 100, 0)], steps_of_50)
   for expected in ["50 a>c", "25 b>c"] {
     // Each page is worth 1 ms less than the last, down to nothing at 175.
     memory.report("c", Report { probe: 10, saved: 700ms, lost: 800ms })
@@ -53,22 +56,15 @@ test "a consumer that's waiting for pages can still give up its own" {
   expect interval(edit memory, [("b", 100), ("c", 0)]) == "50 c>b"
 }
 
-// What a consumer reports if each page saves it `worth` microseconds up to its working set, and
-// none beyond that.
-fn up_to(working_set: Int, worth: Int, pages: Int) -> Report {
-  Report {
-    probe: 2,
-    saved: (working_set - pages).clamp(0, 2) * worth * 1us,
-    lost: (working_set - pages + 2).clamp(0, 2) * worth * 1us,
-  }
-}
-
 test "a steady workload settles, however many intervals each donor takes to release" {
   (wait, working_set) = (each(1..=20), each(205, 221, 235))
-  var memory = with_consumers(600, [("a", 300, 0), ("b", 300, 0)], Settings {})
+  var memory = with_consumers(600, [("a", 300, 0), ("b", 300, 0)])
   for now in 0..800 {
-    memory.report("a", up_to(working_set, 3000, memory.pages("a") else panic("it was added")))
-    memory.report("b", up_to(600, 10, memory.pages("b") else panic("it was added")))
+    memory.report(
+      "a",
+      working_set_report(working_set - pages_of(memory, "a"), probe: 2, within: 3ms),
+    )
+    memory.report("b", working_set_report(600 - pages_of(memory, "b"), probe: 2, within: 10us))
     transfers = memory.propose()
     if now >= 700 { expect describe(transfers) == "" }
     if now % wait == wait - 1 { confirm_all(edit memory) }
@@ -82,7 +78,7 @@ type Wait = Int where 0 <= it <= 30
 test "two that keep trading places halve their steps, however long each transfer takes" (
   waits: [Wait; 8],
 ) {
-  var memory = with_consumers(200, [("a", 100, 0), ("b", 100, 0)])
+  var memory = with_consumers(200, [("a", 100, 0), ("b", 100, 0)], steps_of_50)
   for round, step in [50, 50, 25, 12, 6, 3, 1, 1] {
     expect memory.step("a") == step and memory.step("b") == step
     (donor, receiver) = if round % 2 == 0 { ("a", "b") } else { ("b", "a") }
@@ -136,7 +132,7 @@ test "a donor that becomes willing is reached, whoever else refuses and for howe
   worth: Worth,
   willing_from: u8,
 ) {
-  var memory = with_consumers(400 + 50 * crowd, [("late", 200, 0), ("needy", 200, 0)])
+  var memory = with_consumers(400 + 50 * crowd, [("late", 200, 0), ("needy", 200, 0)], steps_of_50)
   donors = Map.of(List.filled_by(crowd, n => n), n => ("{n}", others[n]))
   for name, _ in donors { memory.add(name, 50) }
 
@@ -180,7 +176,7 @@ test "a donor that refuses twice in a row is asked last, until it releases enoug
 
 test "four donors that release one page each time don't keep a receiver from a willing one" {
   grudging: List<Text> = ["a", "b", "c", "d"]
-  var memory = with_consumers(1000, [("cache", 100, 0), ("willing", 400, 0)], Settings {})
+  var memory = with_consumers(1000, [("cache", 100, 0), ("willing", 400, 0)])
   for name in grudging { memory.add(name, 125) }
   for _ in 0..20 {
     for name in grudging { report_idle(edit memory, name, 0) }
@@ -208,7 +204,8 @@ test "a donor that releases it all is reached, past any crowd that releases less
   worth: Worth,
   receivers: Receivers,
 ) {
-  var memory = with_consumers(200 + 2000 * crowd + 100 * receivers, [("willing", 200, 0)])
+  var memory =
+    with_consumers(200 + 2000 * crowd + 100 * receivers, [("willing", 200, 0)], steps_of_50)
   donors = Map.of(List.filled_by(crowd, n => n), n => ("{n}", others[n]))
   for name, _ in donors { memory.add(name, 2000) }
   for n in 0..receivers { memory.add("needy {n}", 100) }
@@ -240,8 +237,7 @@ test "a donor that releases it all is reached, past any crowd that releases less
 // Idle is asked for 50 pages every four intervals, and releases these parts of them. Then plans
 // reports for the first time, and this describes what's proposed.
 fn after_idle_releases(parts: [Int]) -> Text {
-  var memory =
-    with_consumers(1000, [("cache", 100, 0), ("idle", 500, 0), ("plans", 400, 0)], Settings {})
+  var memory = with_consumers(1000, [("cache", 100, 0), ("idle", 500, 0), ("plans", 400, 0)])
   usual = [("cache", 10), ("idle", 0)]
   for part in parts {
     expect interval(edit memory, usual) == "50 idle>cache"

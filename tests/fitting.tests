@@ -1,7 +1,7 @@
 // Compares each curve with a plain fit of the reports that its consumer should still remember.
 import random
 import tuner { Curve, Report, Settings }
-import ./helpers { confirm_all, with_consumers }
+import ./helpers { confirm_all, pages_of, with_consumers }
 
 data Entry { interval: Int, size: Int, report: Report }
 
@@ -66,7 +66,7 @@ test "a curve is the plain fit of its consumer's last eight intervals" (seed: u1
     for name in memory.names() {
       // It may be silent or report twice, and its pages may move between the two reports.
       for _ in 0..rng.below(3) {
-        size = memory.pages(name) else panic("it has a name")
+        size = pages_of(memory, name)
         report = Report {
           probe: 1 + rng.below(30),
           saved: rng.below(9000) * 1us,

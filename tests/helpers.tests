@@ -1,20 +1,41 @@
 import random
 import tuner { Cliff, Report, Settings, Transfer, Tuner }
 
+// The step that a tuner of 1,000 pages has by default, for tuners of other sizes.
+pub const steps_of_50 = Settings { max_step: 50 }
+
 // Each consumer is a name, its pages and its minimum.
 pub fn with_consumers(
   total: Size,
   consumers: [(Str, Int, Int)],
-  settings: Settings = Settings { max_step: 50 },
+  settings: Settings = Settings {},
 ) -> Tuner {
   var memory = Tuner.new(total, settings)
   for (name, pages, minimum) in consumers { memory.add(name, pages, minimum) }
   memory
 }
 
+// The report of a consumer to which any ten pages are worth this time.
+pub fn flat(time: Duration) -> Report { Report { probe: 10, saved: time, lost: time } }
+
+// The report of a consumer that's `short` pages below its working set, or above it if that's
+// negative. Each page of the working set is worth `within`, and each further one `beyond`.
+pub fn working_set_report(
+  short: Int,
+  probe: Int,
+  within: Duration,
+  beyond: Duration = 0s,
+) -> Report {
+  Report {
+    probe,
+    saved: beyond * probe + (within - beyond) * short.clamp(0, probe),
+    lost: beyond * probe + (within - beyond) * (short + probe).clamp(0, probe),
+  }
+}
+
 // Reports that every page is worth the same, in milliseconds.
 pub fn report_worth(edit memory: Tuner, name: Str, worth: Int) {
-  memory.report(name, Report { probe: 10, saved: worth * 10ms, lost: worth * 10ms })
+  memory.report(name, flat(worth * 10ms))
 }
 
 pub fn describe(transfers: [Transfer]) -> Text {
@@ -33,6 +54,10 @@ pub fn confirm_all(edit memory: Tuner) {
   for transfer in memory.open_transfers() { _ = memory.confirm(transfer.id, transfer.pages) }
 }
 
+pub fn close_all(edit memory: Tuner) {
+  for transfer in memory.open_transfers() { memory.close(transfer.id) }
+}
+
 // Confirms some of a transfer's pages, and closes it if that leaves any.
 pub fn stop_at(edit memory: Tuner, transfer: Transfer, released: Int) {
   _ = memory.confirm(transfer.id, released)
@@ -46,7 +71,7 @@ pub fn draw_minimum(edit memory: Tuner, name: Str, edit rng: random.Rng) {
   owed = memory.open_transfers()
     .filter(each => each.donor == name)
     .sum(each => each.pages - each.released)
-  highest = (memory.pages(name) else panic("it was added")) - owed
+  highest = pages_of(memory, name) - owed
   memory.set_minimum(name, [0, rng.below(highest + 1), highest][rng.below(3)])
 }
 
@@ -55,7 +80,7 @@ pub const longest = Duration.from_seconds(Int.max_value())
 // Reports these cliffs, each a size and a time, and what every page is worth apart from them.
 pub fn report_cliffs(edit memory: Tuner, name: Str, cliffs: [(Int, Duration)], worth: Int = 0) {
   listed = cliffs.map(((size, time)) => Cliff { size, time })
-  memory.report(name, Report { probe: 10, saved: worth * 10ms, lost: worth * 10ms }, listed)
+  memory.report(name, flat(worth * 10ms), listed)
 }
 
 // Scan has this many of 1,000 pages, and pool has the rest.

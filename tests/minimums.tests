@@ -1,5 +1,5 @@
 // A consumer's minimum changes. Pool's pages are all worth 1 ms, and sort's nothing.
-import tuner { Settings, Tuner }
+import tuner { Tuner }
 import ./helpers {
   confirm_all, describe, interval, report_worth, scan_and_pool, with_consumers, with_scan,
 }
@@ -7,7 +7,7 @@ import ./helpers {
 const worths: List<(Str, Int)> = [("pool", 1), ("sort", 0)]
 
 fn with_sort(minimum: Int = 0) -> Tuner {
-  with_consumers(1000, [("pool", 500, 0), ("sort", 500, minimum)], Settings {})
+  with_consumers(1000, [("pool", 500, 0), ("sort", 500, minimum)])
 }
 
 // Plays some intervals, confirming each transfer at once, and describes each of them.
@@ -110,7 +110,7 @@ test "a new minimum doesn't end a donor's rest" {
 }
 
 test "a lower minimum brings a bid into reach" {
-  var memory = with_consumers(1000, [("pool", 820, 701), ("scan", 180, 180)], Settings {})
+  var memory = with_consumers(1000, [("pool", 820, 701), ("scan", 180, 180)])
   expect scan_and_pool(edit memory, [(300, 600ms)]) == ""
   memory.set_minimum("pool", 700)
   for expected in [

@@ -1,6 +1,6 @@
 // Makes calls in any order, and compares the tuner with a plain record of what it was told.
 import tuner { Refusal, Report, Settings, Transfer, Tuner }
-import ./helpers { with_consumers }
+import ./helpers { pages_of, with_consumers }
 
 const total = 240
 
@@ -95,7 +95,7 @@ fn play_interval(edit memory: Tuner, readings: [Reading?], settings: Settings) -
     more = reports[transfer.receiver]
     (lost, lost_pages) = if transfer.donor is some(name) {
       // A consumer that's smaller than its probe reports the loss of all that it has.
-      had = memory.pages(name) else panic("it reported")
+      had = pages_of(memory, name)
       (reports[name].lost, min(had, reports[name].probe))
     } else {
       (0s, 1)

@@ -2,7 +2,7 @@
 // transfer is fair and that none is left out, but not who goes first.
 import random
 import tuner { Cliff, Curve, Report, Settings, TransferId, Tuner }
-import ./helpers { describe, draw_minimum, proposals, report_worth, with_consumers }
+import ./helpers { describe, draw_minimum, pages_of, proposals, report_worth, with_consumers }
 
 data Bid { time: Duration, lacking: Int }
 
@@ -278,7 +278,7 @@ test "the neediest are served first, by the least needy, as a plain planner has 
     var workload_changed = false
     for name in memory.names() {
       if rng.below(6) == 0 { continue }
-      pages = memory.pages(name) else panic("it has a name")
+      pages = pages_of(memory, name)
 
       // A steady consumer seldom changes its report at one size, so abandoned climbs can add up.
       if not is_steady or readings.get(name)?.size != pages or rng.below(100) == 0 {

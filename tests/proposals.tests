@@ -1,8 +1,8 @@
 import tuner { Estimate, Report, Settings, Tuner }
-import ./helpers { confirm_all, interval, report_worth, with_consumers }
+import ./helpers { confirm_all, interval, report_worth, steps_of_50, with_consumers }
 
 test "pages go from the less needy to the needier, once they're confirmed" {
-  var memory = with_consumers(200, [("a", 100, 0), ("b", 100, 0)])
+  var memory = with_consumers(200, [("a", 100, 0), ("b", 100, 0)], steps_of_50)
   report_worth(edit memory, "a", 1)
   report_worth(edit memory, "b", 3)
   [transfer] = memory.propose() else panic("expected one transfer")
@@ -16,19 +16,20 @@ test "pages go from the less needy to the needier, once they're confirmed" {
 }
 
 test "the neediest is matched with the least needy, whatever their order" {
-  var memory = with_consumers(400, [("a", 100, 0), ("b", 100, 0), ("c", 100, 0), ("d", 100, 0)])
+  var memory =
+    with_consumers(400, [("a", 100, 0), ("b", 100, 0), ("c", 100, 0), ("d", 100, 0)], steps_of_50)
   expect interval(edit memory, [("a", 2), ("b", 5), ("c", 9), ("d", 1)]) == "50 d>c, 50 a>b"
 }
 
 test "a donor stops at its minimum, and the next one makes up the rest" {
-  var memory = with_consumers(300, [("a", 100, 80), ("b", 100, 0), ("c", 100, 0)])
+  var memory = with_consumers(300, [("a", 100, 80), ("b", 100, 0), ("c", 100, 0)], steps_of_50)
   expect interval(edit memory, [("a", 1), ("b", 2), ("c", 9)]) == "20 a>c, 30 b>c"
   confirm_all(edit memory)
   expect interval(edit memory, [("a", 1), ("b", 2), ("c", 9)]) == "50 b>c"
 }
 
 test "unassigned pages are used first, and only by someone who would gain" {
-  var memory = with_consumers(230, [("a", 100, 0), ("b", 100, 0)])
+  var memory = with_consumers(230, [("a", 100, 0), ("b", 100, 0)], steps_of_50)
   expect interval(edit memory, [("a", 0), ("b", 0)]) == ""
   expect interval(edit memory, [("a", 0), ("b", 2)]) == "30 unassigned>b, 20 a>b"
   expect memory.unassigned() == 30 and memory.available() == 0
@@ -43,20 +44,21 @@ test "a donor with too little to be worth a transfer is passed over" {
 }
 
 test "a tie moves nothing, and nor does a tuner with nobody to tune" {
-  var memory = with_consumers(200, [("a", 100, 0), ("b", 100, 0)]), empty = Tuner.new(0)
+  var memory = with_consumers(200, [("a", 100, 0), ("b", 100, 0)], steps_of_50)
+  var empty = Tuner.new(0)
   expect interval(edit memory, [("a", 4), ("b", 4)]) == ""
   expect empty.propose() == []
 }
 
 test "a consumer that's silent in an interval keeps its pages, and gets none" {
-  var memory = with_consumers(200, [("a", 100, 0), ("b", 100, 0)])
+  var memory = with_consumers(200, [("a", 100, 0), ("b", 100, 0)], steps_of_50)
   expect interval(edit memory, [("a", 1)]) == ""
   expect interval(edit memory, [("b", 9)]) == ""
   expect interval(edit memory, [("a", 1)]) == ""
 }
 
 test "a report is forgotten after eight intervals" {
-  var memory = with_consumers(100, [("a", 100, 0)])
+  var memory = with_consumers(100, [("a", 100, 0)], steps_of_50)
   _ = interval(edit memory, [("a", 1000)])
   for age in 1..=8 {
     report_worth(edit memory, "a", 0)
@@ -67,12 +69,12 @@ test "a report is forgotten after eight intervals" {
 
 test "the step is a twentieth of the total by default, and at least a page" {
   (total, expected) = each((1000, "50 unassigned>a"), (3, "1 unassigned>a"))
-  var memory = with_consumers(total, [("a", 0, 0)], Settings {})
+  var memory = with_consumers(total, [("a", 0, 0)])
   expect interval(edit memory, [("a", 1)]) == expected
 }
 
 test "two consumers that keep trading places move less each time, and others aren't slowed" {
-  var memory = with_consumers(300, [("a", 100, 0), ("b", 100, 0), ("c", 100, 0)])
+  var memory = with_consumers(300, [("a", 100, 0), ("b", 100, 0), ("c", 100, 0)], steps_of_50)
   for round, step in [50, 50, 25, 12, 6, 3, 1, 1] {
     expect memory.step("a") == step and memory.step("b") == step and memory.step("c") == 50
     (donor, receiver) = if round % 2 == 0 { ("a", "b") } else { ("b", "a") }
@@ -103,7 +105,7 @@ test "a step that's too small to pay for a transfer comes back when the workload
 }
 
 test "a donor's second transfer in an interval is priced after its first" {
-  var memory = with_consumers(630, [("a", 400, 0), ("b", 100, 0), ("c", 100, 0)])
+  var memory = with_consumers(630, [("a", 400, 0), ("b", 100, 0), ("c", 100, 0)], steps_of_50)
 
   // The nth page that a gives up is worth 200 + n microseconds.
   memory.report("a", Report { probe: 10, saved: 1950us, lost: 2050us })

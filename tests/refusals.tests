@@ -1,6 +1,6 @@
 // Donors that release less than half don't keep a cache from a willing one.
 import tuner { Report, Settings, TransferId, Tuner }
-import ./helpers { interval, pages_of, report_worth, stop_at, with_consumers }
+import ./helpers { close_all, interval, pages_of, report_worth, stop_at, with_consumers }
 
 const idle = Report { probe: 10, saved: 0s, lost: 0s }
 const modest = Report { probe: 10, saved: 10ms, lost: 10ms }
@@ -174,7 +174,7 @@ fn after_nine_intervals() -> Tuner {
   var memory =
     with_consumers(1000, [("cache", 100, 0), ("a", 300, 0), ("b", 300, 0), ("plans", 300, 0)])
   for now in 1..=9 {
-    for transfer in memory.open_transfers() { memory.close(transfer.id) }
+    close_all(edit memory)
     expect interval(edit memory, usual) == ["", "50 a>cache", "50 b>cache", ""][now % 4]
   }
 

@@ -2,7 +2,7 @@
 import sim
 import tasks
 import tuner { Transfer, Tuner }
-import ./helpers { report_worth, with_consumers }
+import ./helpers { pages_of, report_worth, steps_of_50, with_consumers }
 
 // `in_use` is the memory that each consumer really holds.
 shared type App { memory: Tuner, in_use: Map<Text, Int> }
@@ -34,7 +34,7 @@ fn App.close(edit self, transfer: Transfer) {
 
 // A consumer asks to keep all but `spare` of its pages, and never fewer than 60.
 fn App.keep(edit self, name: Str, spare: Int) {
-  pages = @memory.pages(name) else panic("it was added")
+  pages = pages_of(@memory, name)
   @memory.set_minimum(name, max(pages - spare, 60)) catch e {
     expect e is :has_open_transfer(_)
     expect @memory.open_transfers().any(transfer => transfer.donor == name)
@@ -70,7 +70,7 @@ fn release(transfer: Transfer) {
 }
 
 test "real memory never exceeds the total while donors release at the same time" {
-  memory = with_consumers(300, [("a", 90, 60), ("b", 90, 60), ("c", 90, 60)])
+  memory = with_consumers(300, [("a", 90, 60), ("b", 90, 60), ("c", 90, 60)], steps_of_50)
   with Memory = App { memory, in_use: Map.of(memory.names(), name => (name, 90)) } {
     simulate(() => {
       _ = tasks.map(
@@ -87,7 +87,7 @@ test "real memory never exceeds the total while donors release at the same time"
 }
 
 test "real memory never falls below a minimum that changes while donors release" {
-  memory = with_consumers(300, [("a", 90, 60), ("b", 90, 60), ("c", 90, 60)])
+  memory = with_consumers(300, [("a", 90, 60), ("b", 90, 60), ("c", 90, 60)], steps_of_50)
   with Memory = App { memory, in_use: Map.of(memory.names(), name => (name, 90)) } {
     simulate(() => {
       _ = tasks.map(["a", "b", "c"], name => {

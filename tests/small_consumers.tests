@@ -1,7 +1,7 @@
 // Consumers that are smaller than their probe, whose reports give the loss of all that they have.
 import random
 import tuner { Estimate, Report, Settings, Tuner }
-import ./helpers { confirm_all, describe, report_worth, with_consumers }
+import ./helpers { confirm_all, describe, flat, pages_of, report_worth, with_consumers }
 
 // "sort" is idle for three intervals, which drags its fitted line down. In the fourth, which is
 // left open, it reports that it would lose 10 ms.
@@ -16,8 +16,6 @@ fn sort_wakes_up(consumers: [(Str, Int, Int)], settings: Settings = Settings {})
   memory
 }
 
-fn ten_pages_worth(time: Duration) -> Report { Report { probe: 10, saved: time, lost: time } }
-
 fn expect_one_transfer(edit memory: Tuner, description: Str, estimate: Estimate) {
   transfers = memory.propose()
   expect describe(transfers) == description
@@ -26,7 +24,7 @@ fn expect_one_transfer(edit memory: Tuner, description: Str, estimate: Estimate)
 
 test "a small consumer keeps pages that are worth less to another, or just as much" {
   var memory = sort_wakes_up([("sort", 10, 0), ("pool", 990, 0)])
-  memory.report("pool", ten_pages_worth(each(8ms, 10ms)))
+  memory.report("pool", flat(each(8ms, 10ms)))
   expect describe(memory.propose()) == ""
 }
 
@@ -37,13 +35,13 @@ test "a small consumer's curve gives the loss that it reported for all of its pa
 
 test "a small consumer gives up pages that are worth more to another" {
   var memory = sort_wakes_up([("sort", 10, 0), ("pool", 990, 0)])
-  memory.report("pool", ten_pages_worth(12ms))
+  memory.report("pool", flat(12ms))
   expect_one_transfer(edit memory, "10 sort>pool", Estimate { gain: 12ms, loss: 10ms, cost: 0s })
 }
 
 test "some of a small consumer's pages lose their share of what it reported" {
   var memory = sort_wakes_up([("sort", 10, 6), ("pool", 990, 0)])
-  memory.report("pool", ten_pages_worth(12ms))
+  memory.report("pool", flat(12ms))
   expect_one_transfer(edit memory, "4 sort>pool", Estimate { gain: 4800us, loss: 4ms, cost: 0s })
 }
 
@@ -51,7 +49,7 @@ test "a small consumer's pages have to repay its whole loss and the cost of movi
   cost = each(2ms, 1999us)
   var memory =
     sort_wakes_up([("sort", 10, 0), ("pool", 990, 0)], Settings { cost_per_transfer: cost })
-  memory.report("pool", ten_pages_worth(12ms))
+  memory.report("pool", flat(12ms))
   if cost == 2ms {
     expect describe(memory.propose()) == ""
   } else {
@@ -64,7 +62,7 @@ test "a small consumer that was never idle gives up its pages too, if that repay
   var memory =
     with_consumers(1000, [("sort", 10, 0), ("pool", 990, 0)], Settings { cost_per_transfer: cost })
   memory.report("sort", Report { probe: 20, saved: 0s, lost: 10ms })
-  memory.report("pool", ten_pages_worth(12ms))
+  memory.report("pool", flat(12ms))
   if cost == 2ms {
     expect describe(memory.propose()) == ""
   } else {
@@ -74,25 +72,25 @@ test "a small consumer that was never idle gives up its pages too, if that repay
 
 test "a donor whose pages are worth less is asked before a small consumer" {
   var memory = sort_wakes_up([("sort", 10, 0), ("pool", 500, 0), ("plans", 490, 0)])
-  memory.report("pool", ten_pages_worth(12ms))
-  memory.report("plans", ten_pages_worth(7ms))
+  memory.report("pool", flat(12ms))
+  memory.report("plans", flat(7ms))
   expect_one_transfer(edit memory, "50 plans>pool", Estimate { gain: 60ms, loss: 35ms, cost: 0s })
 }
 
 test "a consumer that's as large as its probe reports the loss of a probe" {
   var memory = sort_wakes_up([("sort", 20, 0), ("pool", 980, 0)])
-  memory.report("pool", ten_pages_worth(8ms))
+  memory.report("pool", flat(8ms))
   expect_one_transfer(edit memory, "20 sort>pool", Estimate { gain: 16ms, loss: 10ms, cost: 0s })
 }
 
 test "pages that arrive after a report don't spread its loss thinner" {
-  var memory = with_consumers(1000, [("sort", 10, 0), ("pool", 980, 0)], Settings {})
+  var memory = with_consumers(1000, [("sort", 10, 0), ("pool", 980, 0)])
   memory.report("sort", Report { probe: 20, saved: 2ms, lost: 1ms })
   expect describe(memory.propose()) == "10 unassigned>sort"
 
   memory.report("sort", Report { probe: 20, saved: 0s, lost: 10ms })
   confirm_all(edit memory)
-  memory.report("pool", ten_pages_worth(8ms))
+  memory.report("pool", flat(8ms))
   expect describe(memory.propose()) == ""
 }
 
@@ -136,7 +134,7 @@ test "among twenty uneven, noisy consumers, each transfer pays by their own repo
   for _ in 0..12 {
     var prices = Map<Text, Prices>()
     for name in memory.names() {
-      had = memory.pages(name) else panic("it has a name")
+      had = pages_of(memory, name)
       probe = 1 + rng.below(40)
       (saved, lost) = (rng.below(20_000) * 1us, rng.below(20_000) * 1us)
       memory.report(name, Report { probe, saved, lost })

@@ -2,7 +2,7 @@
 // reports drift, repeat and are replaced, donors are slow, and consumers come and go.
 import random
 import tuner { Report, Settings, Transfer, TransferId, Tuner }
-import ./helpers { draw_minimum, with_consumers }
+import ./helpers { draw_minimum, pages_of, with_consumers }
 
 const max_step = 16
 
@@ -138,7 +138,7 @@ test "every step is what the history of reports and transfers calls for" (seed: 
     for _ in 0..2 {
       for name, edit history in model.histories {
         if rng.below(2) == 0 { continue }
-        size = memory.pages(name) else panic("it was added")
+        size = pages_of(memory, name)
         report = next_report(edit rng, history.previous, size)
         memory.report(name, report)
         history.standing = Reading { report, size }

@@ -1,6 +1,9 @@
 // A halved step stays halved in a steady workload, and comes back when the workload changes.
 import tuner { Report, Settings, TransferId, Tuner }
-import ./helpers { confirm_all, describe, interval, pages_of, stop_at, with_consumers }
+import ./helpers {
+  confirm_all, describe, interval, pages_of, steps_of_50, stop_at, with_consumers,
+  working_set_report,
+}
 
 const costly = Settings { cost_per_transfer: 25ms, max_step: 30 }
 
@@ -79,7 +82,7 @@ test "a change doesn't cut short the four intervals after a reversal" {
 }
 
 test "a report at another size is no change, so the step only grows by half with each transfer" {
-  var memory = with_consumers(1000, [("sort", 500, 0), ("pool", 500, 0)], Settings {})
+  var memory = with_consumers(1000, [("sort", 500, 0), ("pool", 500, 0)])
   expect interval(edit memory, [("sort", 0), ("pool", 1)]) == "50 sort>pool"
   for pages in [50, 25, 25, 25, 25, 25, 38, 50] {
     confirm_all(edit memory)
@@ -94,7 +97,7 @@ test "two that give and receive by turns halve their steps, however far apart th
   gaps: [List<Bool>; 8],
   silences: [Gap; 8],
 ) {
-  var memory = with_consumers(200, [("sort", 100, 0), ("pool", 100, 0)])
+  var memory = with_consumers(200, [("sort", 100, 0), ("pool", 100, 0)], steps_of_50)
   for turn, step in [50, 50, 25, 12, 6, 3, 1, 1] {
     (donor, receiver) = if turn % 2 == 0 { ("sort", "pool") } else { ("pool", "sort") }
     worths = [(donor, 0), (receiver, 100)]
@@ -134,12 +137,7 @@ test "a steady workload settles, whatever a transfer costs and however long it t
   var memory = with_consumers(600, [("sort", 300, 0), ("pool", 300, 0)], settings)
   for now in 0..600 {
     short = working_set - pages_of(memory, "sort")
-    memory.report("sort", Report {
-      probe,
-      saved: short.clamp(0, probe) * 2ms,
-      lost: (short + probe).clamp(0, probe) * 2ms,
-    })
-
+    memory.report("sort", working_set_report(short, probe, within: 2ms))
     memory.report("pool", Report { probe, saved: probe * 1ms, lost: probe * 1ms })
     transfers = memory.propose()
     if now >= 500 { expect describe(transfers) == "" }
@@ -194,12 +192,7 @@ test "two that each release just under half don't swing for ever" {
   for now in 1..=600 {
     short = 225 - pages_of(memory, "sort")
     memory.report("pool", Report { probe: 2, saved: 2ms, lost: 2ms })
-    memory.report("sort", Report {
-      probe: 2,
-      saved: short.clamp(0, 2) * 2ms,
-      lost: (short + 2).clamp(0, 2) * 2ms,
-    })
-
+    memory.report("sort", working_set_report(short, probe: 2, within: 2ms))
     for transfer in memory.propose() { stop_at(edit memory, transfer, transfer.pages * 49 / 100) }
     if now >= 100 { expect memory.pages("sort") == 225 }
   }
