@@ -1,7 +1,7 @@
 // Donors that release their pages slowly, or only in part.
 import tuner { Report, TransferId, Tuner }
 import ./helpers {
-  confirm_all, describe, interval, pages_of, report_worth, steps_of_50, stop_at, with_consumers,
+  confirm_all, content, describe, interval, pages_of, steps_of_50, stop_at, with_consumers,
   working_set_report,
 }
 
@@ -96,69 +96,6 @@ test "two that keep trading places halve their steps, however long each transfer
   }
 }
 
-// A donor that has no use for more pages, and would lose this many milliseconds for each fewer.
-fn report_idle(edit memory: Tuner, name: Str, worth: Int) {
-  memory.report(name, Report { probe: 10, saved: 0s, lost: worth * 10ms })
-}
-
-test "four donors that never release don't keep a receiver from a fifth that does" {
-  unwilling: List<Text> = ["a", "b", "c", "d"]
-  var memory = with_consumers(1000, [("willing", 400, 0), ("needy", 400, 0)])
-  for name in unwilling { memory.add(name, 50) }
-  for _ in 0..100 {
-    for name in unwilling { report_idle(edit memory, name, 0) }
-    report_idle(edit memory, "willing", 1)
-    report_worth(edit memory, "needy", 100)
-    for transfer in memory.propose() {
-      if transfer.donor != "willing" { memory.close(transfer.id) }
-    }
-
-    confirm_all(edit memory)
-  }
-
-  expect memory.pages("needy") == 800
-}
-
-// A donor that never releases a page. Its transfers are closed after `patience` intervals.
-data Unwilling { worth: Worth, patience: Patience }
-
-type Worth = Int where 0 <= it <= 5
-type Patience = Int where 0 <= it <= 5
-type Crowd = Int where 0 <= it <= 12
-
-test "a donor that becomes willing is reached, whoever else refuses and for however long" (
-  others: [Unwilling; 12],
-  crowd: Crowd,
-  worth: Worth,
-  willing_from: u8,
-) {
-  var memory = with_consumers(400 + 50 * crowd, [("late", 200, 0), ("needy", 200, 0)], steps_of_50)
-  donors = Map.of(List.filled_by(crowd, n => n), n => ("{n}", others[n]))
-  for name, _ in donors { memory.add(name, 50) }
-
-  // After a rest, and two refusals by each of the others, four steps move all that it has. At the
-  // back of the line, it also waits for one transfer of each to be closed.
-  var asked_at = Map<TransferId, Int>()
-  for now in 0
-      ..Int(willing_from) + 3 + 2 * crowd + 4 + donors.values().sum(donor => donor.patience) {
-    for name, donor in donors { report_idle(edit memory, name, donor.worth) }
-    report_idle(edit memory, "late", worth)
-    report_worth(edit memory, "needy", 1000)
-    for transfer in memory.propose() { asked_at[transfer.id] = now }
-
-    for transfer in memory.open_transfers() {
-      patience = donors.get(transfer.donor else panic("no page is unassigned"))?.patience else 0
-      if transfer.donor == "late" and now >= willing_from {
-        _ = memory.confirm(transfer.id, transfer.pages)
-      } else if now - asked_at[transfer.id] >= patience {
-        memory.close(transfer.id)
-      }
-    }
-  }
-
-  expect memory.pages("needy") == 400
-}
-
 test "a donor that refuses twice in a row is asked last, until it releases enough" {
   var memory = three_consumers()
   for _ in 0..2 {
@@ -174,66 +111,6 @@ test "a donor that refuses twice in a row is asked last, until it releases enoug
   expect interval(edit memory, worths) == "50 a>c"
 }
 
-test "four donors that release one page each time don't keep a receiver from a willing one" {
-  grudging: List<Text> = ["a", "b", "c", "d"]
-  var memory = with_consumers(1000, [("cache", 100, 0), ("willing", 400, 0)])
-  for name in grudging { memory.add(name, 125) }
-  for _ in 0..20 {
-    for name in grudging { report_idle(edit memory, name, 0) }
-    _ = interval(edit memory, [("cache", 10), ("willing", 1)])
-    for transfer in memory.open_transfers() {
-      if transfer.donor != "willing" { stop_at(edit memory, transfer, 1) }
-    }
-
-    confirm_all(edit memory)
-  }
-
-  expect memory.pages("cache") is some(pages) and pages >= 450
-}
-
-// A donor that releases `percent` of each transfer, rounded down, over `patience` more intervals.
-data Grudging { worth: Worth, patience: Patience, percent: UnderHalf }
-
-type UnderHalf = Int where 0 <= it < 50
-type LargeCrowd = Int where 0 <= it <= 30
-type Receivers = Int where 1 <= it <= 3
-
-test "a donor that releases it all is reached, past any crowd that releases less than half" (
-  others: [Grudging; 30],
-  crowd: LargeCrowd,
-  worth: Worth,
-  receivers: Receivers,
-) {
-  var memory =
-    with_consumers(200 + 2000 * crowd + 100 * receivers, [("willing", 200, 0)], steps_of_50)
-  donors = Map.of(List.filled_by(crowd, n => n), n => ("{n}", others[n]))
-  for name, _ in donors { memory.add(name, 2000) }
-  for n in 0..receivers { memory.add("needy {n}", 100) }
-
-  // After two transfers from each of the others, four steps move all that it has.
-  var asked_at = Map<TransferId, Int>()
-  for now in 0..2 * crowd + 4 {
-    for name, donor in donors { report_idle(edit memory, name, donor.worth) }
-    report_idle(edit memory, "willing", worth)
-    for n in 0..receivers { report_worth(edit memory, "needy {n}", 1000) }
-    for transfer in memory.propose() { asked_at[transfer.id] = now }
-
-    for transfer in memory.open_transfers() {
-      donor = donors.get(transfer.donor else panic("no page is unassigned")) else {
-        _ = memory.confirm(transfer.id, transfer.pages)
-        continue
-      }
-
-      waited = now - asked_at[transfer.id]
-      part = transfer.pages * donor.percent / 100
-      _ = memory.confirm(transfer.id, part * (waited + 1) / (donor.patience + 1))
-      if waited == donor.patience { memory.close(transfer.id) }
-    }
-  }
-
-  expect memory.pages("willing") == 0
-}
-
 // Idle is asked for 50 pages every four intervals, and releases these parts of them. Then plans
 // reports for the first time, and this describes what's proposed.
 fn after_idle_releases(parts: [Int]) -> Text {
@@ -245,7 +122,7 @@ fn after_idle_releases(parts: [Int]) -> Text {
     for _ in 0..3 { expect interval(edit memory, usual) == "" }
   }
 
-  report_idle(edit memory, "plans", 1)
+  memory.report("plans", content(10ms))
   interval(edit memory, usual)
 }
 

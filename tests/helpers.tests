@@ -18,6 +18,11 @@ pub fn with_consumers(
 // The report of a consumer to which any ten pages are worth this time.
 pub fn flat(time: Duration) -> Report { Report { probe: 10, saved: time, lost: time } }
 
+pub const idle = flat(0s)
+
+// The report of a consumer that has no use for more pages, and would lose this time with ten fewer.
+pub fn content(lost: Duration) -> Report { Report { probe: 10, saved: 0s, lost } }
+
 // The report of a consumer that's `short` pages below its working set, or above it if that's
 // negative. Each page of the working set is worth `within`, and each further one `beyond`.
 pub fn working_set_report(
