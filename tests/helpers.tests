@@ -115,3 +115,8 @@ pub fn first_interval(
   var memory = with_scan(pages, settings)
   scan_and_pool(edit memory, cliffs)
 }
+
+// Whether sort and pool both have this step.
+pub fn has_steps(memory: Tuner, pages: Int) -> Bool {
+  memory.step("sort") == pages and memory.step("pool") == pages
+}

@@ -73,37 +73,6 @@ test "the step is a twentieth of the total by default, and at least a page" {
   expect interval(edit memory, [("a", 1)]) == expected
 }
 
-test "two consumers that keep trading places move less each time, and others aren't slowed" {
-  var memory = with_consumers(300, [("a", 100, 0), ("b", 100, 0), ("c", 100, 0)], steps_of_50)
-  for round, step in [50, 50, 25, 12, 6, 3, 1, 1] {
-    expect memory.step("a") == step and memory.step("b") == step and memory.step("c") == 50
-    (donor, receiver) = if round % 2 == 0 { ("a", "b") } else { ("b", "a") }
-    _ = interval(edit memory, [(donor, 0), (receiver, 100)])
-    expect memory.open_transfers() is [transfer]
-      and transfer.receiver == receiver
-      and transfer.pages <= step
-    confirm_all(edit memory)
-  }
-}
-
-test "a step that's too small to pay for a transfer comes back when the workload changes" {
-  settings = Settings { max_step: 50, cost_per_transfer: 400ms }
-  var memory = with_consumers(200, [("a", 100, 0), ("b", 100, 0)], settings)
-  expect interval(edit memory, [("a", 0), ("b", 10)]) == "50 a>b"
-  confirm_all(edit memory)
-
-  // The old reports are left to expire, so that the curves are flat and only the step limits a
-  // move.
-  for _ in 0..8 { _ = memory.propose() }
-  expect interval(edit memory, [("a", 10), ("b", 0)]) == "50 b>a"
-  confirm_all(edit memory)
-
-  // A step of 25 pages saves only 250 ms. Then b's pages turn out to be worth something, once.
-  for _ in 0..20 { expect interval(edit memory, [("a", 10), ("b", 0)]) == "" }
-  expect interval(edit memory, [("a", 10), ("b", 1)]) == ""
-  expect interval(edit memory, [("a", 10), ("b", 0)]) == "50 b>a"
-}
-
 test "a donor's second transfer in an interval is priced after its first" {
   var memory = with_consumers(630, [("a", 400, 0), ("b", 100, 0), ("c", 100, 0)], steps_of_50)
 

@@ -1,187 +1,121 @@
-// Compares every step with a plain model that keeps the whole history, over drawn runs in which
-// reports drift, repeat and are replaced, donors are slow, and consumers come and go.
-import random
-import tuner { Report, Settings, Transfer, TransferId, Tuner }
-import ./helpers { draw_minimum, pages_of, with_consumers }
+// When a step is halved, and how it grows again. workload.tests has what brings it straight back.
+import tuner { TransferId, Tuner }
+import ./helpers { confirm_all, has_steps, interval, steps_of_50, with_consumers }
 
-const max_step = 16
-
-data Reading { report: Report, size: Int }
-
-data History {
-  standing: Reading? = none,
-  previous: Reading? = none,
-  baseline: Reading? = none,
-  step: Int = max_step,
-  last_received: Bool? = none,
-  last_reversal: Int = 0,
-  counted: Int = 0,  // The intervals since that reversal, but for those spent waiting.
-  refusals: Int = 0,
-}
-
-data Proposal { interval: Int, counted_at_once: Bool }
-
-data Model {
-  histories: Map<Text, History>,
-  proposals: Map<TransferId, Proposal> = Map(),
-  now: Int = 1,
-  last_change: Int = 0,
-}
-
-// Returns `saved` and `lost`, for 24 pages each. Every probe here, and every smaller size, divides
-// that.
-fn Reading.worths(self) -> [Duration; 2] {
-  Report { probe, saved, lost } = @report
-  [saved * (24 / probe), lost * (24 / if @size == 0 { probe } else { min(probe, @size) })]
-}
-
-// Returns whether the report that stands is a change.
-fn History.take_report(edit self) -> Bool {
-  reading = @standing.take() else return false
-  previous = replace(edit @previous, reading)
-  if previous?.size != reading.size {
-    @baseline = reading
-    return previous is none
-  }
-
-  (now, was) = (reading.worths(), (@baseline else panic("it has reported before")).worths())
-  is_change = [0, 1].any(at => now[at] > was[at] * 2 or now[at] * 2 < was[at])
-  if is_change { @baseline = reading }
-  is_change
-}
-
-fn History.turn(edit self, interval: Int) {
-  @step = max(@step / 2, 1)
-  @last_reversal = interval
-  @counted = 0
-}
-
-// Takes the transfer as it was before the confirmation.
-fn Model.confirm(edit self, transfer: Transfer, released: Int) {
-  half = (transfer.pages + 1) / 2
-  if transfer.donor is some(name) and released > transfer.released and released >= half {
-    @histories[name].refusals = 0
-  }
-
-  proposal = @proposals[transfer.id]
-  if transfer.released < half <= released and not proposal.counted_at_once {
-    edit history = @histories[transfer.receiver]
-    if history.last_received == false { history.turn(proposal.interval) }
-    history.last_received = true
+test "two consumers that keep trading places move less each time, and others aren't slowed" {
+  var memory = with_consumers(300, [("a", 100, 0), ("b", 100, 0), ("c", 100, 0)], steps_of_50)
+  for round, step in [50, 50, 25, 12, 6, 3, 1, 1] {
+    expect memory.step("a") == step and memory.step("b") == step and memory.step("c") == 50
+    (donor, receiver) = if round % 2 == 0 { ("a", "b") } else { ("b", "a") }
+    _ = interval(edit memory, [(donor, 0), (receiver, 100)])
+    expect memory.open_transfers() is [transfer]
+      and transfer.receiver == receiver
+      and transfer.pages <= step
+    confirm_all(edit memory)
   }
 }
 
-fn Model.close(edit self, transfer: Transfer) {
-  if transfer.donor is some(name) and transfer.released < transfer.pages - transfer.released {
-    @histories[name].refusals += 1
-  }
-}
+type Wait = Int where 0 <= it <= 30
 
-fn Model.end_interval(edit self, proposed: [Transfer], open: [Transfer]) {
-  for _, edit history in @histories {
-    if history.take_report() { @last_change = @now }
-  }
+test "two that keep trading places halve their steps, however long each transfer takes" (
+  waits: [Wait; 8],
+) {
+  var memory = with_consumers(200, [("a", 100, 0), ("b", 100, 0)], steps_of_50)
+  for round, step in [50, 50, 25, 12, 6, 3, 1, 1] {
+    expect memory.step("a") == step and memory.step("b") == step
+    (donor, receiver) = if round % 2 == 0 { ("a", "b") } else { ("b", "a") }
+    _ = interval(edit memory, [(donor, 0), (receiver, 100)])
+    [transfer] = memory.open_transfers() else panic("expected one transfer")
+    expect transfer.receiver == receiver and transfer.pages <= step
 
-  for transfer in proposed {
-    counted_at_once = @histories[transfer.receiver].refusals > 0
-    @proposals[transfer.id] = Proposal { interval: @now, counted_at_once }
-  }
-
-  for name, edit history in @histories {
-    receives = proposed.any(each => each.receiver == name)
-    moves = receives or proposed.any(each => each.donor == name)
-    counts = moves and (not receives or history.refusals > 0)
-    if moves and history.last_received == not receives {
-      if counts { history.turn(@now) }
-    } else if moves or not open.any(each => each.donor == name or each.receiver == name) {
-      history.counted += 1
-      if history.counted >= 5 and @last_change >= history.last_reversal {
-        history.step = max_step
-      } else if history.counted >= 5 and moves {
-        history.step = min((history.step * 3 + 1) / 2, max_step)
-      }
+    // The donor releases a page in each interval, and then the rest.
+    for waited in 0..waits[round] {
+      _ = memory.confirm(transfer.id, min(waited, transfer.pages - 1))
+      _ = memory.propose()
     }
 
-    if counts { history.last_received = receives }
+    confirm_all(edit memory)
   }
-
-  @now += 1
 }
 
-// A consumer mostly says the same of its pages as before, whatever the probe, or up to half as much
-// again. It thinks afresh when its size changes, and otherwise only now and then.
-fn next_report(edit rng: random.Rng, previous: Reading?, size: Int) -> Report {
-  probe = 1 + rng.below(4)
-  var worths = [rng.below(6) * 24ms, rng.below(6) * 24ms]
-  if previous is some(reading) and reading.size == size {
-    kept = reading.worths()
-    for at in 0..2 {
-      match rng.below(40) {
-        0 => {}
-        1..=4 => worths[at] = kept[at] + kept[at].ms() / 48 * 24ms
-        else => worths[at] = kept[at]
-      }
-    }
-  }
+type Gap = Int where 0 <= it <= 40
 
-  lost_pages = if size == 0 { probe } else { min(probe, size) }
-  Report { probe, saved: worths[0] * probe / 24, lost: worths[1] * lost_pages / 24 }
-}
+// Each makes just one report for as long as it has one size, so the workload never changes.
+test "two that give and receive by turns halve their steps, however far apart the turns are" (
+  gaps: [List<Bool>; 8],
+  silences: [Gap; 8],
+) {
+  var memory = with_consumers(200, [("sort", 100, 0), ("pool", 100, 0)], steps_of_50)
+  for turn, step in [50, 50, 25, 12, 6, 3, 1, 1] {
+    (donor, receiver) = if turn % 2 == 0 { ("sort", "pool") } else { ("pool", "sort") }
+    worths = [(donor, 0), (receiver, 100)]
 
-test "every step is what the history of reports and transfers calls for" (seed: u16) {
-  var rng = random.new(seed)
-  minimums_change = each(false, true)
-  var memory = with_consumers(43, [("a", 20, 0), ("b", 20, 0), ("c", 3, 0)], Settings { max_step })
-  var model = Model { histories: Map.of(memory.names(), name => (name, History {})) }
-  for _ in 0..100 {
-    // There are two rounds of calls, so that a report can be replaced by one at another size.
-    for _ in 0..2 {
-      for name, edit history in model.histories {
-        if rng.below(2) == 0 { continue }
-        size = pages_of(memory, name)
-        report = next_report(edit rng, history.previous, size)
-        memory.report(name, report)
-        history.standing = Reading { report, size }
-      }
-
-      for transfer in memory.open_transfers() {
-        answer(edit memory, edit model, transfer, edit rng)
-        for name, history in model.histories { expect memory.step(name) == history.step }
-      }
+    // Nothing can move while one of them is silent.
+    for _ in 0..silences[turn] { expect interval(edit memory, []) == "" }
+    for is_donor in gaps[turn] {
+      expect interval(edit memory, [worths[if is_donor { 0 } else { 1 }]]) == ""
     }
 
-    if rng.below(15) == 0 { come_or_go(edit memory, edit model, "c") }
-
-    // The model isn't told, since a minimum has no say in a step.
-    for name in memory.names() {
-      if minimums_change and rng.below(3) == 0 { draw_minimum(edit memory, name, edit rng) }
+    // The fitted lines can lag, for as long as they remember the reports of the last turn.
+    for _ in 0..8 {
+      expect has_steps(memory, step)
+      if interval(edit memory, worths) != "" { break }
     }
 
-    proposed = memory.propose()
-    model.end_interval(proposed, memory.open_transfers())
-    for name, history in model.histories { expect memory.step(name) == history.step }
+    expect memory.open_transfers() is [transfer]
+      and transfer.receiver == receiver
+      and transfer.pages <= step
+    confirm_all(edit memory)
   }
 }
 
-fn answer(edit memory: Tuner, edit model: Model, transfer: Transfer, edit rng: random.Rng) {
-  choice = rng.below(8)
-  if choice == 0 {
-    memory.close(transfer.id)
-    model.close(transfer)
-  } else if choice <= 3 {
-    released = if choice == 1 { rng.below(transfer.pages) } else { transfer.pages }
-    _ = memory.confirm(transfer.id, released)
-    model.confirm(transfer, released)
+test "a report at another size is no change, so the step only grows by half with each transfer" {
+  var memory = with_consumers(1000, [("sort", 500, 0), ("pool", 500, 0)])
+  expect interval(edit memory, [("sort", 0), ("pool", 1)]) == "50 sort>pool"
+  for pages in [50, 25, 25, 25, 25, 25, 38, 50] {
+    confirm_all(edit memory)
+    expect interval(edit memory, [("sort", 90), ("pool", 1)]) == "{pages} pool>sort"
   }
 }
 
-fn come_or_go(edit memory: Tuner, edit model: Model, name: Text) {
-  if model.histories.has(name) {
-    memory.remove(name) catch :has_open_transfer(_) { return }
-    model.histories.swap_remove(name)
-    model.last_change = model.now
-  } else {
-    memory.add(name, min(memory.available(), 3))
-    model.histories[name] = History {}
+// Sort gives pool 50 pages, and is then offered them back by the transfer that this returns.
+fn with_offer_back() -> (Tuner, TransferId) {
+  var memory = with_consumers(1000, [("pool", 500, 0), ("sort", 500, 0)])
+  expect interval(edit memory, [("pool", 1), ("sort", 0)]) == "50 sort>pool"
+  confirm_all(edit memory)
+  expect interval(edit memory, [("pool", 1), ("sort", 90)]) == "50 pool>sort"
+  id = memory.open_transfers()[0].id
+  (memory, id)
+}
+
+test "a reversal halves the donor's step at once, and the receiver's when half has come" {
+  var (memory, id) = with_offer_back()
+  expect memory.step("pool") == 25 and memory.step("sort") == 50
+  for (released, step) in [(24, 50), (25, 25), (25, 25), (50, 25)] {
+    _ = memory.confirm(id, released)
+    expect memory.step("sort") == step
   }
+}
+
+test "a transfer that's closed below half costs its receiver no step" {
+  var (memory, id) = with_offer_back()
+  _ = memory.confirm(id, 24)
+  memory.close(id)
+  expect memory.step("sort") == 50
+  expect interval(edit memory, []) == "" and memory.step("sort") == 50
+}
+
+test "a change of workload between an offer and its confirmation brings the step back" {
+  (changes, step) = each((true, 50), (false, 25))
+  var (memory, id) = with_offer_back()
+  memory.add("log", 0)
+  if changes { memory.remove("log") }
+  for _ in 0..3 { _ = memory.propose() }
+  _ = memory.confirm(id, 50)
+  for _ in 0..5 {
+    expect memory.step("sort") == 25
+    _ = memory.propose()
+  }
+
+  expect memory.step("sort") == step
 }

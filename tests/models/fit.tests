@@ -1,7 +1,7 @@
 // Compares each curve with a plain fit of the reports that its consumer should still remember.
 import random
 import tuner { Curve, Report, Settings }
-import ./helpers { confirm_all, pages_of, with_consumers }
+import ../helpers { confirm_all, pages_of, with_consumers }
 
 data Entry { interval: Int, size: Int, report: Report }
 

@@ -1,6 +1,6 @@
 // Makes calls in any order, and compares the tuner with a plain record of what it was told.
 import tuner { Refusal, Report, Settings, Transfer, Tuner }
-import ./helpers { pages_of, with_consumers }
+import ../helpers { pages_of, with_consumers }
 
 const total = 240
 
