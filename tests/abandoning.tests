@@ -29,7 +29,7 @@ test "a scan whose last pages are too dear gives them all back after its second 
   }
 }
 
-test "so it does when a transfer has a cost" {
+test "a scan whose last pages are too dear gives them all back, though a transfer has a cost" {
   var memory = with_scan(0, Settings { cost_per_transfer: 5ms })
   for now in 1..=1000 {
     _ = play(edit memory, pool_report(memory, 500, 10ms))
@@ -50,7 +50,7 @@ test "a climb that has become worthwhile stays barred while the workload doesn't
   for _ in 101..=140 { expect play(edit memory, flat(5ms)) == "" }
 }
 
-test "its bid counts again in the interval after a change" {
+test "a barred scan's bid counts again in the interval after a change of workload" {
   var memory = after_two_tries()
   expect play(edit memory, flat(4ms)) == ""
   expect play(edit memory, flat(4ms)) == "50 pool>scan"
@@ -68,7 +68,7 @@ test "giving pages back from the top of a climb doesn't abandon it" {
 }
 
 // Pool lacks nine dear pages, and a transfer of many more at that price seems to repay the cliff.
-test "nor does losing the cliff after reaching it, however often that happens" {
+test "losing a cliff after reaching it doesn't abandon the climb, however often that happens" {
   var memory = with_scan(0), arrivals = 0
   for _ in 1..=200 {
     moved = play(edit memory, pool_report(memory, 844, 6ms), (165, 181.5ms))

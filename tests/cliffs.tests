@@ -52,7 +52,7 @@ test "a donor on the edge of a cliff is asked after the others" {
   expect proposals(edit memory) == expected
 }
 
-test "but before one that keeps refusing" {
+test "a donor on the edge of a cliff is asked before one that keeps refusing" {
   var memory = with_consumers(1000, [("cache", 400, 0), ("pool", 300, 0), ("scan", 300, 0)])
   for now in 0..8 {
     expected = if now % 4 == 0 { "50 pool>cache" } else { "" }

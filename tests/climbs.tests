@@ -34,13 +34,13 @@ test "a bid is out of reach if it only equals the price of the pages, with their
   expect first_interval(180, [(300, 192ms)], costly) == "50 pool>scan +80ms -50ms"
 }
 
-test "so it is if the donor's minimum leaves too few" {
+test "a bid is out of reach if the donor's minimum leaves too few pages" {
   (minimum, expected) = each((701, drained), (700, "50 pool>scan +250ms -50ms"))
   var memory = with_consumers(1000, [("pool", 820, minimum), ("scan", 180, 0)])
   expect scan_and_pool(edit memory, [(300, 600ms)]) == expected
 }
 
-test "so it is if the donor holds a cliff that one step wouldn't repay" {
+test "a bid is out of reach if the donor holds a cliff that one step wouldn't repay" {
   (time, expected) = each((250ms, drained), (100ms, "50 pool>scan +250ms -150ms"))
   var memory = with_scan(180)
   report_cliffs(edit memory, "pool", [(820, time)], worth: 1)
@@ -59,7 +59,7 @@ test "unassigned pages are in reach only of a bid that exceeds their cost" {
 // With 820 pages, the first that it gives is priced at 1,805 us, and each is 10 us dearer.
 const sloping = Report { probe: 10, saved: 17.5ms, lost: 18.5ms }
 
-test "each page is counted at its own price, up to the last that's lacking" {
+test "a bid's reach counts each page at its own price, up to the last that's lacking" {
   (bid, expected) = each((2996us, "50 pool>scan"), (2994us, "50 scan>pool"))
   var memory = with_scan(180)
   memory.report("pool", sloping)
@@ -67,7 +67,7 @@ test "each page is counted at its own price, up to the last that's lacking" {
   expect describe(memory.propose()) == expected
 }
 
-test "a busy donor's pages are counted from below those that it has promised" {
+test "a bid's reach counts a busy donor's pages from below those that it has promised" {
   (bid, expected) = each((3496us, ""), (3494us, "50 scan>pool"))
   var memory = with_consumers(1000, [("pool", 820, 0), ("scan", 180, 0), ("cache", 0, 0)])
   memory.report("pool", sloping)
@@ -108,11 +108,11 @@ test "of two equal bids, that of the name that sorts first counts" {
   expect memory.pages("a") == 600 and memory.pages("b") == 0 and memory.pages("pool") == 400
 }
 
-test "and then that of the nearer cliff" {
+test "of one consumer's two equal bids, that of the nearer cliff counts" {
   expect first_interval(180, [(300, 500ms), (200, 100ms)]) == "20 pool>scan +100ms -20ms"
 }
 
-test "pages that are due aren't lacking" {
+test "a climber doesn't bid for pages that are already due to it" {
   var memory = with_consumers(1000, [("pool", 700, 0), ("scan", 250, 0)])
   expect scan_and_pool(edit memory, [(300, 3s)]) == "50 unassigned>scan +3s -0s"
   expect scan_and_pool(edit memory, [(300, 3s)]) == ""
@@ -127,7 +127,7 @@ test "a climber keeps its pages while its donor rests" {
   }
 }
 
-test "but gives them to one that pays more than its bid" {
+test "a climber gives its pages to a consumer that gains more than its bid" {
   var memory = with_consumers(1000, [("cache", 100, 100), ("pool", 670, 0), ("scan", 230, 0)])
   expect scan_and_pool(edit memory, [(300, 600ms)]) == "50 pool>scan +428.571ms -50ms"
   memory.close(memory.open_transfers()[0].id)

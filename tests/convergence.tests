@@ -87,21 +87,21 @@ const cliffs: [Shape; 3] = [:cliff(9000.0, 300), :cliff(5000.0, 450), :inverse(3
 
 const starts: [[Int; 3]; 5] = [[0, 0, 0], [1000, 0, 0], [0, 1000, 0], [0, 0, 1000], [333, 333, 334]]
 
-test "from any start, it comes close to the best allocation and then stops moving" {
+test "from any start, the tuner comes close to the best allocation and then stops moving" {
   var world = World.new(smooth, starts[each(0..5)])
   _ = world.run(20)
   expect world.waste() < 0.1 and world.memory.unassigned() == 0
   expect world.run(100) == 0
 }
 
-test "it finds the edge of a cliff to within a probe, and stays there" {
+test "the tuner finds the edge of a cliff to within a probe, and stays there" {
   var world = World.new(cliffs, starts[each(0..5)])
   _ = world.run(20)
   expect (world.pages(0) - 300).abs() < probe and (world.pages(1) - 450).abs() < probe
   expect world.run(100) == 0
 }
 
-test "it follows a change of workload after a long quiet time" {
+test "the tuner follows a change of workload after a long quiet time" {
   var world = World.new(smooth, starts[each(0..5)])
   _ = world.run(100)
   world.shapes.reverse()
@@ -110,7 +110,7 @@ test "it follows a change of workload after a long quiet time" {
   expect world.waste() < 0.1
 }
 
-test "with reports that are off by up to 30%, it stays close and moves little" {
+test "with reports that are off by up to 30%, the tuner stays near the best and moves little" {
   var world = World.new(smooth, [333, 333, 334])
   world.noise = 0.3
   world.rng = random.new(each(0..10))

@@ -33,7 +33,7 @@ test "a donor stops at a minimum that has been raised" {
   expect play(edit memory, 19) == quiet(19)
 }
 
-test "and goes on to one that has been lowered" {
+test "a donor goes on down to a minimum that has been lowered" {
   var memory = with_sort(500)
   expect play(edit memory, 1) == quiet(1)
   memory.set_minimum("sort", 430)
@@ -74,7 +74,7 @@ test "pages that are due can't be part of a minimum until they're confirmed" {
   expect memory.minimum("pool") == 550
 }
 
-test "nor can pages that a donor has been asked for, however many it has released" {
+test "a minimum can't cover pages that a donor has been asked for, however many it has released" {
   var memory = with_sort()
   expect interval(edit memory, worths) == "50 sort>pool"
   released = each(0, 20, 49)
@@ -91,7 +91,7 @@ test "nor can pages that a donor has been asked for, however many it has release
   expect memory.pages("sort") == 450 and memory.minimum("sort") == 450
 }
 
-test "but it can keep the rest once the transfer is closed" {
+test "a donor's minimum can cover the rest of a transfer once that's closed" {
   var memory = with_sort()
   expect interval(edit memory, worths) == "50 sort>pool"
   id = memory.open_transfers()[0].id
@@ -123,7 +123,7 @@ test "a lower minimum brings a bid into reach" {
   }
 }
 
-test "and a higher one puts it out of reach" {
+test "a higher minimum puts a bid out of reach" {
   var memory = with_scan(180)
   expect scan_and_pool(edit memory, [(300, 600ms)]) == "50 pool>scan +250ms -50ms"
   confirm_all(edit memory)

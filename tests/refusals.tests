@@ -72,12 +72,12 @@ test "while a donor that keeps refusing is busy, no such donor is asked, but oth
   expect interval(edit memory, worths) == "50 plans>cache"
 }
 
-test "that holds even if the busy one is silent" {
+test "a busy donor that keeps refusing holds up other such donors, even if it's silent" {
   var memory = after_nine_intervals()
   expect interval(edit memory, [("cache", 10), ("b", 0)]) == ""
 }
 
-test "the next is asked once that transfer is closed, or half released" {
+test "a donor that keeps refusing is asked once another's transfer is closed, or half released" {
   var memory = after_nine_intervals()
   id = memory.open_transfers()[0].id
   if each(true, false) { memory.close(id) } else { _ = memory.confirm(id, 25) }

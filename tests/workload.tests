@@ -52,21 +52,21 @@ test "a loss that drifts to more than twice its baseline brings everybody's step
   expect has_steps(memory, 30)
 }
 
-test "so does one of less than half" {
+test "a loss of less than half its baseline brings everybody's step back" {
   var memory = with_log(100)
   (lost, step) = each((5ms, 15), (4ms, 30))
   log_loses(edit memory, lost)
   expect has_steps(memory, step)
 }
 
-test "so does removing a consumer" {
+test "removing a consumer brings everybody's step back" {
   var memory = with_log(100)
   memory.remove("log")
   _ = sort_and_pool(edit memory)
   expect has_steps(memory, 30)
 }
 
-test "a change doesn't cut short the four intervals after a reversal" {
+test "a change of workload doesn't cut short the four intervals after a reversal" {
   var memory = with_log(11)
   for _ in 12..=16 {
     expect has_steps(memory, 15)
@@ -124,12 +124,12 @@ test "the workload changes if a cliff's time is more than twice its baseline's, 
   expect steps_after([(100, 1s)], [(100, time)]) == step
 }
 
-test "so it does if a consumer's only cliff comes or goes" {
+test "the workload changes if a consumer's only cliff comes or goes" {
   expect steps_after([(100, 1s)], []) == 50
   expect steps_after([], [(100, 1us)]) == 50
 }
 
-test "only the sum of the cliffs' times is compared, however long it is" {
+test "only the sum of the cliffs' times is compared with the baseline, however long it is" {
   expect steps_after([(100, 1s)], [(7, 1ms), (5000, 1999ms)]) == 25
   expect steps_after([(1, longest)], [(1, longest), (2, longest)]) == 25
   expect steps_after([(1, longest)], [(1, longest), (2, longest), (3, 1us)]) == 50
