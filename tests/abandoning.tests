@@ -1,8 +1,8 @@
 // A scan that keeps being turned back short of its cliff stops climbing.
 import tuner { Report, Settings, Tuner }
 import ./helpers {
-  confirm_all, describe, flat, interval, pages_of, report_cliffs, scan_and_pool, with_consumers,
-  with_scan, working_set_report,
+  close_all, confirm_all, describe, flat, interval, pages_of, report_cliffs, scan_and_pool,
+  with_consumers, with_scan, working_set_report,
 }
 
 // What pool reports if its first `knee` pages are worth `dear` each, and the rest 1 ms.
@@ -76,6 +76,27 @@ test "losing a cliff after reaching it doesn't abandon the climb, however often 
   }
 
   expect arrivals > 3
+}
+
+test "a climb is abandoned even if its offers brought nothing" {
+  is_turned_back_twice = each(true, false)
+  var memory = with_scan(500), offered_in = List<Int>()
+  for now in 1..=40 {
+    size = if now == 2 or (now == 6 and is_turned_back_twice) { 2000 } else { 900 }
+    if scan_and_pool(edit memory, [(size, 3s)]).contains("pool>scan") {
+      offered_in.push(now)
+      close_all(edit memory)
+    }
+
+    confirm_all(edit memory)
+    if is_turned_back_twice and now >= 22 { expect memory.pages("scan") == 0 }
+  }
+
+  if is_turned_back_twice {
+    expect offered_in == [1, 5]
+  } else {
+    expect offered_in == List.filled_by(10, n => 1 + 4 * n) and memory.pages("scan") == 450
+  }
 }
 
 // Whether scan is offered pages for a cliff of this size.

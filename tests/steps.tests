@@ -1,6 +1,6 @@
 // When a step is halved, and how it grows again. workload.tests has what brings it straight back.
 import tuner { TransferId, Tuner }
-import ./helpers { confirm_all, has_steps, interval, steps_of_50, with_consumers }
+import ./helpers { confirm_all, has_steps, interval, steps_of_50, stop_at, with_consumers }
 
 test "two consumers that keep trading places move less each time, and others aren't slowed" {
   var memory = with_consumers(300, [("a", 100, 0), ("b", 100, 0), ("c", 100, 0)], steps_of_50)
@@ -103,6 +103,15 @@ test "a transfer that's closed below half costs its receiver no step" {
   memory.close(id)
   expect memory.step("sort") == 50
   expect interval(edit memory, []) == "" and memory.step("sort") == 50
+}
+
+test "an offer counts at its proposal if the receiver has refusals of its own" {
+  (released, sort_step, pool_step) = each((24, 25, 50), (25, 50, 25))
+  var memory = with_consumers(1000, [("pool", 500, 0), ("sort", 500, 0)])
+  expect interval(edit memory, [("pool", 1), ("sort", 0)]) == "50 sort>pool"
+  stop_at(edit memory, memory.open_transfers()[0], released)
+  expect interval(edit memory, [("pool", 1), ("sort", 90)]).ends_with("pool>sort")
+  expect memory.step("sort") == sort_step and memory.step("pool") == pool_step
 }
 
 test "a change of workload between an offer and its confirmation brings the step back" {
