@@ -1,5 +1,7 @@
 // Moves a fixed allowance of pages among competing consumers, such as caches, sort buffers and
 // pools, according to how much each reports that it would gain from more or lose from less.
+//
+// These are the calls, with their claims. terms.stet defines the words that those use.
 
 pub module
 
@@ -18,16 +20,16 @@ import ./src/rules { Interval }
 import ./src/settings
 import ./src/uncounted { Uncounted }
 
-pub type StepSize = settings.StepSize
-
-pub type Cost = settings.Cost
+part terms, proofs/tuner
 
 pub type Cliff = cliffs.Cliff
+pub type Cost = settings.Cost
 pub type Curve = curve.Curve
 pub type Estimate = appraisal.Estimate
 pub type Report = curve.Report
 pub type Refusal = refusal.Refusal
 pub type Settings = settings.Settings
+pub type StepSize = settings.StepSize
 pub type Transfer = ledger.Transfer
 pub type TransferId = ledger.TransferId
 
@@ -312,56 +314,6 @@ pub fn Tuner.propose(edit self) -> List<Transfer> {
   plan.transfers
 }
 
-fn end_interval(
-  edit consumers: Map<Text, Consumer>,
-  ledger: Ledger,
-  plan: Plan,
-  chosen: Climb?,
-  workload_changed: Bool,
-) {
-  proved require every name, _ in consumers { ledger.accounts.has(name) }
-
-  claim every name: Text { consumers.has(name) == (old consumers).has(name) }
-  claim every name, now in consumers {
-    (old consumers).get(name) is some(before)
-      and ledger.accounts.get(name) is some(account)
-      and now.follows(
-        before,
-        plan.direction(name),
-        account,
-        goal_of(name, chosen),
-        workload_changed,
-      )
-  }
-
-  for name, edit consumer in consumers {
-    goal = goal_of(name, chosen)
-    consumer.end_interval(plan.direction(name), ledger.accounts[name], goal, workload_changed)
-  }
-}
-
-fn goal_of(name: Str, chosen: Climb?) -> Int? {
-  if chosen is some(climber) and climber.name == name { climber.goal } else { none }
-}
-
-// Whether the workload would count as changed in this interval, if that ended now.
-internal fn Tuner.workload_changes(self) -> Bool {
-  @has_removal or @consumers.any((_, consumer) => consumer.reports_a_change())
-}
-
-// Returns the bid that would count in this interval, if that ended now.
-internal fn Tuner.climb(self) -> Climb? { climb.choose(@ledger, @consumers, @settings) }
-
-// Returns none unless a transfer has yet to count as receiving, and then whether the workload has
-// changed in the interval of its proposal, or since.
-internal fn Tuner.yet_to_count(self, id: TransferId) -> Bool? {
-  @uncounted.has_new_workload.get(id)
-}
-
-internal fn Tuner.has_refusals(self, name: Str) -> Bool {
-  @consumers.get(name)?.has_refusals() == true
-}
-
 // Records that the donor has released `released` of a transfer's pages, and hands them to the
 // receiver. That's a running total, so a confirmation that's repeated or overtaken moves nothing.
 // Returns how many pages this call moved. The transfer ends once all of its pages are confirmed.
@@ -515,291 +467,54 @@ pub fn Tuner.open_transfers(self) -> List<Transfer> {
   @ledger.transfers.values().sorted_by(transfer => Int(transfer.id))
 }
 
-// The claims above are written in terms of these definitions.
+// The rest is internal to the package.
 
-pub spec fn pages_from(transfers: [Transfer], donor: Text?) -> Int {
-  rules.pages_from(transfers, donor)
+// Whether the workload would count as changed in this interval, if that ended now.
+internal fn Tuner.workload_changes(self) -> Bool {
+  @has_removal or @consumers.any((_, consumer) => consumer.reports_a_change())
 }
 
-// Returns the pages of these transfers that a donor has yet to release.
-pub spec fn outstanding_from(transfers: [Transfer], donor: Text?) -> Int {
-  transfers.sum(transfer => if transfer.donor == donor {
-    transfer.pages - transfer.released
-  } else {
-    0
-  })
+// Returns the bid that would count in this interval, if that ended now.
+internal fn Tuner.climb(self) -> Climb? { climb.choose(@ledger, @consumers, @settings) }
+
+// Returns none unless a transfer has yet to count as receiving, and then whether the workload has
+// changed in the interval of its proposal, or since.
+internal fn Tuner.yet_to_count(self, id: TransferId) -> Bool? {
+  @uncounted.has_new_workload.get(id)
 }
 
-pub spec fn pages_to(transfers: [Transfer], receiver: Text) -> Int {
-  rules.pages_to(transfers, receiver)
+internal fn Tuner.has_refusals(self, name: Str) -> Bool {
+  @consumers.get(name)?.has_refusals() == true
 }
 
-pub spec fn Tuner.has_allocations_of(self, other: Tuner) -> Bool {
-  @ledger.has_allocations_of(other.ledger)
-}
+fn end_interval(
+  edit consumers: Map<Text, Consumer>,
+  ledger: Ledger,
+  plan: Plan,
+  chosen: Climb?,
+  workload_changed: Bool,
+) {
+  proved require every name, _ in consumers { ledger.accounts.has(name) }
 
-// Whether everybody has the same reports, baseline, step, climbs, rest and refusals in both, and
-// the workload counts as changed in both or in neither.
-pub spec fn Tuner.has_history_of(self, other: Tuner) -> Bool {
-  identical(@consumers, other.consumers) and @workload_changes() == other.workload_changes()
-}
+  claim every name: Text { consumers.has(name) == (old consumers).has(name) }
+  claim every name, now in consumers {
+    (old consumers).get(name) is some(before)
+      and ledger.accounts.get(name) is some(account)
+      and now.follows(
+        before,
+        plan.direction(name),
+        account,
+        goal_of(name, chosen),
+        workload_changed,
+      )
+  }
 
-pub spec fn Tuner.has_opened(self, opened: [Transfer], before: Tuner) -> Bool {
-  @ledger.has_opened(opened, before.ledger)
-}
-
-pub spec fn Tuner.has_ended(self, id: TransferId) -> Bool {
-  claim if result { @transfer(id) is none }
-
-  @ledger.has_ended(id)
-}
-
-pub spec fn Tuner.justifies(self, transfers: [Transfer]) -> Bool {
-  every at, transfer in transfers { @interval().justifies(transfers[..at], transfer) }
-}
-
-spec fn Tuner.interval(self) -> Interval {
-  Interval { ledger: @ledger, consumers: @consumers, climb: @climb(), settings: @settings }
-}
-
-// Returns the pages that a consumer's open transfers have yet to bring it.
-pub spec fn Tuner.due_to(self, name: Text) -> Int { ledger.owed_to(@ledger.transfers, name) }
-
-// Returns the microseconds that the receiver's curve gives for a transfer, after `earlier`.
-pub spec fn Tuner.curve_gain(self, earlier: [Transfer], transfer: Transfer) -> Int? {
-  name = transfer.receiver
-  grown = (@pages(name) else 0) + @due_to(name) + pages_to(earlier, name)
-  if 0 <= grown <= 1 << 57 { (try @curve(name)).gain(grown, transfer.pages).micros() } else { none }
-}
-
-// Returns those that the donor's curve does.
-pub spec fn Tuner.curve_loss(self, earlier: [Transfer], transfer: Transfer) -> Int? {
-  name = transfer.donor else return 0
-  shrunk = (@pages(name) else 0) - pages_from(earlier, name)
-  if shrunk >= 0 { (try @curve(name)).loss(shrunk, transfer.pages).micros() } else { none }
-}
-
-// Whether a transfer's gain and loss are those of the two curves, plus what cliffs add, once
-// `earlier` have been proposed.
-pub spec fn Tuner.prices(self, earlier: [Transfer], transfer: Transfer) -> Bool {
-  opaque
-
-  @curve_gain(earlier, transfer) is some(gain)
-    and transfer.estimate.gain.micros()
-      == min(gain + @interval().cliff_gain(earlier, transfer), curve.longest.micros())
-    and @curve_loss(earlier, transfer) is some(loss)
-    and transfer.estimate.loss.micros() == loss + @interval().cliff_loss(earlier, transfer)
-}
-
-pub spec fn Tuner.repays_cliffs(self, earlier: [Transfer], transfer: Transfer) -> Bool {
-  opaque
-
-  name = transfer.donor else return true
-  Estimate { gain, cost, .. } = transfer.estimate
-  @curve_loss(earlier, transfer) is some(loss) and every cliff in @cliffs(name) {
-    if @interval().crosses(earlier, transfer, cliff) {
-      gain.micros() > cliff.time.micros() + loss + cost.micros()
-    }
+  for name, edit consumer in consumers {
+    goal = goal_of(name, chosen)
+    consumer.end_interval(plan.direction(name), ledger.accounts[name], goal, workload_changed)
   }
 }
 
-// Returns the microseconds by which these transfers' gains to a consumer exceed what its curve
-// gives.
-pub spec fn Tuner.gain_beyond_curve(self, transfers: [Transfer], name: Text) -> Int {
-  opaque
-
-  last = transfers.last() else return 0
-  earlier = transfers[..transfers.size - 1]
-  extra = last.estimate.gain.micros() - (@curve_gain(earlier, last) else 0)
-  @gain_beyond_curve(earlier, name) + if last.receiver == name { extra } else { 0 }
-}
-
-// Returns the microseconds of all the cliffs that a consumer has reported and doesn't hold.
-pub spec fn Tuner.unheld_time(self, name: Text) -> Int {
-  opaque
-
-  size = (@pages(name) else 0) + @due_to(name)
-  @cliffs(name).sum(cliff => if cliff.size > size { cliff.time.micros() } else { 0 })
-}
-
-internal spec fn Tuner.choice(
-  self,
-  earlier: [Transfer],
-  donor: Text?,
-  receiver: Text,
-) -> appraisal.Choice? {
-  @interval().choice(earlier, donor, receiver)
-}
-
-pub spec fn Tuner.sizes(self, earlier: [Transfer], transfer: Transfer) -> Bool {
-  opaque
-
-  @choice(earlier, transfer.donor, transfer.receiver) is some(choice)
-    and choice.is_sized(transfer.pages, @settings)
-}
-
-pub spec fn Tuner.is_worth_moving(self, earlier: [Transfer], donor: Text?, receiver: Text) -> Bool {
-  @interval().is_worth_moving(earlier, donor, receiver)
-}
-
-pub spec fn Tuner.settings(self) -> Settings { @settings }
-
-pub spec fn Tuner.largest_step(self) -> Int {
-  @settings.max_step else max((@ledger.total + 19) / 20, 1)
-}
-
-// Whether those who are in both have the same step, and the same memory of their last transfer.
-pub spec fn Tuner.keeps_steps_of(self, other: Tuner) -> Bool {
-  every name, consumer in @consumers {
-    if other.consumers.get(name) is some(before) { consumer.step == before.step }
-  }
-}
-
-pub spec fn Tuner.has_step_of(self, other: Tuner, name: Text) -> Bool {
-  @consumers.get(name)?.step == other.consumers.get(name)?.step
-}
-
-pub spec fn Tuner.has_received(self, before: Tuner, name: Text, has_new_workload: Bool) -> Bool {
-  before.consumers.get(name) is some(was)
-    and @consumers.get(name) is some(now)
-    and now.step.has_received(was.step, has_new_workload)
-}
-
-// Whether a consumer's last counted transfer was to it, or none if there wasn't one.
-pub spec fn Tuner.last_received(self, name: Text) -> Bool? {
-  (try @consumers.get(name)?.step.direction) == :growing
-}
-
-// Whether a consumer is in an open transfer, and in none of these new ones.
-pub spec fn Tuner.only_waits(self, name: Text, transfers: [Transfer]) -> Bool {
-  @is_in_transfer(name) and pages_from(transfers, name) + pages_to(transfers, name) == 0
-}
-
-// Whether these transfers would turn a consumer into a receiver, but don't count yet.
-pub spec fn Tuner.waits_to_turn(self, name: Text, transfers: [Transfer]) -> Bool {
-  pages_to(transfers, name) > 0 and @last_received(name) != true and @refusals(name) == 0
-}
-
-pub spec fn Tuner.has_next_step(self, before: Tuner, name: Text, transfers: [Transfer]) -> Bool {
-  if before.consumers.get(name) is some(was) {
-    @consumers.get(name) is some(now)
-      and if before.only_waits(name, transfers) or before.waits_to_turn(name, transfers) {
-        now.step.has_waited(was.step, before.workload_changes())
-      } else {
-        now.step.follows(was.step, rules.direction_in(transfers, name), before.workload_changes())
-      }
-  }
-}
-
-// Whether the workload has changed in the interval of a consumer's last reversal, or since.
-pub spec fn Tuner.has_new_workload(self, name: Text) -> Bool {
-  @consumers.get(name)?.step.has_new_workload == true
-}
-
-pub spec fn Tuner.latest_report(self, name: Str) -> Report? { @curve(name)?.latest }
-
-// Returns the cliffs that a consumer has reported in this interval, smallest first.
-pub spec fn Tuner.cliffs(self, name: Str) -> [Cliff] { @consumers.get(name)?.cliffs.rising else [] }
-
-pub spec fn Tuner.is_climbing(self, name: Text) -> Bool { @climb()?.name == name }
-
-// Returns how many climbs a consumer has abandoned since the workload last changed, up to two.
-pub spec fn Tuner.abandoned(self, name: Text) -> Int {
-  @consumers.get(name)?.attempts.abandoned else 0
-}
-
-// Returns the size of the cliff that a consumer was last offered pages for, or none if it has been
-// asked for pages since.
-pub spec fn Tuner.goal(self, name: Text) -> Int? { (try @consumers.get(name)).attempts.goal }
-
-pub spec fn Tuner.has_report_of(self, other: Tuner, name: Str) -> Bool {
-  identical(@curve(name), other.curve(name)) and @cliffs(name) == other.cliffs(name)
-}
-
-// Returns how many more intervals a consumer won't be asked for pages in.
-pub spec fn Tuner.rest(self, name: Text) -> Size? { @consumers.get(name)?.rest }
-
-// Returns how many transfers in a row a donor has refused, up to two.
-pub spec fn Tuner.refusals(self, name: Text) -> Int { @consumers.get(name)?.refusal_count() else 0 }
-
-pub spec fn Tuner.waits_in_line(self, name: Text) -> Bool {
-  rules.waits_in_line(name, @ledger, @consumers)
-}
-
-pub spec fn Tuner.is_giving(self, name: Text) -> Bool { @ledger.is_giving(name) }
-
-pub spec fn Tuner.is_in_transfer(self, name: Str) -> Bool {
-  any _, transfer in @ledger.transfers { transfer.donor == name or transfer.receiver == name }
-}
-
-proof fn allowed_transfer_is_priced(tuner: Tuner, earlier: [Transfer], transfer: Transfer) {
-  require tuner.interval().allows(earlier, transfer.donor, transfer.receiver, appraisal.Offer {
-    pages: transfer.pages,
-    estimate: transfer.estimate,
-  })
-
-  claim tuner.prices(earlier, transfer) and tuner.sizes(earlier, transfer)
-  claim transfer.estimate.gain > transfer.estimate.loss + transfer.estimate.cost
-  claim transfer.estimate.cost == tuner.settings.cost(transfer.pages)
-
-  prove if transfer.donor is some(name) { ledger.owed_by(tuner.ledger.transfers, name) == 0 }
-}
-
-proof fn priced_transfer_is_justified(tuner: Tuner, earlier: [Transfer], transfer: Transfer) {
-  require tuner.prices(earlier, transfer)
-  require transfer.estimate.gain > transfer.estimate.loss + transfer.estimate.cost
-  require transfer.estimate.cost == tuner.settings.cost(transfer.pages)
-
-  claim tuner.interval().justifies(earlier, transfer)
-  claim tuner.repays_cliffs(earlier, transfer)
-
-  gain = transfer.estimate.gain.micros() - tuner.interval().cliff_gain(earlier, transfer)
-  prove tuner.curve_gain(earlier, transfer) is some(most)
-    and tuner.latest_report(transfer.receiver) is some(more)
-    and gain * more.probe <= most * more.probe
-}
-
-proof fn shares_add_up(tuner: Tuner, transfers: [Transfer], name: Text) {
-  require every at, transfer in transfers { tuner.prices(transfers[..at], transfer) }
-
-  claim if tuner.interval().bid(name) is some(bid) {
-    tuner.gain_beyond_curve(transfers, name) * bid.lacking
-      <= bid.time * min(pages_to(transfers, name), bid.lacking)
-  } else {
-    tuner.gain_beyond_curve(transfers, name) <= 0
-  }
-
-  if transfers.last() is some(last) {
-    earlier = transfers[..transfers.size - 1]
-    shares_add_up(tuner, earlier, name)
-    if last.receiver == name and tuner.interval().bid(name) is some(bid) {
-      (before, after) =
-        (tuner.gain_beyond_curve(earlier, name), tuner.gain_beyond_curve(transfers, name))
-      counted = min(pages_to(earlier, name), bid.lacking)
-      more = min(last.pages, tuner.interval().lacking(earlier, name))
-      one_more_share(bid, before, after, counted, more)
-    }
-  }
-}
-
-proof fn one_more_share(bid: Bid, before: Int, after: Int, counted: Int, more: Int) {
-  require before * bid.lacking <= bid.time * counted, more >= 0
-  require after <= before + bid.share_down(more)
-
-  claim after * bid.lacking <= bid.time * (counted + more)
-}
-
-proof fn cliffs_count_once(tuner: Tuner, transfers: [Transfer], name: Text) {
-  require every at, transfer in transfers { tuner.prices(transfers[..at], transfer) }
-
-  claim tuner.gain_beyond_curve(transfers, name) <= tuner.unheld_time(name)
-
-  shares_add_up(tuner, transfers, name)
-  if tuner.interval().bid(name) is some(bid) { prove bid.time <= tuner.unheld_time(name) }
-}
-
-proof fn an_open_transfer_shows_in_its_accounts(tuner: Tuner) {
-  claim every name, account in tuner.ledger.accounts {
-    account.has_open_transfer() == tuner.is_in_transfer(name)
-  }
+fn goal_of(name: Str, chosen: Climb?) -> Int? {
+  if chosen is some(climber) and climber.name == name { climber.goal } else { none }
 }
