@@ -168,144 +168,115 @@ pub fn Tuner.report(edit self, name: Str, report: Report, cliffs: [Cliff] = []) 
 // Ends the interval, and returns the transfers that its reports call for. No page moves until it's
 // confirmed. A consumer that didn't report neither gives nor receives.
 pub fn Tuner.propose(edit self) -> List<Transfer> {
-  claim (old self).justifies(result)
+  spec before = old self
 
-  // Each estimate is what the two curves and the cliffs give, from the sizes that the transfers
-  // before it leave.
-  claim every at, transfer in result { (old self).prices(result[..at], transfer) }
+  // The books. It returns the transfers that it opens, and leaves earlier ones alone. A report or a
+  // change of workload counts in one interval only.
+  claim @has_opened(result, before)
+  claim every name: Text { @latest_report(name) is none and @cliffs(name) == [] }
+  claim not @workload_changes()
 
-  // No transfer crosses a cliff unless it repays that cliff's whole time, on top of all the rest.
-  claim every at, transfer in result { (old self).repays_cliffs(result[..at], transfer) }
+  // The estimates. Each transfer pays, even by the latest reports. Its estimate is what the two
+  // curves and the cliffs give, from the sizes that the transfers before it leave.
+  claim before.justifies(result)
+  claim every at, transfer in result { before.prices(result[..at], transfer) }
+
+  // The moves. Each goes on until the next page wouldn't pay, or a step or a minimum stops it. If
+  // that wouldn't repay the cost, it has the size that the two reports measured. The highest cliff
+  // that leaves something worth moving is a further minimum.
+  claim every at, transfer in result { before.sizes(result[..at], transfer) }
+
+  // A move that's worth making is proposed, unless other transfers take its room or its reason.
+  claim every donor: Text? {
+    every receiver: Text {
+      result.any(transfer => transfer.donor == donor and transfer.receiver == receiver)
+        or any at in 0..=result.size { not before.is_worth_moving(result[..at], donor, receiver) }
+    }
+  }
+
+  // The donors. One isn't asked if it's resting, busy with an open transfer, or waiting in line
+  // behind another that keeps refusing.
+  claim every transfer in result {
+    if transfer.donor is some(name) {
+      before.rest(name) == 0 and not before.is_giving(name) and not before.waits_in_line(name)
+    }
+  }
+
+  // A rest runs out.
+  claim every name: Text {
+    if before.rest(name) is some(was) { @rest(name) is some(now) and now == max(was - 1, 0) }
+  }
+
+  // The steps. A consumer only gives or only receives, and no more than its step in all.
+  claim every name: Text {
+    if before.step(name) is some(step) {
+      (given, received) = (pages_from(result, name), pages_to(result, name))
+      (given == 0 or received == 0) and given + received <= step
+    }
+  }
+
+  // A reversal that counts now halves a step, and waiting leaves it alone. Otherwise it holds,
+  // unless the consumer is in a new transfer or the workload has changed.
+  claim every name: Text { @has_next_step(before, name, result) }
+
+  // An offer may bring nothing, so it never costs any step to a consumer that has no refusals, nor
+  // makes a reversal of its next gift.
+  claim every name: Text {
+    if before.refusals(name) == 0 and pages_from(result, name) == 0 {
+      (@step(name) else 0) >= (before.step(name) else 0)
+        and @last_received(name) == before.last_received(name)
+    }
+  }
+
+  // A new transfer counts as receiving later, unless its receiver has refusals. Until then, it
+  // remembers any change of workload.
+  claim every id: TransferId {
+    changed = before.workload_changes()
+    @yet_to_count(id)
+      == if result.any(each => each.id == id and before.refusals(each.receiver) == 0) {
+        some(changed)
+      } else {
+        before.yet_to_count(id).map(was_new => was_new or changed)
+      }
+  }
+
+  // The cliffs. No transfer crosses one unless it repays its whole time, on top of all the rest.
+  claim every at, transfer in result { before.repays_cliffs(result[..at], transfer) }
 
   // The gains never count a consumer's cliffs for more than the times of those that it lacks.
   claim every name: Text {
-    (old self).gain_beyond_curve(result, name) <= (old self).unheld_time(name)
+    before.gain_beyond_curve(result, name) <= before.unheld_time(name)
   }
 
   // A consumer that has abandoned two climbs doesn't climb, and is offered pages only by its curve.
   claim every name: Text {
-    if (old self).abandoned(name) >= 2 {
-      not (old self).is_climbing(name) and (old self).gain_beyond_curve(result, name) <= 0
+    if before.abandoned(name) >= 2 {
+      not before.is_climbing(name) and before.gain_beyond_curve(result, name) <= 0
     }
   }
 
   // It abandons one when it's first asked for pages after an offer to it as the climber, if it's
   // short of the latest such offer's cliff. Only a change of workload clears the count.
   claim every name: Text {
-    (was, goal) = ((old self).abandoned(name), (old self).goal(name))
+    (was, goal) = (before.abandoned(name), before.goal(name))
     is_asked = pages_from(result, name) > 0
-    climbs = pages_to(result, name) > 0 and (old self).is_climbing(name)
+    climbs = pages_to(result, name) > 0 and before.is_climbing(name)
     is_short = goal is some(size) and (@pages(name) else 0) + @due_to(name) < size
     count = if is_asked and is_short { min(was + 1, 2) } else { was }
-    @abandoned(name) == (if (old self).workload_changes() { 0 } else { count })
-      and @goal(name)
-        == if is_asked { none } else if climbs { (old self).climb()?.goal } else { goal }
+    @abandoned(name) == (if before.workload_changes() { 0 } else { count })
+      and @goal(name) == if is_asked { none } else if climbs { before.climb()?.goal } else { goal }
   }
-
-  // Each transfer goes on until the next page wouldn't pay, or a step or a minimum stops it. If
-  // that wouldn't repay the cost, it has the size that the two reports measured. The highest cliff
-  // that leaves something worth moving is a further minimum.
-  claim every at, transfer in result { (old self).sizes(result[..at], transfer) }
-
-  // A move that's worth making is proposed, unless other transfers take its room or its reason.
-  claim every donor: Text? {
-    every receiver: Text {
-      result.any(transfer => transfer.donor == donor and transfer.receiver == receiver)
-        or any at in 0..=result.size {
-          not (old self).is_worth_moving(result[..at], donor, receiver)
-        }
-    }
-  }
-
-  claim every name: Text { @latest_report(name) is none and @cliffs(name) == [] }
-
-  // A change of workload counts in one interval only.
-  claim not @workload_changes()
-
-  // A consumer only gives or only receives, and no more than its step in all.
-  claim every name: Text {
-    if (old self).step(name) is some(step) {
-      (given, received) = (pages_from(result, name), pages_to(result, name))
-      (given == 0 or received == 0) and given + received <= step
-    }
-  }
-
-  // A donor that's resting, or busy with an open transfer, isn't asked. A rest runs out.
-  claim every transfer in result {
-    if transfer.donor is some(name) {
-      (old self).rest(name) == 0 and not (old self).is_giving(name)
-    }
-  }
-
-  claim every name: Text {
-    if (old self).rest(name) is some(before) {
-      @rest(name) is some(now) and now == max(before - 1, 0)
-    }
-  }
-
-  // While a donor that has refused twice in a row has an earlier transfer open, none such is asked.
-  claim every transfer in result {
-    if transfer.donor is some(name) { not (old self).waits_in_line(name) }
-  }
-
-  // A reversal that counts now halves that consumer's step. Otherwise it holds, unless the consumer
-  // is in a new transfer or the workload has changed.
-  claim every name: Text { @has_next_step(old self, name, result) }
-
-  // A new transfer counts as receiving later, unless its receiver has refusals. Until then, it
-  // remembers any change of workload.
-  claim every id: TransferId {
-    changed = (old self).workload_changes()
-    @yet_to_count(id)
-      == if result.any(each => each.id == id and (old self).refusals(each.receiver) == 0) {
-        some(changed)
-      } else {
-        (old self).yet_to_count(id).map(was_new => was_new or changed)
-      }
-  }
-
-  // An offer may bring nothing, so it never costs any step to a consumer that has no refusals, nor
-  // makes a reversal of its next gift.
-  claim every name: Text {
-    if (old self).refusals(name) == 0 and pages_from(result, name) == 0 {
-      (@step(name) else 0) >= ((old self).step(name) else 0)
-        and @last_received(name) == (old self).last_received(name)
-    }
-  }
-
-  // Waiting for a slow donor never wins back a step that a reversal took away.
-  claim every name: Text {
-    if (old self).only_waits(name, result) { @step(name) == (old self).step(name) }
-  }
-
-  // The transfers that it returns are the ones that it opens, and earlier ones are left alone.
-  claim @has_opened(result, old self)
 
   workload_changed = @workload_changes()
   chosen = @climb()
   plan = planner.propose(edit @ledger, @consumers, chosen, @settings)
-  proof rules.allowed_transfers_keep_the_rules((old self).interval(), plan.transfers)
-  prove every at, transfer in plan.transfers {
-    (old self).prices(plan.transfers[..at], transfer)
-      and (old self).sizes(plan.transfers[..at], transfer)
-      and (old self).repays_cliffs(plan.transfers[..at], transfer)
-      and (old self).interval().justifies(plan.transfers[..at], transfer)
-  } by {
-    allowed_transfer_is_priced(old self, plan.transfers[..at], transfer)
-    priced_transfer_is_justified(old self, plan.transfers[..at], transfer)
-  }
-
-  prove every name: Text {
-    (old self).gain_beyond_curve(plan.transfers, name) <= (old self).unheld_time(name)
-  } by {
-    cliffs_count_once(old self, plan.transfers, name)
-  }
-
-  proof rules.nothing_worthwhile_is_left_out((old self).interval(), plan.transfers)
-  proof an_open_transfer_shows_in_its_accounts(old self)
+  proof rules.allowed_transfers_keep_the_rules(before.interval(), plan.transfers)
+  proof allowed_transfers_have_honest_estimates(before, plan.transfers)
+  proof rules.nothing_worthwhile_is_left_out(before.interval(), plan.transfers)
+  proof an_open_transfer_shows_in_its_accounts(before)
   prove every name, account in @ledger.accounts {
     (plan.direction(name) is none and account.has_open_transfer())
-      == (old self).only_waits(name, plan.transfers)
+      == before.only_waits(name, plan.transfers)
   }
 
   @has_removal = false

@@ -3,6 +3,28 @@ part of tuner
 
 // A transfer that the planner may open has an honest estimate.
 
+proof fn allowed_transfers_have_honest_estimates(tuner: Tuner, transfers: [Transfer]) {
+  require tuner.interval().allows_all(transfers)
+
+  claim every at, transfer in transfers {
+    tuner.prices(transfers[..at], transfer)
+      and tuner.sizes(transfers[..at], transfer)
+      and tuner.repays_cliffs(transfers[..at], transfer)
+      and tuner.interval().justifies(transfers[..at], transfer)
+  } by {
+    allowed_transfer_is_priced(tuner, transfers[..at], transfer)
+    priced_transfer_is_justified(tuner, transfers[..at], transfer)
+  }
+
+  claim every name: Text {
+    tuner.gain_beyond_curve(transfers, name) <= tuner.unheld_time(name)
+  } by {
+    cliffs_count_once(tuner, transfers, name)
+  }
+
+  rules.allowed_transfers_keep_the_rules(tuner.interval(), transfers)
+}
+
 proof fn allowed_transfer_is_priced(tuner: Tuner, earlier: [Transfer], transfer: Transfer) {
   require tuner.interval().allows(earlier, transfer.donor, transfer.receiver, appraisal.Offer {
     pages: transfer.pages,

@@ -31,11 +31,6 @@ pub fn Step.wait(edit self, workload_changed: Bool) {
 
 // Takes the direction of the consumer's transfers in an interval, or none if it had none.
 pub fn Step.end_interval(edit self, direction: Direction?, workload_changed: Bool) {
-  spec reversed = direction is some(now) and old @direction is some(before) and now != before
-
-  claim if reversed { @pages == max(old @pages / 2, 1) } else { @pages >= old @pages }
-  claim if reversed and old @pages > 1 { @pages < old @pages }
-  claim @largest == old @largest and @direction == (direction else old @direction)
   claim @follows(old self, direction, workload_changed)
 
   if workload_changed { @has_new_workload = true }
