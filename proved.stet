@@ -91,7 +91,7 @@ fn apply(edit memory: Tuner, event: Event) -> Text? {
     :close(id) => memory.close(id) catch _ {}
     :confirm(id, released) => {
       asked = try memory.transfer(id)
-      counts = 2 * i128(released) >= asked.pages and memory.yet_to_count(id) is not none
+      counts = 2 * i128(released) >= asked.pages and memory.uncounted_offer(id) is not none
       _ = memory.confirm(id, released) catch _ { return none }
       if counts { return asked.receiver }
     }
@@ -118,7 +118,9 @@ spec fn has_played(now: Tuner, before: Tuner, name: Text, has_received: Bool) ->
 // workload.
 pub spec fn has_only_recent_offers(memory: Tuner, name: Text) -> Bool {
   every id: TransferId {
-    if memory.transfer(id)?.receiver == name { memory.yet_to_count(id) != true }
+    if memory.transfer(id)?.receiver == name {
+      memory.uncounted_offer(id)?.has_new_workload != true
+    }
   }
 }
 
@@ -234,8 +236,9 @@ pub fn play_steady_intervals(
     spec before = memory
     transfers = memory.propose()
     prove every id: TransferId {
-      if memory.yet_to_count(id) == true {
-        before.yet_to_count(id) == true and memory.transfer(id) == before.transfer(id)
+      if memory.uncounted_offer(id)?.has_new_workload == true {
+        before.uncounted_offer(id)?.has_new_workload == true
+          and memory.transfer(id) == before.transfer(id)
       }
     }
 

@@ -18,7 +18,7 @@ import ./src/planner { Plan }
 import ./src/refusal
 import ./src/rules { Interval }
 import ./src/settings
-import ./src/uncounted { Uncounted }
+import ./src/uncounted { Uncounted, UncountedOffer }
 
 part terms, proofs/tuner
 
@@ -44,7 +44,7 @@ pub type Tuner {
   // No step is larger than the settings allow.
   claim every _, consumer in @consumers { consumer.step.largest == @largest_step() }
   // A transfer that has ended is forgotten.
-  claim every id, _ in @uncounted.has_new_workload { @ledger.transfers.has(id) }
+  claim every id, _ in @uncounted.offers { @ledger.transfers.has(id) }
   // The total and the settings are fixed.
   claim every pub method {
     @total() == (old self).total() and @settings() == (old self).settings()
@@ -68,7 +68,8 @@ pub type Tuner {
   }
   claim every pub method except [propose, confirm, close] {
     every id: TransferId {
-      @transfer(id) == (old self).transfer(id) and @yet_to_count(id) == (old self).yet_to_count(id)
+      @transfer(id) == (old self).transfer(id)
+        and @uncounted_offer(id) == (old self).uncounted_offer(id)
     }
   }
   claim every pub method except [report, propose, remove] {
@@ -232,11 +233,11 @@ pub fn Tuner.propose(edit self) -> List<Transfer> {
   // remembers any change of workload.
   claim every id: TransferId {
     changed = before.workload_changes()
-    @yet_to_count(id)
+    @uncounted_offer(id)?.has_new_workload
       == if result.any(each => each.id == id and before.refusals(each.receiver) == 0) {
         some(changed)
       } else {
-        before.yet_to_count(id).map(was_new => was_new or changed)
+        before.uncounted_offer(id).map(offer => offer.has_new_workload or changed)
       }
   }
 
@@ -337,10 +338,10 @@ pub fn Tuner.confirm(edit self, id: TransferId, released: Int) -> Size fails Ref
 
   // A transfer counts as receiving once, when it's brought to half. No other step changes.
   claim if succeeds and (old self).transfer(id) is some(asked) {
-    counted = if 2 * released >= asked.pages { (old self).yet_to_count(id) } else { none }
+    counted = if 2 * released >= asked.pages { (old self).uncounted_offer(id) } else { none }
     every name: Text {
-      if asked.receiver == name and counted is some(has_new_workload) {
-        @has_received(old self, name, has_new_workload)
+      if asked.receiver == name and counted is some(offer) {
+        @has_received(old self, name, offer.has_new_workload)
       } else {
         @has_step_of(old self, name)
       }
@@ -350,7 +351,7 @@ pub fn Tuner.confirm(edit self, id: TransferId, released: Int) -> Size fails Ref
   claim if succeeds and (old self).transfer(id) is some(asked) {
     every other: TransferId {
       is_counted = other == id and 2 * released >= asked.pages
-      @yet_to_count(other) == if is_counted { none } else { (old self).yet_to_count(other) }
+      @uncounted_offer(other) == if is_counted { none } else { (old self).uncounted_offer(other) }
     }
   }
 
@@ -358,8 +359,8 @@ pub fn Tuner.confirm(edit self, id: TransferId, released: Int) -> Size fails Ref
   moved = @ledger.confirm(id, released)
   if transfer is some(asked) and is_enough(released, asked.pages) {
     if moved > 0 and asked.donor is some(name) { @consumers[name].released_enough() }
-    if @uncounted.remove(id) is some(has_new_workload) {
-      @consumers[asked.receiver].received_enough(has_new_workload)
+    if @uncounted.remove(id) is some(offer) {
+      @consumers[asked.receiver].received_enough(offer.has_new_workload)
     }
   }
 
@@ -395,7 +396,7 @@ pub fn Tuner.close(edit self, id: TransferId) fails Refusal {
   }
 
   claim every other: TransferId {
-    @yet_to_count(other) == if other == id { none } else { (old self).yet_to_count(other) }
+    @uncounted_offer(other) == if other == id { none } else { (old self).uncounted_offer(other) }
   }
 
   closed = @ledger.close(id)
@@ -448,10 +449,9 @@ internal fn Tuner.workload_changes(self) -> Bool {
 // Returns the bid that would count in this interval, if that ended now.
 internal fn Tuner.climb(self) -> Climb? { climb.choose(@ledger, @consumers, @settings) }
 
-// Returns none unless a transfer has yet to count as receiving, and then whether the workload has
-// changed in the interval of its proposal, or since.
-internal fn Tuner.yet_to_count(self, id: TransferId) -> Bool? {
-  @uncounted.has_new_workload.get(id)
+// Returns none unless a transfer has yet to count as receiving.
+internal fn Tuner.uncounted_offer(self, id: TransferId) -> UncountedOffer? {
+  @uncounted.offers.get(id)
 }
 
 internal fn Tuner.has_refusals(self, name: Str) -> Bool {

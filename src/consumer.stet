@@ -15,6 +15,9 @@ const rest_intervals = 3
 // How many transfers a donor has refused, since it last released enough of one.
 type Refusals = zero | once | repeatedly(TransferId)  // The id is that of the latest.
 
+// When a transfer counts as receiving: as it's proposed, or once half of its pages have come.
+pub type Counting = at_proposal | at_half
+
 pub type Consumer {
   earlier: List<Sample> = [],
   // These two are none until the consumer reports in this interval.
@@ -44,10 +47,6 @@ pub fn is_enough(released: Size, asked: Size) -> Bool { 2 * released >= asked }
 
 pub fn Consumer.released_enough(edit self) { @refusals = :zero }
 
-pub fn Consumer.received_enough(edit self, has_new_workload: Bool) {
-  @step.receive(has_new_workload)
-}
-
 pub fn Consumer.stopped_short(edit self, closed: Transfer) {
   @rest = rest_intervals
   if not is_enough(closed.released, closed.pages) {
@@ -66,6 +65,17 @@ pub fn Consumer.has_refusals(self) -> Bool { @refusals is not :zero }
 pub fn Consumer.keeps_refusing(self) -> Bool { @refusals is :repeatedly(_) }
 
 pub fn Consumer.is_resting(self) -> Bool { @rest > 0 }
+
+// An offer may bring nothing, so it doesn't turn a consumer into a receiver until its pages come.
+// But it does so at once if that consumer has refusals, or two grudging donors could swing for
+// ever.
+pub fn Consumer.receiving_counts(self) -> Counting {
+  if @has_refusals() { :at_proposal } else { :at_half }
+}
+
+pub fn Consumer.received_enough(edit self, has_new_workload: Bool) {
+  @step.receive(has_new_workload)
+}
 
 // Whether this interval's report, as it stands, shows that the workload has changed.
 pub fn Consumer.reports_a_change(self) -> Bool {
@@ -102,12 +112,12 @@ pub fn Consumer.end_interval(
   for edit sample in @earlier { sample.age += 1 }
 }
 
-// An offer doesn't turn a consumer into a receiver until its pages come. But it does so at once if
-// that consumer has refusals of its own, or two grudging donors could swing for ever.
+// A consumer waits for a transfer from an earlier interval, or for an offer that would turn it into
+// a receiver to count.
 fn Consumer.is_waiting(self, direction: Direction?, has_open_transfer: Bool) -> Bool {
   match direction {
     none => has_open_transfer
-    some(:growing) => @step.direction != :growing and not @has_refusals()
+    some(:growing) => @step.direction != :growing and @receiving_counts() == :at_half
     some(:shrinking) => false
   }
 }

@@ -1,16 +1,16 @@
-// The open transfers that haven't yet counted as receiving, for reversals. An offer may bring
-// nothing, so it counts only once half of its pages have come.
+// Remembers the open transfers that have yet to count as receiving, for reversals.
 import ./consumer { Consumer }
 import ./ledger { Transfer, TransferId }
 
-pub type Uncounted {
-  // For each, whether the workload has changed in the interval of its proposal, or since.
-  pub readonly has_new_workload: Map<TransferId, Bool> = Map(),
+pub data UncountedOffer {
+  has_new_workload: Bool,  // Whether that has changed in the interval of the proposal, or since.
 }
+
+pub type Uncounted { pub readonly offers: Map<TransferId, UncountedOffer> = Map() }
 
 pub fn Uncounted.new() -> Uncounted { Uncounted {} }
 
-// Takes an interval's new transfers. Those to a consumer that has refusals have counted already.
+// Takes an interval's new transfers, and keeps those that didn't count at their proposal.
 pub fn Uncounted.end_interval(
   edit self,
   proposed: [Transfer],
@@ -18,26 +18,27 @@ pub fn Uncounted.end_interval(
   workload_changed: Bool,
 ) {
   claim every id: TransferId {
-    @has_new_workload.get(id)
-      == if proposed.any(each => each.id == id and counts_later(each, consumers)) {
+    is_new = proposed.any(
+      each => each.id == id and consumers.get(each.receiver)?.receiving_counts() == :at_half
+    )
+    @offers.get(id)?.has_new_workload
+      == if is_new {
         some(workload_changed)
       } else {
-        (old @has_new_workload).get(id).map(was_new => was_new or workload_changed)
+        (old @offers).get(id).map(offer => offer.has_new_workload or workload_changed)
       }
   }
 
   if workload_changed {
-    for _, edit is_new in @has_new_workload { is_new = true }
+    for _, edit offer in @offers { offer.has_new_workload = true }
   }
 
   for transfer in proposed {
-    if counts_later(transfer, consumers) { @has_new_workload[transfer.id] = workload_changed }
+    if consumers.get(transfer.receiver)?.receiving_counts() == :at_half {
+      @offers[transfer.id] = UncountedOffer { has_new_workload: workload_changed }
+    }
   }
 }
 
-fn counts_later(transfer: Transfer, consumers: Map<Text, Consumer>) -> Bool {
-  consumers.get(transfer.receiver) is some(receiver) and not receiver.has_refusals()
-}
-
-// Returns whether the workload has changed since that proposal, or none if it had counted already.
-pub fn Uncounted.remove(edit self, id: TransferId) -> Bool? { @has_new_workload.swap_remove(id) }
+// Forgets an offer and returns it, or returns none if it had counted already.
+pub fn Uncounted.remove(edit self, id: TransferId) -> UncountedOffer? { @offers.swap_remove(id) }
