@@ -1,7 +1,7 @@
 // The package's rules as a user sees them, through a Tuner's own methods.
 import ./src/appraisal
 import ./tuner {
-  Refusal, Report, Transfer, TransferId, Tuner, outstanding_from, pages_from, pages_to,
+  Direction, Refusal, Report, Transfer, TransferId, Tuner, outstanding_from, pages_from, pages_to,
 }
 
 pub proof fn pages_add_up(memory: Tuner) {
@@ -146,15 +146,15 @@ pub fn play_intervals(edit memory: Tuner, name: Text, intervals: [List<Event>]) 
     invariant memory.step(name) is not none
     invariant if at > 0 {
       not (played[at - 1].is_asked(name) and played[at - 1].is_offered(name))
-        and if played[at - 1].turn(name) is some(received) {
-          memory.last_received(name) == received
+        and if played[at - 1].turn(name) is some(direction) {
+          memory.last_direction(name) == direction
         }
     }
 
     // A reversal that has yet to count hasn't halved the step.
     invariant if swings(played, name) {
       is_waiting =
-        at > 0 and played[at - 1].is_offered(name) and memory.last_received(name) == false
+        at > 0 and played[at - 1].is_offered(name) and memory.last_direction(name) == :shrinking
       shrinks(played, name, largest)
         and (memory.step(name) else 0) <= halved(largest, if is_waiting { at - 2 } else { at - 1 })
     }
@@ -181,9 +181,15 @@ pub spec fn Played.is_asked(self, name: Text) -> Bool { pages_from(@transfers, n
 
 pub spec fn Played.is_offered(self, name: Text) -> Bool { pages_to(@transfers, name) > 0 }
 
-// Whether the proposals count at once as receiving or as giving, or none if they count as neither.
-pub spec fn Played.turn(self, name: Text) -> Bool? {
-  if @is_asked(name) { false } else if @is_offered(name) and @has_refusals { true } else { none }
+// Returns the direction in which the proposals count at once, or none if they don't.
+pub spec fn Played.turn(self, name: Text) -> Direction? {
+  if @is_asked(name) {
+    :shrinking
+  } else if @is_offered(name) and @has_refusals {
+    :growing
+  } else {
+    none
+  }
 }
 
 // Whether the consumer gives in one of each two intervals in a row, and is offered pages in the
@@ -220,8 +226,8 @@ pub fn play_steady_intervals(
   var played = List<Played>()
   for at, events in intervals {
     invariant played.size == at and memory.step(name) is not none
-    invariant if last_turn(played, name) is some(received) {
-      memory.last_received(name) == received
+    invariant if last_turn(played, name) is some(direction) {
+      memory.last_direction(name) == direction
     }
 
     invariant if has_only_recent_offers(old memory, name) and takes_turns(played, name) {
@@ -255,16 +261,16 @@ pub spec fn turns(intervals: [Played], name: Text) -> Int {
   last = intervals.last() else return 0
   earlier = intervals[..intervals.size - 1]
   turns(earlier, name)
-    + (if last.has_received and last_turn(earlier, name) != true { 1 } else { 0 })
+    + (if last.has_received and last_turn(earlier, name) != :growing { 1 } else { 0 })
     + if last.turn(name) is none { 0 } else { 1 }
 }
 
-// Whether the consumer received in the last of those, or none if there's none.
-pub spec fn last_turn(intervals: [Played], name: Text) -> Bool? {
+// Returns the direction of the last of those, or none if there wasn't one.
+pub spec fn last_turn(intervals: [Played], name: Text) -> Direction? {
   last = try intervals.last()
   last.turn(name)
     else if last.has_received {
-      some(true)
+      some(Direction.growing)
     } else {
       last_turn(intervals[..intervals.size - 1], name)
     }
@@ -274,9 +280,9 @@ pub spec fn last_turn(intervals: [Played], name: Text) -> Bool? {
 pub spec fn takes_turns(intervals: [Played], name: Text) -> Bool {
   last = intervals.last() else return true
   earlier = intervals[..intervals.size - 1]
-  before = if last.has_received { some(true) } else { last_turn(earlier, name) }
-  takes_turns(earlier, name)
-    and if moved(last.transfers, name) > 0 { before != last.is_offered(name) }
+  before = if last.has_received { some(Direction.growing) } else { last_turn(earlier, name) }
+  proposed: Direction = if last.is_offered(name) { :growing } else { :shrinking }
+  takes_turns(earlier, name) and if moved(last.transfers, name) > 0 { before != proposed }
 }
 
 // A donor whose transfer is closed isn't asked in the next three intervals, whatever it reports.

@@ -157,9 +157,9 @@ pub spec fn Tuner.has_received(self, before: Tuner, name: Text, has_new_workload
     and now.step.has_received(was.step, has_new_workload)
 }
 
-// Whether a consumer's last counted transfer was to it, or none if there wasn't one.
-pub spec fn Tuner.last_received(self, name: Text) -> Bool? {
-  (try @consumers.get(name)?.step.direction) == :growing
+// Returns the direction of a consumer's last counted transfer, or none if there wasn't one.
+pub spec fn Tuner.last_direction(self, name: Text) -> Direction? {
+  (try @consumers.get(name)).step.direction
 }
 
 // Whether the workload has changed in the interval of a consumer's last reversal, or since.
@@ -174,7 +174,7 @@ pub spec fn Tuner.only_waits(self, name: Text, transfers: [Transfer]) -> Bool {
 
 // Whether these transfers would turn a consumer into a receiver, but don't count yet.
 pub spec fn Tuner.waits_to_turn(self, name: Text, transfers: [Transfer]) -> Bool {
-  pages_to(transfers, name) > 0 and @last_received(name) != true and @refusals(name) == 0
+  pages_to(transfers, name) > 0 and @last_direction(name) != :growing and @refusals(name) == 0
 }
 
 pub spec fn Tuner.has_next_step(self, before: Tuner, name: Text, transfers: [Transfer]) -> Bool {

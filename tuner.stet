@@ -18,6 +18,7 @@ import ./src/planner { Plan }
 import ./src/refusal
 import ./src/rules { Interval }
 import ./src/settings
+import ./src/step
 import ./src/uncounted { Uncounted, UncountedOffer }
 
 part terms, proofs/tuner
@@ -25,6 +26,7 @@ part terms, proofs/tuner
 pub type Cliff = cliffs.Cliff
 pub type Cost = settings.Cost
 pub type Curve = curve.Curve
+pub type Direction = step.Direction
 pub type Estimate = appraisal.Estimate
 pub type Report = curve.Report
 pub type Refusal = refusal.Refusal
@@ -103,7 +105,7 @@ pub fn Tuner.add(edit self, name: Str, pages: Int, minimum: Int = 0) fails Refus
     == ((old self).pages(name) is none and 0 <= minimum <= pages <= (old self).available())
   claim if succeeds { @pages(name) == pages and @minimum(name) == minimum }
   claim if succeeds {
-    @step(name) == @largest_step() and @last_received(name) is none
+    @step(name) == @largest_step() and @last_direction(name) is none
   }
 
   claim if fails { identical(self, old self) }
@@ -225,7 +227,7 @@ pub fn Tuner.propose(edit self) -> List<Transfer> {
   claim every name: Text {
     if before.refusals(name) == 0 and pages_from(result, name) == 0 {
       (@step(name) else 0) >= (before.step(name) else 0)
-        and @last_received(name) == before.last_received(name)
+        and @last_direction(name) == before.last_direction(name)
     }
   }
 

@@ -1,7 +1,7 @@
 // Compares every step with a plain model that keeps the whole history, over drawn runs in which
 // reports drift, repeat and are replaced, donors are slow, and consumers come and go.
 import random
-import tuner { Report, Settings, Transfer, TransferId, Tuner }
+import tuner { Direction, Report, Settings, Transfer, TransferId, Tuner }
 import ../helpers { draw_minimum, pages_of, with_consumers }
 
 const max_step = 16
@@ -13,7 +13,7 @@ data History {
   previous: Reading? = none,
   baseline: Reading? = none,
   step: Int = max_step,
-  last_received: Bool? = none,
+  last_direction: Direction? = none,
   last_reversal: Int = 0,
   counted: Int = 0,  // The intervals since that reversal, but for those spent waiting.
   refusals: Int = 0,
@@ -66,8 +66,8 @@ fn Model.confirm(edit self, transfer: Transfer, released: Int) {
   proposal = @proposals[transfer.id]
   if transfer.released < half <= released and not proposal.counted_at_once {
     edit history = @histories[transfer.receiver]
-    if history.last_received == false { history.turn(proposal.interval) }
-    history.last_received = true
+    if history.last_direction == :shrinking { history.turn(proposal.interval) }
+    history.last_direction = :growing
   }
 }
 
@@ -91,7 +91,8 @@ fn Model.end_interval(edit self, proposed: [Transfer], open: [Transfer]) {
     receives = proposed.any(each => each.receiver == name)
     moves = receives or proposed.any(each => each.donor == name)
     counts = moves and (not receives or history.refusals > 0)
-    if moves and history.last_received == not receives {
+    direction: Direction = if receives { :growing } else { :shrinking }
+    if moves and history.last_direction is some(last) and last != direction {
       if counts { history.turn(@now) }
     } else if moves or not open.any(each => each.donor == name or each.receiver == name) {
       history.counted += 1
@@ -102,7 +103,7 @@ fn Model.end_interval(edit self, proposed: [Transfer], open: [Transfer]) {
       }
     }
 
-    if counts { history.last_received = receives }
+    if counts { history.last_direction = direction }
   }
 
   @now += 1
