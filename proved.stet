@@ -318,10 +318,10 @@ pub fn propose_clear_move(
   edit memory: Tuner,
   donor: Text?,
   receiver: Text,
-  _ask: Int,
-  _bid: Int,
+  _most_loss: Int,
+  _least_gain: Int,
 ) -> List<Transfer> {
-  claim if is_clearly_worth_it(old memory, donor, receiver, _ask, _bid) {
+  claim if is_clearly_worth_it(old memory, donor, receiver, _most_loss, _least_gain) {
     result.find_where(transfer => involves(transfer, donor, receiver)) is some(at)
       and if result[at].donor == donor and result[at].receiver == receiver {
         result[at].pages == room_for(old memory, donor, receiver)
@@ -334,14 +334,14 @@ pub fn propose_clear_move(
   transfers = memory.propose()
   spec first =
     transfers.find_where(transfer => involves(transfer, donor, receiver)) else transfers.size
-  proof if is_clearly_worth_it(old memory, donor, receiver, _ask, _bid) {
+  proof if is_clearly_worth_it(old memory, donor, receiver, _most_loss, _least_gain) {
     prove every at in 0..=first {
       (old memory).is_worth_moving(transfers[..at], donor, receiver)
     } by {
-      others_leave_it_clear(old memory, transfers[..at], donor, receiver, _ask, _bid)
+      others_leave_it_clear(old memory, transfers[..at], donor, receiver, _most_loss, _least_gain)
     }
 
-    others_leave_it_clear(old memory, transfers[..first], donor, receiver, _ask, _bid)
+    others_leave_it_clear(old memory, transfers[..first], donor, receiver, _most_loss, _least_gain)
   }
 
   transfers
@@ -353,8 +353,8 @@ pub fn propose_between_two(
   edit memory: Tuner,
   small: Text,
   other: Text,
-  ask: Int,
-  bid: Int,
+  most_loss: Int,
+  least_gain: Int,
 ) -> List<Transfer> {
   spec before = old memory
   spec are_alone = before.available() == 0 and every name: Text {
@@ -363,14 +363,16 @@ pub fn propose_between_two(
 
   spec has_enough = before.latest_report(small)?.saved == 0s
 
-  claim if are_alone and has_enough and is_clearly_worth_it(before, small, other, ask, bid) {
+  claim if are_alone
+      and has_enough
+      and is_clearly_worth_it(before, small, other, most_loss, least_gain) {
     result.first() is some(transfer)
       and transfer.donor == small
       and transfer.receiver == other
       and transfer.pages == room_for(before, small, other)
   }
 
-  transfers = propose_clear_move(edit memory, small, other, ask, bid)
+  transfers = propose_clear_move(edit memory, small, other, most_loss, least_gain)
   proof if are_alone
       and has_enough
       and not before.is_climbing(small)
@@ -396,15 +398,16 @@ pub spec fn room_for(memory: Tuner, donor: Text?, receiver: Text) -> Int {
   min(wanted, min(memory.step(name) else 0, spare))
 }
 
-// Whether each page that there's room for is worth at least `bid` microseconds to the receiver and
-// at most `ask` to the donor, by their latest reports and by their fitted lines, and the difference
-// more than pays for the move. The donor isn't climbing, and holds no cliff in those pages.
+// Whether each page that there's room for is worth at least `least_gain` microseconds to the
+// receiver and at most `most_loss` to the donor, by their latest reports and by their fitted lines,
+// and the difference more than pays for the move. The donor isn't climbing, and holds no cliff in
+// those pages.
 pub spec fn is_clearly_worth_it(
   memory: Tuner,
   donor: Text?,
   receiver: Text,
-  ask: Int,
-  bid: Int,
+  most_loss: Int,
+  least_gain: Int,
 ) -> Bool {
   opaque
 
@@ -413,21 +416,26 @@ pub spec fn is_clearly_worth_it(
   settings = memory.settings()
   0 < pages <= 1 << 56
     and donor != receiver
-    and (bid - ask - settings.cost_per_page.micros()) * pages > settings.cost_per_transfer.micros()
-    and more.bids(bid, (memory.pages(receiver) else 0) + memory.due_to(receiver), pages)
+    and (least_gain - most_loss - settings.cost_per_page.micros()) * pages
+      > settings.cost_per_transfer.micros()
+    and more.gains_at_least(
+      least_gain,
+      (memory.pages(receiver) else 0) + memory.due_to(receiver),
+      pages,
+    )
     and if donor is some(name) {
       memory.rest(name) == 0
         and not memory.is_giving(name)
         and not memory.waits_in_line(name)
         and memory.curve(name) is some(less)
-        and less.asks(ask, memory.pages(name) else 0, pages)
+        and less.loses_at_most(most_loss, memory.pages(name) else 0, pages)
         and not memory.is_climbing(name)
         and every cliff in memory.cliffs(name) {
           had = memory.pages(name) else 0
           not had - pages < cliff.size <= had + memory.due_to(name)
         }
     } else {
-      ask == 0
+      most_loss == 0
     }
 }
 
@@ -436,10 +444,10 @@ proof fn others_leave_it_clear(
   earlier: [Transfer],
   donor: Text?,
   receiver: Text,
-  ask: Int,
-  bid: Int,
+  most_loss: Int,
+  least_gain: Int,
 ) {
-  require is_clearly_worth_it(memory, donor, receiver, ask, bid)
+  require is_clearly_worth_it(memory, donor, receiver, most_loss, least_gain)
   require every transfer in earlier { not involves(transfer, donor, receiver) }
 
   claim memory.is_worth_moving(earlier, donor, receiver)
@@ -456,7 +464,7 @@ proof fn others_leave_it_clear(
   prove memory.choice(earlier, donor, receiver)?.limit == room_for(memory, donor, receiver)
 
   if memory.choice(earlier, donor, receiver) is some(choice) {
-    appraisal.a_clear_choice_moves_every_page(choice, ask, bid, memory.settings())
+    appraisal.a_clear_choice_moves_every_page(choice, most_loss, least_gain, memory.settings())
   }
 }
 

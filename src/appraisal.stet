@@ -262,31 +262,32 @@ pub spec fn Choice.is_met_by(self, offer: Offer, settings: Settings) -> Bool {
 // Whether the receiver's price for every page up to the limit exceeds the donor's, by enough to pay
 // for the move. Unassigned pages have a price of zero. The donor isn't climbing, and would cross
 // no cliff.
-pub spec fn Choice.is_clear(self, ask: Int, bid: Int, settings: Settings) -> Bool {
+pub spec fn Choice.is_clear(self, most_loss: Int, least_gain: Int, settings: Settings) -> Bool {
   opaque
 
   @limit > 0
-    and @receiver.curve.bids(bid, @receiver.size, @limit)
+    and @receiver.curve.gains_at_least(least_gain, @receiver.size, @limit)
     and (if @donor is some(side) {
       side.size <= 1 << 56
-        and side.curve.asks(ask, side.size, @limit)
+        and side.curve.loses_at_most(most_loss, side.size, @limit)
         and side.bid is none
         and every cliff in side.cliffs.rising {
           not side.size - @limit < cliff.size <= side.size + side.due
         }
     } else {
-      ask == 0
+      most_loss == 0
     })
-    and (bid - ask - settings.cost_per_page.micros()) * @limit > settings.cost_per_transfer.micros()
+    and (least_gain - most_loss - settings.cost_per_page.micros()) * @limit
+      > settings.cost_per_transfer.micros()
 }
 
 pub proof fn a_clear_choice_moves_every_page(
   choice: Choice,
-  ask: Int,
-  bid: Int,
+  most_loss: Int,
+  least_gain: Int,
   settings: Settings,
 ) {
-  require choice.is_clear(ask, bid, settings)
+  require choice.is_clear(most_loss, least_gain, settings)
 
   claim choice.is_worth_making(settings)
   claim every pages: Size {
@@ -294,21 +295,23 @@ pub proof fn a_clear_choice_moves_every_page(
   }
 
   cost = settings.cost_per_page
-  curve.a_bid_is_the_least_gain(choice.receiver.curve, bid, choice.receiver.size, choice.limit)
+  curve.gains_are_at_least_the_price(
+    choice.receiver.curve, least_gain, choice.receiver.size, choice.limit,
+  )
   if choice.donor is some(side) {
-    curve.an_ask_is_the_most_loss(side.curve, ask, side.size, choice.limit)
+    curve.losses_are_at_most_the_price(side.curve, most_loss, side.size, choice.limit)
   }
 
   prove every moved in 0..choice.limit { choice.page_pays(moved, cost) } by {
     gain = choice.receiver.page_gain(moved)
-    a_climber_gains_no_less(choice.receiver, moved, F64(bid) - 0.25)
+    a_climber_gains_no_less(choice.receiver, moved, F64(least_gain) - 0.25)
     loss = if choice.donor is some(side) {
       side.curve.last_page_loss(side.size - moved)
     } else {
       0.0
     }
 
-    a_microsecond_is_told_apart(gain, loss, bid, ask, cost.micros())
+    a_microsecond_is_told_apart(gain, loss, least_gain, most_loss, cost.micros())
   }
 
   prove choice.repays(choice.limit, settings)
@@ -321,9 +324,15 @@ proof fn a_climber_gains_no_less(side: Side, moved: Size, least: F64) {
   claim side.page_gain(moved) >= least
 }
 
-proof fn a_microsecond_is_told_apart(gain: F64, loss: F64, bid: Int, ask: Int, cost: Int) {
-  require 0 <= ask, 0 <= cost, ask + cost < bid <= 1h.micros()
-  require gain >= F64(bid) - 0.25, 0.0 <= loss <= F64(ask) + 0.25
+proof fn a_microsecond_is_told_apart(
+  gain: F64,
+  loss: F64,
+  least_gain: Int,
+  most_loss: Int,
+  cost: Int,
+) {
+  require 0 <= most_loss, 0 <= cost, most_loss + cost < least_gain <= 1h.micros()
+  require gain >= F64(least_gain) - 0.25, 0.0 <= loss <= F64(most_loss) + 0.25
 
   claim gain > loss + F64(cost) and outbids(gain, loss + F64(cost))
 }

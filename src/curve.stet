@@ -3,7 +3,7 @@
 // A report gives the worth of a page at two sizes, one just above the consumer's and one just
 // below. A line is fitted through those points by least squares, and the area under it is the
 // benefit curve. The line smooths out noise, but it lags behind a change of workload and blurs a
-// cliff, so an estimate is never allowed to favor a move more than the latest report does.
+// bend, so an estimate is never allowed to favor a move more than the latest report does.
 import ./cliffs { Micros }
 
 // How many intervals a report is remembered for, and what's left of its weight after each.
@@ -188,7 +188,7 @@ spec fn is_price(micros: Int) -> Bool { 0 <= micros <= 1h.micros() }
 
 // Whether the latest report and the line both say that this many more pages would save at least
 // `price` each.
-pub spec fn Curve.bids(self, price: Int, size: Int, pages: Size) -> Bool {
+pub spec fn Curve.gains_at_least(self, price: Int, size: Int, pages: Size) -> Bool {
   is_price(price)
     and 0 <= size <= 1 << 57
     and price * pages <= longest.micros()
@@ -198,22 +198,22 @@ pub spec fn Curve.bids(self, price: Int, size: Int, pages: Size) -> Bool {
 }
 
 // Whether they both say that this many fewer pages would lose no more than `price` each.
-pub spec fn Curve.asks(self, price: Int, size: Size, pages: Size) -> Bool {
+pub spec fn Curve.loses_at_most(self, price: Int, size: Size, pages: Size) -> Bool {
   is_price(price)
     and @latest.lost.micros() <= price * @pages_reported_lost()
     and @fitted_loss(size, pages) <= price * pages
     and every moved in 0..pages { @line.worth(F64(size - moved) - 0.5) <= F64(price) }
 }
 
-pub proof fn a_bid_is_the_least_gain(curve: Curve, price: Int, size: Int, pages: Size) {
-  require curve.bids(price, size, pages)
+pub proof fn gains_are_at_least_the_price(curve: Curve, price: Int, size: Int, pages: Size) {
+  require curve.gains_at_least(price, size, pages)
 
   claim every moved in 0..pages { curve.next_page_gain(size + moved) >= F64(price) - 0.25 }
   claim curve.gain(size, pages).micros() >= price * pages
 }
 
-pub proof fn an_ask_is_the_most_loss(curve: Curve, price: Int, size: Size, pages: Size) {
-  require curve.asks(price, size, pages)
+pub proof fn losses_are_at_most_the_price(curve: Curve, price: Int, size: Size, pages: Size) {
+  require curve.loses_at_most(price, size, pages)
 
   claim every moved in 0..pages { curve.last_page_loss(size - moved) <= F64(price) + 0.25 }
   claim curve.loss(size, pages).micros() <= price * pages

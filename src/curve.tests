@@ -29,7 +29,7 @@ test "pages past the end of the line are worth nothing, and not less" {
   expect curve.gain(2000, 100) == 0s and curve.next_page_gain(2000) == 0.0
 }
 
-test "a consumer on the edge of a cliff gains nothing from more, and loses by less" {
+test "a consumer at the end of its working set gains nothing from more, and loses by less" {
   curve = fit(sample(400, 100, 0s, 100ms), [])
   expect curve.gain(400, 10) == 0s and curve.loss(400, 10) == 10ms
 }

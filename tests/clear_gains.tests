@@ -44,8 +44,9 @@ test "whatever came before, a gain that is steady for eight intervals is propose
   expect describe(memory.propose()) == "{min(pages, 50)} sort>pool"
 }
 
-// This goes by the reports alone, and knows nothing of the fit. A page is worth `ask` microseconds
-// to the donor and `bid` to the receiver, and the cost is the highest that they can repay.
+// This goes by the reports alone, and knows nothing of the fit. A page is worth `most_loss`
+// microseconds to the donor and `least_gain` to the receiver, and the cost is the highest that they
+// can repay.
 test "a move that both reports measured is proposed if it pays, however steep their curves" (
   sizes: [Pages; 4],
   prices: [u16; 3],
@@ -54,8 +55,8 @@ test "a move that both reports measured is proposed if it pays, however steep th
   has_donor: Bool,
 ) {
   [pages, max_step, from_probe, to_probe] = sizes
-  ask = if has_donor { Int(prices[0]) } else { 0 }
-  bid = ask + per_page + margin
+  most_loss = if has_donor { Int(prices[0]) } else { 0 }
+  least_gain = most_loss + per_page + margin
   measured = min(min(pages, max_step), min(to_probe, if has_donor { from_probe } else { pages }))
   settings = Settings {
     cost_per_transfer: (margin * measured - 1) * 1us,
@@ -66,16 +67,16 @@ test "a move that both reports measured is proposed if it pays, however steep th
   var memory = with_consumers(100 + pages, [("to", 100, 100)], settings)
   memory.report("to", Report {
     probe: to_probe,
-    saved: to_probe * bid * 1us,
-    lost: to_probe * (bid + prices[1]) * 1us,
+    saved: to_probe * least_gain * 1us,
+    lost: to_probe * (least_gain + prices[1]) * 1us,
   })
 
   if has_donor {
     memory.add("from", pages)
     memory.report("from", Report {
       probe: from_probe,
-      saved: from_probe * min(Int(prices[2]), ask) * 1us,
-      lost: min(pages, from_probe) * ask * 1us,
+      saved: from_probe * min(Int(prices[2]), most_loss) * 1us,
+      lost: min(pages, from_probe) * most_loss * 1us,
     })
   }
 

@@ -12,13 +12,13 @@ type Shape =
   | decaying(F64, F64)  // The time with no pages, and the pages that divide it by e.
   | inverse(F64)        // The time with no pages. It's halved at 50 pages.
   // The worth of each page, up to a working set past which there's no use for more.
-  | cliff(F64, Int)
+  | working_set(F64, Int)
 
 fn Shape.time(self, pages: Int) -> F64 {
   match self {
     :decaying(load, scale) => load * (-F64(pages) / scale).exp()
     :inverse(load) => load * 50.0 / F64(pages + 50)
-    :cliff(worth, working_set) => worth * F64(max(working_set - pages, 0))
+    :working_set(worth, size) => worth * F64(max(size - pages, 0))
   }
 }
 
@@ -83,7 +83,12 @@ fn World.waste(self) -> F64 {
 }
 
 const smooth: [Shape; 3] = [:decaying(9e6, 300.0), :decaying(2e6, 100.0), :inverse(3e6)]
-const cliffs: [Shape; 3] = [:cliff(9000.0, 300), :cliff(5000.0, 450), :inverse(3e6)]
+
+const working_sets: [Shape; 3] = [
+  :working_set(9000.0, 300),
+  :working_set(5000.0, 450),
+  :inverse(3e6),
+]
 
 const starts: [[Int; 3]; 5] = [[0, 0, 0], [1000, 0, 0], [0, 1000, 0], [0, 0, 1000], [333, 333, 334]]
 
@@ -94,8 +99,8 @@ test "from any start, the tuner comes close to the best allocation and then stop
   expect world.run(100) == 0
 }
 
-test "the tuner finds the edge of a cliff to within a probe, and stays there" {
-  var world = World.new(cliffs, starts[each(0..5)])
+test "the tuner finds the end of a working set to within a probe, and stays there" {
+  var world = World.new(working_sets, starts[each(0..5)])
   _ = world.run(20)
   expect (world.pages(0) - 300).abs() < probe and (world.pages(1) - 450).abs() < probe
   expect world.run(100) == 0
