@@ -165,7 +165,7 @@ pub fn Tuner.report(edit self, name: Str, report: Report, cliffs: [Cliff] = []) 
   size = @pages(name) else fail :no_such_consumer(name)
   if not report.is_valid() { fail :invalid_report }
   checked = Cliffs.of(cliffs) else fail :invalid_report
-  @consumers[name].report(Sample { report, size, cliff_time: checked.total_time() }, checked)
+  @consumers[name].report(Sample { report, size }, checked)
 }
 
 // Ends the interval, and returns the transfers that its reports call for. No page moves until it's

@@ -1,9 +1,9 @@
-import ./curve { Report, longest }
+import ./curve { longest }
 
 fn is_change(size: Size, before: Report, after: Report) -> Bool {
   var baseline = Baseline.new()
-  baseline.end_interval(Sample { report: before, size })
-  baseline.is_changed_by(Sample { report: after, size })
+  baseline.end_interval(Reading { report: before, size })
+  baseline.is_changed_by(Reading { report: after, size })
 }
 
 fn saving(probe: Int, saved: Duration) -> Report { Report { probe, saved, lost: 0s } }

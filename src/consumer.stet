@@ -1,6 +1,6 @@
 // What the tuner remembers about one consumer from one interval to the next.
 import ./attempts { Attempts }
-import ./baseline { Baseline }
+import ./baseline { Baseline, Reading }
 import ./cliffs { Cliffs, no_cliffs }
 import ./curve { Curve, Report, Sample }
 import ./ledger { Account, Transfer, TransferId }
@@ -79,7 +79,11 @@ pub fn Consumer.received_enough(edit self, has_new_workload: Bool) {
 
 // Whether this interval's report, as it stands, shows that the workload has changed.
 pub fn Consumer.reports_a_change(self) -> Bool {
-  @latest is some(sample) and @baseline.is_changed_by(sample)
+  @latest is some(sample) and @baseline.is_changed_by(reading_of(sample, @cliffs))
+}
+
+fn reading_of(sample: Sample, cliffs: Cliffs) -> Reading {
+  Reading { report: sample.report, size: sample.size, cliff_time: cliffs.total_time() }
 }
 
 // Takes the direction of the consumer's new transfers, its account once they're open, the size of
@@ -102,7 +106,7 @@ pub fn Consumer.end_interval(
   @attempts.end_interval(direction, account.with_due(), goal, workload_changed)
   if @rest > 0 { @rest -= 1 }
   if @latest.take() is some(sample) {
-    @baseline.end_interval(sample)
+    @baseline.end_interval(reading_of(sample, @cliffs))
     @earlier.push(sample)
   }
 

@@ -4,7 +4,6 @@
 // below. A line is fitted through those points by least squares, and the area under it is the
 // benefit curve. The line smooths out noise, but it lags behind a change of workload and blurs a
 // bend, so an estimate is never allowed to favor a move more than the latest report does.
-import ./cliffs { Micros }
 
 // How many intervals a report is remembered for, and what's left of its weight after each.
 pub const window = 8
@@ -22,10 +21,8 @@ internal fn Report.lost_pages(self, size: Size) -> Int {
   if 0 < size < @probe { size } else { @probe }
 }
 
-// A report, the consumer's size when it made it, the sum of its cliffs' times, which the fit
-// ignores, and how many intervals ago that was.
-pub data Sample { report: Report, size: Size, cliff_time: Micros = 0, age: Size = 0 }
-  where report.is_valid()
+// A report, the consumer's size when it made it, and how many intervals ago that was.
+pub data Sample { report: Report, size: Size, age: Size = 0 } where report.is_valid()
 
 // At `center` pages, a page is worth `level` microseconds in each interval. Each further page
 // changes that by `slope`, which is never positive.
@@ -170,17 +167,6 @@ spec fn Curve.fitted_loss(self, size: Int, pages: Size) -> Int {
 
 pub spec fn Curve.pages_reported_lost(self) -> Int {
   if @reported_size == 0 { @latest.probe } else { min(@reported_size, @latest.probe) }
-}
-
-// Whether this sample's `saved` or `lost` is more than twice another's, page for page, or its
-// cliffs' times are in all. A loss is for the probe, or for the pages that the consumer had if it
-// had some, but fewer.
-pub spec fn Sample.is_over_twice(self, other: Sample) -> Bool {
-  had = if @size == 0 { @report.probe } else { min(@size, @report.probe) }
-  other_had = if other.size == 0 { other.report.probe } else { min(other.size, other.report.probe) }
-  @report.saved.micros() * other.report.probe > 2 * other.report.saved.micros() * @report.probe
-    or @report.lost.micros() * other_had > 2 * other.report.lost.micros() * had
-    or @cliff_time > 2 * other.cliff_time
 }
 
 // A price is a page's worth in whole microseconds. The limit keeps floats' errors well below one.
