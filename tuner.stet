@@ -10,7 +10,7 @@ must only panic explicitly
 import ./src/appraisal
 import ./src/bid { Bid }
 import ./src/cliffs { Cliffs, are_valid }
-import ./src/climb { Climb }
+import ./src/climb { Climb, climb_of }
 import ./src/consumer { Consumer, is_enough }
 import ./src/curve { Sample }
 import ./src/ledger { Ledger }
@@ -282,6 +282,11 @@ pub fn Tuner.propose(edit self) -> List<Transfer> {
       == before.only_waits(name, plan.transfers)
   }
 
+  // Without this step, the claim on abandoned climbs needs the longer search.
+  prove every name: Text {
+    climb_of(name, chosen)?.goal == if before.is_climbing(name) { chosen?.goal } else { none }
+  }
+
   @has_removal = false
   @uncounted.end_interval(plan.transfers, @consumers, workload_changed)
   end_interval(edit @consumers, @ledger, plan, chosen, workload_changed)
@@ -477,17 +482,13 @@ fn end_interval(
         before,
         plan.direction(name),
         account,
-        goal_of(name, chosen),
+        climb_of(name, chosen)?.goal,
         workload_changed,
       )
   }
 
   for name, edit consumer in consumers {
-    goal = goal_of(name, chosen)
+    goal = climb_of(name, chosen)?.goal
     consumer.end_interval(plan.direction(name), ledger.accounts[name], goal, workload_changed)
   }
-}
-
-fn goal_of(name: Str, chosen: Climb?) -> Int? {
-  if chosen is some(climber) and climber.name == name { climber.goal } else { none }
 }

@@ -9,6 +9,11 @@ import ./settings { Settings, StepSize }
 
 pub data Climb { name: Text, goal: Int, bid: Bid }  // The goal is the size of the cliff.
 
+// Returns the interval's climb, if it's this consumer's.
+pub fn climb_of(name: Str, chosen: Climb?) -> read Climb? {
+  if chosen is some(climb) and climb.name == name { climb } else { none }
+}
+
 // A consumer that reported.
 data Party {
   name: Str,

@@ -1,7 +1,7 @@
 // Decides on an interval's transfers, by matching the neediest consumers with the least needy.
 import ./appraisal { Choice, Offer, Side, appraise }
 import ./bid { Bid }
-import ./climb { Climb }
+import ./climb { Climb, climb_of }
 import ./consumer { Consumer }
 import ./ledger { Account, Ledger, Transfer }
 import ./rules { Interval, direction_in, is_ready_to_give, pages_from, pages_to, waits_in_line }
@@ -43,6 +43,35 @@ pub fn Plan.direction(self, name: Str) -> Direction? {
   if @received.has(name) { :growing } else if @given.has(name) { :shrinking } else { none }
 }
 
+// What stays the same while an interval's transfers are planned.
+data Planner { consumers: read Map<Text, Consumer>, climb: read Climb?, settings: Settings }
+
+// A consumer that might give or receive, with its bid if it's the climber.
+data Candidate { name: Str, consumer: read Consumer, bid: Bid? }
+
+inline fn Planner.candidate(self, name: Str) -> Candidate? {
+  Candidate { name, consumer: try @consumers.get(name), bid: climb_of(name, @climb)?.bid }
+}
+
+// Nobody knows yet how much of the open transfers will be carried out. So a gain is estimated from
+// the most pages that the receiver could end up with, and a loss from the fewest that the donor
+// could.
+fn Candidate.as_receiver(self, account: Account, received: Size) -> Side? {
+  lacking = if @bid is some(bid) { max(bid.lacking - received, 0) } else { 0 }
+  Side { curve: try @consumer.curve, size: account.with_due(), bid: @bid, lacking }
+}
+
+fn Candidate.as_donor(self, account: Account) -> Side? {
+  Side {
+    curve: try @consumer.curve,
+    size: account.pages - account.outgoing,
+    cliffs: @consumer.cliffs,
+    // Its first transfer crosses every cliff that's held only by pages due.
+    due: if account.outgoing == 0 { account.incoming } else { 0 },
+    bid: @bid,
+  }
+}
+
 // Opens the transfers that are worth making among the consumers that have reported.
 pub fn propose(
   edit ledger: Ledger,
@@ -60,8 +89,9 @@ pub fn propose(
     every receiver: Text { interval.has_settled(result.transfers, donor, receiver) }
   }
 
-  donors = least_needy_first(ledger, consumers, climb)
-  receivers = neediest_first(ledger, consumers, climb)
+  planner = Planner { consumers, climb, settings }
+  donors = planner.least_needy_first(ledger)
+  receivers = planner.neediest_first(ledger)
   var plan = Plan { interval: proof_only(interval) }
   for served, receiver in receivers {
     // The plan so far is always one that could be returned, but for those who are still waiting.
@@ -75,7 +105,7 @@ pub fn propose(
       continue
     }
 
-    taker = consumers.get(receiver) else continue
+    taker = planner.candidate(receiver) else continue
     for asked, donor in donors {
       // That holds after each transfer too.
       invariant interval.has_led_to(ledger, plan.transfers) and interval.allows_all(plan.transfers)
@@ -83,14 +113,13 @@ pub fn propose(
       invariant not plan.given.has(receiver)
       invariant every at in 0..asked { interval.has_settled(plan.transfers, donors[at], receiver) }
 
-      offer = offer_between(donor, receiver, taker, ledger, consumers, climb, plan, settings)
-        else continue
+      offer = planner.offer_between(donor, taker, ledger, plan) else continue
       spec before = ledger
       transfer = ledger.open(donor, receiver, offer.pages, offer.estimate)
       proof rules.opening_leads_on(interval, before, plan.transfers, ledger, transfer)
       proof rules.settled_moves_stay_settled(interval, plan.transfers, transfer)
       plan.add(transfer)
-      if plan.received_by(receiver) == taker.step.pages {
+      if plan.received_by(receiver) == taker.consumer.step.pages {
         proof rules.no_room_settles_a_receiver(interval, plan.transfers, receiver)
         break
       }
@@ -101,13 +130,14 @@ pub fn propose(
   plan
 }
 
-fn neediest_first(ledger: Ledger, consumers: Map<Text, Consumer>, climb: Climb?) -> List<Text> {
+fn Planner.neediest_first(self, ledger: Ledger) -> List<Text> {
   claim every name, _ in ledger.accounts {
-    if consumers.get(name)?.curve is not none { result.has(name) }
+    if @consumers.get(name)?.curve is not none { result.has(name) }
   }
 
   ranked = ledger.accounts.filter_map((name, account) => {
-    side = try as_receiver(account, try consumers.get(name), bid_of(name, climb), 0)
+    taker = try @candidate(name)
+    side = try taker.as_receiver(account, 0)
     (-side.page_gain(0), name)
   })
 
@@ -117,29 +147,30 @@ fn neediest_first(ledger: Ledger, consumers: Map<Text, Consumer>, climb: Climb?)
 // Lists those who may be asked for pages. The unassigned pages, which are listed as none, go before
 // anybody's own. Donors whose first page would cross a cliff go after the others, and those that
 // keep refusing go last. A donor that's still working on an earlier request isn't given another.
-fn least_needy_first(ledger: Ledger, consumers: Map<Text, Consumer>, climb: Climb?) -> List<Text?> {
+fn Planner.least_needy_first(self, ledger: Ledger) -> List<Text?> {
   claim result.has(none)
   claim every donor in result {
-    if donor is some(name) { is_ready_to_give(name, ledger, consumers) }
+    if donor is some(name) { is_ready_to_give(name, ledger, @consumers) }
   }
 
   claim every name, _ in ledger.accounts {
-    if is_ready_to_give(name, ledger, consumers) { result.has(name) }
+    if is_ready_to_give(name, ledger, @consumers) { result.has(name) }
   }
 
-  is_line_held = awaits_a_refuser(ledger, consumers)
+  is_line_held = awaits_a_refuser(ledger, @consumers)
   ranked = ledger.accounts.filter_map((name, account) => {
-    consumer = try consumers.get(name)
+    giver = try @candidate(name)
+    consumer = giver.consumer
     if account.outgoing > 0 or consumer.is_resting() { return none }
     if is_line_held and consumer.keeps_refusing() { return none }
-    side = try as_donor(account, consumer, bid_of(name, climb))
+    side = try giver.as_donor(account)
     is_on_edge = side.crossed_time(1) > 0s
     ((consumer.place_in_line(), is_on_edge, side.page_loss(0)), name)
   })
 
   names = ranked.sorted_by(entry => entry.0).map(entry => entry.1)
   prove every name, _ in ledger.accounts {
-    if is_ready_to_give(name, ledger, consumers) { names.has(name) }
+    if is_ready_to_give(name, ledger, @consumers) { names.has(name) }
   }
 
   var donors: List<Text?> = [none]
@@ -167,47 +198,22 @@ fn awaits_a_refuser(ledger: Ledger, consumers: Map<Text, Consumer>) -> Bool {
   )
 }
 
-fn bid_of(name: Str, climb: Climb?) -> Bid? {
-  if climb is some(chosen) and chosen.name == name { chosen.bid } else { none }
-}
-
-// Nobody knows yet how much of the open transfers will be carried out. So a gain is estimated from
-// the most pages that the receiver could end up with, and a loss from the fewest that the donor
-// could.
-fn as_receiver(account: Account, consumer: Consumer, bid: Bid?, received: Size) -> Side? {
-  lacking = if bid is some(whole) { max(whole.lacking - received, 0) } else { 0 }
-  Side { curve: try consumer.curve, size: account.pages + account.incoming, bid, lacking }
-}
-
-fn as_donor(account: Account, consumer: Consumer, bid: Bid?) -> Side? {
-  Side {
-    curve: try consumer.curve,
-    size: account.pages - account.outgoing,
-    cliffs: consumer.cliffs,
-    // Its first transfer crosses every cliff that's held only by pages due.
-    due: if account.outgoing == 0 { account.incoming } else { 0 },
-    bid,
-  }
-}
-
 // Returns the best transfer that the plan still has room for, if that's worth making. A consumer
 // only gives or only receives in one interval, and no more than its step.
-fn offer_between(
+fn Planner.offer_between(
+  self,
   donor: Text?,
-  receiver: Text,
-  taker: Consumer,
+  taker: Candidate,
   ledger: Ledger,
-  consumers: Map<Text, Consumer>,
-  climb: Climb?,
   plan: Plan,
-  settings: Settings,
 ) -> Offer? {
   spec interval = plan.interval
+  spec receiver = taker.name
 
-  proved require identical(interval.consumers, consumers) and interval.settings == settings
-  proved require interval.climb == climb
+  proved require identical(interval.consumers, @consumers) and interval.settings == @settings
+  proved require interval.climb == @climb
   proved require interval.has_led_to(ledger, plan.transfers) and interval.may_ask(donor)
-  proved require identical(consumers.get(receiver), some(taker)) and not plan.given.has(receiver)
+  proved require identical(@candidate(receiver), some(taker)) and not plan.given.has(receiver)
 
   claim if result is some(offer) { interval.allows(plan.transfers, donor, receiver, offer) }
   claim if result is none {
@@ -220,25 +226,21 @@ fn offer_between(
       and if donor is some(name) { plan.given_by(name) + offer.pages <= 1 << 56 }
   }
 
-  if donor == receiver { return none }
-  received = plan.received_by(receiver)
-  to = try as_receiver(try ledger.accounts.get(receiver), taker, bid_of(receiver, climb), received)
-  wanted = taker.step.pages - received
+  if donor is some(name) and (name == taker.name or plan.received.has(name)) { return none }
+  received = plan.received_by(taker.name)
+  to = try taker.as_receiver(try ledger.accounts.get(taker.name), received)
+  wanted = taker.consumer.step.pages - received
   prove identical(interval.receiving(plan.transfers, receiver), some(to))
   if wanted <= 0 { return none }
 
-  name = donor else return appraise(none, to, min(wanted, ledger.unassigned.spare()), settings)
-  if plan.received.has(name) { return none }
-  giver = try consumers.get(name)
+  name = donor else return appraise(none, to, min(wanted, ledger.unassigned.spare()), @settings)
+  giver = try @candidate(name)
   account = try ledger.accounts.get(name)
-  offered = min(giver.step.pages - plan.given_by(name), account.spare())
-  prove identical(
-    interval.giving(plan.transfers, name),
-    as_donor(account, giver, bid_of(name, climb)),
-  )
+  offered = min(giver.consumer.step.pages - plan.given_by(name), account.spare())
+  prove identical(interval.giving(plan.transfers, name), giver.as_donor(account))
   prove interval.room(plan.transfers, donor, receiver) == min(wanted, offered)
   if offered <= 0 { return none }
-  from = try as_donor(account, giver, bid_of(name, climb))
+  from = try giver.as_donor(account)
   limit = min(wanted, offered)
 
   // Without this step, the proof needs the longer search.
@@ -246,5 +248,5 @@ fn offer_between(
     interval.choice(plan.transfers, donor, receiver),
     some(Choice { donor: from, receiver: to, limit }),
   )
-  appraise(from, to, limit, settings)
+  appraise(from, to, limit, @settings)
 }
