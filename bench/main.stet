@@ -26,7 +26,6 @@ fn time_to_propose(consumers: Size, cliffs: Size, cost_per_transfer: Duration) -
 
 fn main() {
   for (consumers, cliffs, cost) in [
-    (100, 0, 0s),
     (1000, 0, 0s),
     (1000, 0, prohibitive),
     (1000, 10, 0s),
@@ -34,6 +33,6 @@ fn main() {
     (1000, 100, prohibitive),
   ] {
     time = time_to_propose(consumers, cliffs, cost)
-    Console.print("{consumers} consumers, {cliffs} cliffs each, a cost of {cost}: {time.ms()} ms")
+    Console.print("{consumers} consumers, {cliffs} cliffs each, a cost of {cost}: {time}")
   }
 }
