@@ -1,7 +1,7 @@
 // Inputs on which the tuner does badly. README.md lists these limits, and what a user can do.
 import tuner { Settings, Tuner }
 import ./helpers {
-  close_all, confirm_all, describe, flat, idle, interval, report_cliffs, with_consumers,
+  close_all, confirm_all, content, describe, flat, idle, interval, report_cliffs, with_consumers,
 }
 import ./run { Member, Run }
 
@@ -56,6 +56,11 @@ test "eight refusing donors keep a willing one's halved step from coming back, a
 
   expect run.memory.pages("cache") == pages
   if reporting == 8 { expect run.memory.step("willing") == 25 }
+
+  // The remedy is to stop reporting for them.
+  for other in others { run.members[other.name].report = none }
+  run.play(20)
+  expect run.memory.pages("cache") == 600
 }
 
 test "a donor's cliff stalls a climb for good, and that bid shuts out a lower one" {
@@ -68,6 +73,16 @@ test "a donor's cliff stalls a climb for good, and that bid shuts out a lower on
     expect describe(memory.propose()) == if now == 1 { first } else { "" }
     confirm_all(edit memory)
   }
+
+  // The remedy is for scan to leave its cliff out.
+  for _ in 1..=10 {
+    report_cliffs(edit memory, "pool", [(950, 90ms)], worth: 1)
+    report_cliffs(edit memory, "join", [(40, 70ms)])
+    _ = interval(edit memory, [("scan", 0)])
+    confirm_all(edit memory)
+  }
+
+  expect memory.pages("join") == 40 and memory.pages("scan") == 0
 }
 
 test "a receiver whose offers keep being closed starves the next one" {
@@ -77,6 +92,10 @@ test "a receiver whose offers keep being closed starves the next one" {
     expect memory.open_transfers().all(transfer => transfer.receiver == "cache")
     close_all(edit memory)
   }
+
+  // The remedy is for cache to report that it would save nothing.
+  memory.report("cache", content(100ms))
+  expect interval(edit memory, [("second", 9), ("idle", 0)]) == "50 idle>second"
 }
 
 test "a receiver whose offers of unassigned pages keep being closed is offered no others" {
