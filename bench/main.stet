@@ -2,6 +2,7 @@
 import random
 import tuner { Cliff, Report, Settings, Tuner }
 
+const consumers = 1000
 const share = 10_000
 
 // No transfer repays this.
@@ -9,7 +10,7 @@ const prohibitive = 1000h
 
 // Each consumer has `share` pages, reports a random worth, and holds cliffs that are evenly spaced
 // below its size.
-fn time_to_propose(consumers: Size, cliffs: Size, cost_per_transfer: Duration) -> Duration {
+fn time_to_propose(cliffs: Size, cost_per_transfer: Duration) -> Duration {
   var memory = Tuner.new(consumers * share, Settings { cost_per_transfer }), rng = random.new(1)
   held = List.filled_by(cliffs, n => Cliff { size: share * (n + 1) / (cliffs + 1), time: 1s })
   for n in 0..consumers {
@@ -25,14 +26,8 @@ fn time_to_propose(consumers: Size, cliffs: Size, cost_per_transfer: Duration) -
 }
 
 fn main() {
-  for (consumers, cliffs, cost) in [
-    (1000, 0, 0s),
-    (1000, 0, prohibitive),
-    (1000, 10, 0s),
-    (1000, 10, prohibitive),
-    (1000, 100, prohibitive),
-  ] {
-    time = time_to_propose(consumers, cliffs, cost)
-    Console.print("{consumers} consumers, {cliffs} cliffs each, a cost of {cost}: {time}")
+  for cliffs in [0, 10, 100] {
+    (free, costly) = (time_to_propose(cliffs, 0s), time_to_propose(cliffs, prohibitive))
+    Console.print("{cliffs} cliffs each: {free} with no cost, and {costly} if no move pays")
   }
 }
